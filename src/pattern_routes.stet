@@ -1,0 +1,36 @@
+// The routes for patterns. Any member may publish one, and every member may read it.
+import error
+import json { Json }
+import server/http { Created, Reply, Request, Response, SignedIn }
+import server/verbs { Verbs }
+import ./pattern { Flaw, Pattern }
+import ./state { database, Published }
+
+pub fn add_routes(edit router: http.Router<Text>) {
+  router.with(http.Options { max_body: 1 << 20, cpu: 1s }, group => {
+    group.write("POST /patterns", publish)
+  })
+}
+
+data PatternSummary is Json { id: Text, title: Text }
+
+fn publish(caller: SignedIn<Text>, request: Request, pattern: Pattern) -> Response {
+  if pattern.find_flaw() is some(flaw) { fail refusal_for(flaw) }
+  database.write(request, caller, (state, tx) => {
+    id = tx.new_id()
+    state.patterns.insert(id, Published { designer: tx.user_id, pattern })
+    Created(PatternSummary { id, title: pattern.title }).respond()
+  })
+}
+
+fn refusal_for(flaw: Flaw) -> error.Error {
+  reason: error.Sentence = match flaw {
+    :repeated_color => "Two colors have the same name."
+    :repeated_size => "Two sizes have the same name."
+    :repeated_section => "Two sections of one size have the same name."
+    :unlisted_color => "A row has a color that isn't among the pattern's colors."
+    :too_many_parts => "A pattern can have at most 100 pairs of a section and a color."
+  }
+
+  error.bad_request(reason, code: "{flaw}")
+}

@@ -1,0 +1,20 @@
+// A pattern that several files' tests share.
+import json
+import ./pattern { Pattern }
+
+// Size M has 30,000 grey stitches and 2,000 white ones, and L a fifth more.
+pub const sweater_json = `{"title":"Kuura","colors":["grey","white"],"sizes":[`
+  + `{"name":"M","sections":[`
+  + `{"name":"hem","rows":[{"repeat":20,"stitches":{"grey":200}}]},`
+  + `{"name":"body","rows":[{"repeat":100,"stitches":{"grey":220}}]},`
+  + `{"name":"yoke","rows":[{"repeat":20,"stitches":{"grey":150,"white":100}},`
+  + `{"repeat":10,"stitches":{"grey":100}}]}]},`
+  + `{"name":"L","sections":[`
+  + `{"name":"hem","rows":[{"repeat":20,"stitches":{"grey":240}}]},`
+  + `{"name":"body","rows":[{"repeat":110,"stitches":{"grey":240}}]},`
+  + `{"name":"yoke","rows":[{"repeat":20,"stitches":{"grey":180,"white":120}},`
+  + `{"repeat":10,"stitches":{"grey":120}}]}]}]}`
+
+pub fn sweater() -> Pattern {
+  json.try_decode<Pattern>(sweater_json) else panic("it's a pattern")
+}

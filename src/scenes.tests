@@ -1,0 +1,21 @@
+// Helpers for the tests that run the real server on a simulated network, disk and clock.
+import server/scenarios { Reply, TestClient, anonymous, as_user }
+import ./main
+import ./samples { sweater_json }
+
+pub fn with_server(scenario: fn()) { scenarios.run(main.main, scenario) }
+
+fn enter(path: Str, name: Str) -> TestClient {
+  as_user(name).with_login(anonymous().post(path, "name={name}&password={name}+password", :form))
+}
+
+pub fn sign_up(name: Str) -> TestClient { enter("/join", name) }
+pub fn log_in(name: Str) -> TestClient { enter("/login", name) }
+
+// The status and the code of an error.
+pub fn refusal(reply: Reply) -> Text { "{reply.status()} {reply.text_at("error")}" }
+
+// Returns the pattern's id.
+pub fn publish_sweater(designer: TestClient) -> Text {
+  designer.post("/patterns", sweater_json).text_at("id")
+}
