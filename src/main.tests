@@ -12,7 +12,7 @@ fn set_up_customer(name: Str) -> Customer {
 
 test "each route keeps members apart" with scenarios {
   set_time_limit(5m)
-  access_test.run(with_server, set_up_customer)
+  access_test.run(with_server, set_up_customer, [:shared("GET /patterns/*")])
 }
 
 // This sends thousands of generated requests, and fails if one breaks a rule in state.stet, causes

@@ -7,12 +7,35 @@ import ./pattern { Flaw, Pattern }
 import ./state { database, Published }
 
 pub fn add_routes(edit router: http.Router<Text>) {
+  router.read("GET /patterns", list)
+  router.read("GET /patterns/:id", show)
+  router.write("DELETE /patterns/:id", withdraw)
   router.with(http.Options { max_body: 1 << 20, cpu: 1s }, group => {
     group.write("POST /patterns", publish)
   })
 }
 
 data PatternSummary is Json { id: Text, title: Text }
+
+data PatternPage { patterns: List<PatternSummary>, next: Text? }
+PatternPage is Json { writes_null = true }
+
+type PageSize = Int where 1 <= it <= 200
+data Paging is http.Query { from: Text = "", limit: PageSize = 50 }
+
+fn list(_: SignedIn<Text>, request: Request, paging: Paging) -> PatternPage {
+  database.read(request, state => {
+    page = state.patterns.all().page(paging.from, paging.limit, (id, published) => {
+      PatternSummary { id, title: published.pattern.title }
+    })
+
+    PatternPage { patterns: page.items, next: page.next }
+  })
+}
+
+fn show(_: SignedIn<Text>, request: Request, id: Str) -> Pattern {
+  database.read(request, state => error.found(state.patterns.get(id)).pattern)
+}
 
 fn publish(caller: SignedIn<Text>, request: Request, pattern: Pattern) -> Response {
   if pattern.find_flaw() is some(flaw) { fail refusal_for(flaw) }
@@ -33,4 +56,15 @@ fn refusal_for(flaw: Flaw) -> error.Error {
   }
 
   error.bad_request(reason, code: "{flaw}")
+}
+
+fn withdraw(caller: SignedIn<Text>, request: Request, id: Str) -> Response {
+  database.write(request, caller, (state, tx) => {
+    if error.found(state.patterns.get(id)).designer != tx.user_id {
+      fail error.forbidden("Only its designer can withdraw a pattern.", code: "not_designer")
+    }
+
+    state.patterns.remove(id)
+    http.empty(204)
+  })
 }

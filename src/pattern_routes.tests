@@ -1,6 +1,7 @@
+import json
 import server/scenarios { anonymous }
-import ./samples { sweater_json }
-import ./scenes { refusal, sign_up, with_server }
+import ./samples { sweater, sweater_json }
+import ./scenes { publish_sweater, refusal, sign_up, with_server }
 
 test "a member can publish a pattern, unless it's flawed" with scenarios {
   with_server(() => {
@@ -13,5 +14,27 @@ test "a member can publish a pattern, unless it's flawed" with scenarios {
     expect aino.post("/patterns", sweater_json.replace("200", "-200")).status() == 400
     expect aino.post("/patterns", sweater_json.replace(`"repeat":20`, `"repeat":0`)).status() == 400
     expect aino.post("/patterns", `{"title":"Kuura","colors":["grey"],"sizes":[]}`).status() == 400
+  })
+}
+
+test "every member can list and read patterns" with scenarios {
+  with_server(() => {
+    (aino, eero) = (sign_up("aino"), sign_up("eero"))
+    (first, second) = (publish_sweater(aino), publish_sweater(aino))
+    expect eero.get("/patterns/{first}").body == json.encode(sweater())
+
+    page = eero.get("/patterns?limit=1")
+    expect page.int_at("patterns.size") == 1 and page.text_at("patterns.0.id") == first
+    expect eero.get("/patterns?from={page.text_at("next")}").text_at("patterns.0.id") == second
+  })
+}
+
+test "only its designer can withdraw a pattern" with scenarios {
+  with_server(() => {
+    (aino, eero) = (sign_up("aino"), sign_up("eero"))
+    path = "/patterns/{publish_sweater(aino)}"
+    expect refusal(eero.delete(path)) == "403 not_designer"
+    expect aino.delete(path).status() == 204
+    expect eero.get(path).status() == 404
   })
 }
