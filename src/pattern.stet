@@ -33,6 +33,8 @@ pub data Part { section: Text, color: Text }
 
 pub fn Run.stitches_of(self, color: Str) -> StitchCount { @stitches.get(color) else 0 }
 
+pub fn Section.row_count(self) -> Int { @rows.sum(run => run.repeat) }
+
 pub fn Section.has_color(self, color: Str) -> Bool { @rows.any(run => run.stitches_of(color) > 0) }
 
 // The parts that have stitches in any size.
