@@ -1,0 +1,80 @@
+// Weighs the yarn of a garment that has one section.
+fn Stash.weigh_at(edit self, stitches: Int, readings: [(Text, BallGrams)]) {
+  @weigh(Map.of_pairs(readings), [stitches])
+}
+
+// Ball "a" is down from 50 g to 5 g.
+fn nearly_empty() -> Stash {
+  var stash = Stash()
+  stash.add_ball("a", 50)
+  stash.weigh_at(4_500, [("a", 5)])
+  stash
+}
+
+test "use carries on from one ball to the next" {
+  var stash = nearly_empty()
+  stash.add_ball("b", 50.5)
+  expect stash.used() == 45 and stash.left() == 55.5
+  stash.weigh_at(6_000, [("a", 0), ("b", 40.5)])
+  expect stash.used() == 60 and stash.left() == 40.5
+  stash.weigh_at(7_000, [("b", 30.5)])
+  expect stash.used() == 70
+}
+
+test "a new ball has to be added before it's weighed" {
+  var stash = nearly_empty()
+  expect stash.weigh_at(6_000, [("a", 40)]) fails :heavier_than_before
+  expect stash.weigh_at(6_000, [("a", 0), ("b", 40)]) fails :unknown_ball
+  expect stash.add_ball("a", 50) fails :ball_exists
+}
+
+test "a ball can't be left out until it has been weighed as empty" {
+  var stash = nearly_empty()
+  stash.add_ball("b", 50)
+  expect stash.weigh_at(6_000, [("b", 40)]) fails :missing_ball
+}
+
+test "unraveled yarn can come back, but no more than there ever was" {
+  var stash = nearly_empty()
+  expect stash.weigh_at(1_000, [("a", 50.01)]) fails :heavier_than_before
+  stash.weigh_at(1_000, [("a", 40)])
+  expect stash.used() == 10
+}
+
+test "a mistyped weighing can be undone, and then its ball removed" {
+  var stash = nearly_empty()
+  expect stash.remove_ball("a") fails :ball_in_use
+  stash.undo_weighing()
+  expect stash.used() == 0 and stash.left() == 50
+  expect stash.undo_weighing() fails :no_weighing
+  stash.remove_ball("a")
+  expect stash.left() == 0
+}
+
+type BallName = a | b | c
+type Few = Int where 0 <= it <= 3
+type Step = add(BallName, Few) | remove(BallName) | weigh(BallName, Few, Few) | undo
+
+fn Stash.try_step(edit self, step: Step) {
+  match step {
+    :add(ball, grams) => @add_ball(ball.name, Grams.units(grams))
+    :remove(ball) => @remove_ball(ball.name)
+    :weigh(ball, grams, stitches) => {
+      var readings = Map.of(@balls.entry_list(), entry => (entry.key, entry.value.grams()))
+      readings[ball.name] = Grams.units(grams)
+      @weigh(readings, [stitches])
+    }
+    :undo => @undo_weighing()
+  }
+}
+
+test "the totals always agree with the balls" (steps: List<Step>) {
+  var stash = nearly_empty()
+  for step in steps {
+    before = copy stash
+    stash.try_step(step) catch _ { expect stash == before }
+    balls = stash.balls.values()
+    expect stash.left() == balls.sum(ball => ball.grams())
+    expect stash.used() == balls.sum(ball => ball.starting_grams - ball.grams())
+  }
+}
