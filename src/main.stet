@@ -8,14 +8,21 @@ import server/auth
 import server/config
 import server/http
 import server/members
+import server/private_rows
 import server/saved_state
+import ./access
 import ./accounts
 import ./pattern_routes
+import ./project_routes
 import ./state { database }
+
+// A saved project can only be read for its knitter.
+claim never uses private_rows.read_as except [access.viewer_for, access.writer_for]
 
 fn add_routes(edit router: http.Router<Text>) {
   accounts.add_routes(edit router)
   pattern_routes.add_routes(edit router)
+  project_routes.add_routes(edit router)
   router.health("/healthz", () => true)
 }
 

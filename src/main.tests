@@ -2,17 +2,20 @@
 import server/access_test { Customer }
 import server/request_search
 import server/scenarios { day, wait }
-import ./scenes { log_in, publish_sweater, sign_up, with_server }
+import ./scenes { log_in, publish_sweater, sign_up, start_project, with_server }
 
 fn set_up_customer(name: Str) -> Customer {
   (owner, spare) = (sign_up(name), log_in(name))
-  _ = publish_sweater(owner)
+  _ = start_project(owner, publish_sweater(owner))
   Customer { people: [owner], leavers: [(spare, spare.new_request("POST", "/logout", ""))] }
 }
 
 test "each route keeps members apart" with scenarios {
   set_time_limit(5m)
-  access_test.run(with_server, set_up_customer, [:shared("GET /patterns/*")])
+  access_test.run(with_server, set_up_customer, [
+    :shared("GET /patterns/*"),
+    :shared_input("POST /projects", "pattern_id"),
+  ])
 }
 
 // This sends thousands of generated requests, and fails if one breaks a rule in state.stet, causes

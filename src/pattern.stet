@@ -35,7 +35,9 @@ pub fn Run.stitches_of(self, color: Str) -> StitchCount { @stitches.get(color) e
 
 pub fn Section.row_count(self) -> Int { @rows.sum(run => run.repeat) }
 
-pub fn Section.has_color(self, color: Str) -> Bool { @rows.any(run => run.stitches_of(color) > 0) }
+pub fn Section.stitches_of(self, color: Str) -> Int {
+  @rows.sum(run => run.repeat * run.stitches_of(color))
+}
 
 // The parts that have stitches in any size.
 pub fn Pattern.parts(self) -> List<Part> {
@@ -43,7 +45,7 @@ pub fn Pattern.parts(self) -> List<Part> {
   for garment in @sizes {
     for section in garment.sections {
       for color in @colors {
-        if section.has_color(color) { parts.add(Part { section: section.name, color }) }
+        if section.stitches_of(color) > 0 { parts.add(Part { section: section.name, color }) }
       }
     }
   }

@@ -64,6 +64,10 @@ fn withdraw(caller: SignedIn<Text>, request: Request, id: Str) -> Response {
       fail error.forbidden("Only its designer can withdraw a pattern.", code: "not_designer")
     }
 
+    if state.count_projects(id) > 0 {
+      fail error.conflict("Someone is knitting this pattern.", code: "pattern_in_use")
+    }
+
     state.patterns.remove(id)
     http.empty(204)
   })

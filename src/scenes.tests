@@ -1,4 +1,5 @@
 // Helpers for the tests that run the real server on a simulated network, disk and clock.
+import json
 import server/scenarios { Reply, TestClient, anonymous, as_user }
 import ./main
 import ./samples { sweater_json }
@@ -18,4 +19,15 @@ pub fn refusal(reply: Reply) -> Text { "{reply.status()} {reply.text_at("error")
 // Returns the pattern's id.
 pub fn publish_sweater(designer: TestClient) -> Text {
   designer.post("/patterns", sweater_json).text_at("id")
+}
+
+pub fn post_project(client: TestClient, pattern_id: Str, size: Str) -> Reply {
+  client.post("/projects", json.object().put("pattern_id", pattern_id).put("size", size).finish())
+}
+
+// A member, and the path of one of their projects.
+pub data Knitter { client: TestClient, path: Text }
+
+pub fn start_project(client: TestClient, pattern_id: Str) -> Knitter {
+  Knitter { client, path: "/projects/{post_project(client, pattern_id, "M").text_at("id")}" }
 }

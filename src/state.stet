@@ -1,8 +1,10 @@
 // The stored data, and the rules that it follows. Rows are kept in memory, and each change is
 // synced to a log on disk before its response is sent.
+import server/private_rows { Private }
 import server/saved_state { Tx }
 import server/store
 import ./pattern { Pattern }
+import ./project { Project }
 
 // `designer` is a member's id.
 pub data Published { designer: Text, pattern: Pattern }
@@ -12,18 +14,41 @@ pub PatternIndexes is store.Indexes<Text, Published> {
   fn add_keys(edit self, _id: Text, published: Published) { @designer.add(published.designer) }
 }
 
+pub data ProjectIndexes { pattern: store.Index<Text> }
+
+pub ProjectIndexes is store.Indexes<(Text, Text), Private<Project>> {
+  fn add_keys(edit self, _key: (Text, Text), stored: Private<Project>) {
+    @pattern.add(stored.read_for_index(@pattern).pattern_id)
+  }
+}
+
+// A project's key is its knitter and its id. Only access.stet can look inside one.
 pub type State {
   pub patterns: store.Table<Text, Published, store.InMemory, PatternIndexes> = store.Table(),
+  pub projects: store.Table<(Text, Text), Private<Project>, store.InMemory, ProjectIndexes> =
+    store.Table(),
 }
 
 pub State is store.Tables
 
 pub const database = saved_state.Database<State>.new()
 
-// Deletes a removed member's patterns. The library calls it as that member.
+pub fn State.pattern_of(self, project: Project) -> Pattern {
+  (@patterns.get(project.pattern_id) else panic("a project's pattern exists")).pattern
+}
+
+pub fn State.count_projects(self, pattern_id: Str) -> Int {
+  @projects.count_by(it => it.pattern, pattern_id)
+}
+
+// Deletes a removed member's projects, and those of their patterns that nobody else is knitting.
+// The library calls it as that member.
 pub fn State.remove_member(edit self, edit tx: Tx, _member_id: Str) {
-  State { patterns: _ } = self  // A new table won't compile until it's listed here.
-  for id in @patterns.all_with_key(it => it.designer, tx.user_id).keys() { @patterns.remove(id) }
+  State { patterns: _, projects: _ } = self  // A new table won't compile until it's listed here.
+  _ = @projects.remove_range(:under(tx.user_id))
+  for id in @patterns.all_with_key(it => it.designer, tx.user_id).keys() {
+    if @count_projects(id) == 0 { @patterns.remove(id) }
+  }
 }
 
 pub State is saved_state.Stored {
@@ -31,8 +56,9 @@ pub State is saved_state.Stored {
 
   // This runs after every change, whichever route made it. If a rule is broken, nothing is saved.
   fn rules(before: State, after: State, edit tx: Tx) {
-    State { patterns: _ } = after  // A new table won't compile until it's listed here.
+    State { patterns: _, projects: _ } = after  // A new table won't compile until it's listed here.
     guard_patterns(before, after, edit tx)
+    guard_projects(before, after, edit tx)
   }
 }
 
@@ -49,5 +75,23 @@ fn guard_patterns(before: State, after: State, edit tx: Tx) {
     "a member has at most 100 patterns",
     after.patterns.count_by(it => it.designer, tx.user_id) <= 100,
     message: "You have too many patterns.",
+  )
+}
+
+fn guard_projects(before: State, after: State, edit tx: Tx) {
+  only_own = after.projects.all_changes(before.projects, ((owner, _), _, _) => owner == tx.user_id)
+    and after.projects.all_new_values(before.projects, row => row.owner, id => id == tx.user_id)
+  tx.guard_rule("a member can change only their own projects", only_own)
+
+  none_stranded = after.patterns.all_changes(before.patterns, (id, _, now) => {
+    now is not none or after.count_projects(id) == 0
+  })
+
+  tx.guard_rule("a pattern stays while it has projects", none_stranded)
+
+  tx.guard_rule(
+    "a member has at most 200 projects",
+    after.projects.count_under(tx.user_id) <= 200,
+    message: "You have too many projects.",
   )
 }
