@@ -12,6 +12,7 @@ import server/private_rows
 import server/saved_state
 import ./access
 import ./accounts
+import ./knitting_routes
 import ./pattern_routes
 import ./project_routes
 import ./state { database }
@@ -23,6 +24,7 @@ fn add_routes(edit router: http.Router<Text>) {
   accounts.add_routes(edit router)
   pattern_routes.add_routes(edit router)
   project_routes.add_routes(edit router)
+  knitting_routes.add_routes(edit router)
   router.health("/healthz", () => true)
 }
 

@@ -6,7 +6,9 @@ import ./scenes { log_in, publish_sweater, sign_up, start_project, with_server }
 
 fn set_up_customer(name: Str) -> Customer {
   (owner, spare) = (sign_up(name), log_in(name))
-  _ = start_project(owner, publish_sweater(owner))
+  knitter = start_project(owner, publish_sweater(owner))
+  _ = knitter.reach("hem", 20)
+  _ = knitter.unravel("hem", 1)
   Customer { people: [owner], leavers: [(spare, spare.new_request("POST", "/logout", ""))] }
 }
 

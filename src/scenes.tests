@@ -31,3 +31,20 @@ pub data Knitter { client: TestClient, path: Text }
 pub fn start_project(client: TestClient, pattern_id: Str) -> Knitter {
   Knitter { client, path: "/projects/{post_project(client, pattern_id, "M").text_at("id")}" }
 }
+
+// Someone who has just cast on a sweater of their own design.
+pub fn new_knitter(name: Str) -> Knitter {
+  client = sign_up(name)
+  start_project(client, publish_sweater(client))
+}
+
+pub fn Knitter.project(self) -> Reply { @client.get(@path) }
+
+pub fn Knitter.reach(self, section: Str, row: Int) -> Reply {
+  @client.post("{@path}/reached", json.object().put("section", section).put("row", row).finish())
+}
+
+pub fn Knitter.unravel(self, section: Str, rows: Int) -> Reply {
+  body = json.object().put("section", section).put("rows", rows)
+  @client.post("{@path}/unraveled", body.finish())
+}
