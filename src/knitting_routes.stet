@@ -5,15 +5,23 @@ import server/http { Request, Response, SignedIn }
 import server/private_rows { Private }
 import server/verbs { Verbs }
 import ./access
-import ./pattern { Garment, Section }
+import ./pattern { Garment, Name, Section }
 import ./progress { ProgressError }
 import ./project { Project }
 import ./project_view { ProjectView }
+import ./stash { BallGrams, Stash, StashError }
 import ./state { database }
+
+const max_balls_per_color = 100
+const max_weighings_per_project = 500
 
 pub fn add_routes(edit router: http.Router<Text>) {
   router.write("POST /projects/:id/reached", reach)
   router.write("POST /projects/:id/unraveled", unravel)
+  router.write("POST /projects/:id/balls", add_ball)
+  router.write("DELETE /projects/:id/balls", remove_ball)
+  router.write("POST /projects/:id/weighings", weigh)
+  router.write("DELETE /projects/:id/weighings/latest", undo_weighing)
 }
 
 data Reached is Json { section: Text, row: Size }
@@ -34,6 +42,46 @@ fn unravel(caller: SignedIn<Text>, request: Request, id: Str, report: Unraveled)
   })
 }
 
+data NewBall is Json { color: Text, name: Name, grams: BallGrams }
+
+fn add_ball(caller: SignedIn<Text>, request: Request, id: Str, ball: NewBall) -> Response {
+  change_project(caller, request, id, (project, _) => {
+    change_stash(edit project, ball.color, stash => stash.add_ball(ball.name, ball.grams))
+    if project.stashes.any((_, stash) => stash.balls.size > max_balls_per_color) {
+      fail error.conflict("This color has too many balls.", code: "too_many_balls")
+    }
+  })
+}
+
+data WhichBall is http.Query { color: Text, name: Text }
+
+fn remove_ball(caller: SignedIn<Text>, request: Request, id: Str, ball: WhichBall) -> Response {
+  change_project(caller, request, id, (project, _) => {
+    change_stash(edit project, ball.color, stash => stash.remove_ball(ball.name))
+  })
+}
+
+data NewWeighing is Json { color: Text, balls: Map<Text, BallGrams> }
+
+fn weigh(caller: SignedIn<Text>, request: Request, id: Str, weighing: NewWeighing) -> Response {
+  change_project(caller, request, id, (project, garment) => {
+    if project.count_weighings() >= max_weighings_per_project {
+      fail error.conflict("This project has too many weighings.", code: "too_many_weighings")
+    }
+
+    stitches = project.progress.stitches_by_section(garment, weighing.color)
+    change_stash(edit project, weighing.color, stash => stash.weigh(weighing.balls, stitches))
+  })
+}
+
+data WhichColor is http.Query { color: Text }
+
+fn undo_weighing(caller: SignedIn<Text>, request: Request, id: Str, which: WhichColor) -> Response {
+  change_project(caller, request, id, (project, _) => {
+    change_stash(edit project, which.color, stash => stash.undo_weighing())
+  })
+}
+
 fn change_project(
   caller: SignedIn<Text>,
   request: Request,
@@ -50,6 +98,12 @@ fn change_project(
   })
 }
 
+fn change_stash(edit project: Project, color: Str, change: fn(edit Stash) fails StashError) {
+  edit stash = project.stashes.get(color)
+    else fail error.bad_request("The pattern has no such color.", code: "unknown_color")
+  change(edit stash) catch e { fail stash_refusal(e) }
+}
+
 fn find_section(garment: Garment, name: Str) -> Section {
   garment.sections.first_where(section => section.name == name)
     else fail error.bad_request("This size has no such section.", code: "unknown_section")
@@ -60,6 +114,19 @@ fn progress_refusal(cause: ProgressError) -> error.Error {
     :past_last_row => "The section doesn't have that many rows."
     :behind_progress => "You're already past that row. To go back, post the rows as unraveled."
     :too_few_rows => "There aren't that many rows to unravel."
+  }
+
+  error.conflict(reason, code: "{cause}")
+}
+
+fn stash_refusal(cause: StashError) -> error.Error {
+  reason: error.Sentence = match cause {
+    :ball_exists => "This color already has a ball of that name."
+    :unknown_ball => "This color has no such ball. Add a new ball at its full weight first."
+    :ball_in_use => "Yarn has been used from that ball."
+    :missing_ball => "List every ball of this color that had yarn left, with 0 for an empty one."
+    :heavier_than_before => "That's more yarn than you had. Add a new ball at its full weight first, or undo a mistyped weighing."
+    :no_weighing => "This color hasn't been weighed."
   }
 
   error.conflict(reason, code: "{cause}")

@@ -46,3 +46,51 @@ test "whatever fails, an acknowledged report is kept and a retry doesn't count t
     expect aino.project().int_at("sections.0.rows") == 7
   })
 }
+
+test "starting a new ball never looks like negative use" with scenarios {
+  with_server(() => {
+    aino = new_knitter("aino")
+    _ = aino.add_ball("grey", "first", 50)
+    _ = aino.reach("hem", 20)
+    expect aino.weigh("grey", [("first", 9.5)]).json_at("yarn.0.used_grams") == "40.50"
+
+    _ = aino.reach("body", 10)
+    expect refusal(aino.weigh("grey", [("first", 38)])) == "409 heavier_than_before"
+    expect aino.add_ball("grey", "second", 50).json_at("yarn.0.used_grams") == "40.50"
+    expect refusal(aino.weigh("grey", [("second", 38)])) == "409 missing_ball"
+    expect aino.weigh("grey", [("first", 0), ("second", 38)]).json_at("yarn.0")
+      == `{"color":"grey","used_grams":62.00,"left_grams":38.00,"balls":{"first":0.00,"second":38.00}}`
+
+    _ = aino.unravel("body", 5)
+    expect aino.weigh("grey", [("second", 49)]).json_at("yarn.0.used_grams") == "51.00"
+  })
+}
+
+test "mistakes about yarn are refused, or can be undone" with scenarios {
+  with_server(() => {
+    aino = new_knitter("aino")
+    expect refusal(aino.add_ball("red", "first", 50)) == "400 unknown_color"
+    expect aino.add_ball("grey", "first", -1).status() == 400
+
+    _ = aino.add_ball("grey", "kerä", 500)
+    _ = aino.weigh("grey", [("kerä", 40)])
+    ball_path = "{aino.path}/balls?color=grey&name=ker%C3%A4"
+    expect refusal(aino.client.delete(ball_path)) == "409 ball_in_use"
+    expect aino.client.delete("{aino.path}/weighings/latest?color=grey").status() == 200
+    expect aino.client.delete(ball_path).json_at("yarn.0.left_grams") == "0.00"
+  })
+}
+
+test "a color has at most 100 balls, and a project 500 weighings" with scenarios {
+  with_server(() => {
+    aino = new_knitter("aino")
+    for i in 0..500 {
+      expect aino.weigh(["grey", "white"][i % 2], []).status() == 200
+    }
+
+    expect refusal(aino.weigh("white", [])) == "409 too_many_weighings"
+    for i in 0..100 { expect aino.add_ball("grey", "{i}", 50).status() == 200 }
+
+    expect refusal(aino.add_ball("grey", "last", 50)) == "409 too_many_balls"
+  })
+}

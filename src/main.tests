@@ -9,6 +9,13 @@ fn set_up_customer(name: Str) -> Customer {
   knitter = start_project(owner, publish_sweater(owner))
   _ = knitter.reach("hem", 20)
   _ = knitter.unravel("hem", 1)
+  _ = knitter.add_ball("grey", name, 100)
+  _ = knitter.weigh("grey", [(name, 60)])
+  _ = knitter.add_ball("grey", "spare", 50)
+  _ = knitter.weigh("grey", [(name, 6), ("spare", 50)])
+  _ = owner.delete("{knitter.path}/weighings/latest?color=grey")
+  _ = knitter.add_ball("white", name, 50)
+  _ = owner.delete("{knitter.path}/balls?color=white&name={name}")
   Customer { people: [owner], leavers: [(spare, spare.new_request("POST", "/logout", ""))] }
 }
 

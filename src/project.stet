@@ -19,3 +19,7 @@ pub fn Project.garment_in(self, pattern: Pattern) -> Garment {
   pattern.sizes.first_where(garment => garment.name == @size)
     else panic("a pattern keeps its sizes")
 }
+
+pub fn Project.count_weighings(self) -> Int {
+  @stashes.map((_, stash) => stash.weighings.size).sum()
+}

@@ -2,6 +2,7 @@
 import json { Json }
 import ./pattern { Garment, Section }
 import ./project { Project }
+import ./stash { Grams, Stash }
 
 pub data ProjectView is Json {
   id: Text,
@@ -10,9 +11,11 @@ pub data ProjectView is Json {
   stitches: Int,
   total_stitches: Int,
   sections: List<SectionView>,
+  yarn: List<StashView>,
 }
 
 pub data SectionView { name: Text, rows: Int, total_rows: Int, stitches: Int, total_stitches: Int }
+pub data StashView { color: Text, used_grams: Grams, left_grams: Grams, balls: Map<Text, Grams> }
 
 pub fn ProjectView.new(id: Str, project: Project, garment: Garment) -> ProjectView {
   sections = garment.sections.map(section => view_section(project, section))
@@ -23,6 +26,7 @@ pub fn ProjectView.new(id: Str, project: Project, garment: Garment) -> ProjectVi
     stitches: sections.sum(section => section.stitches),
     total_stitches: sections.sum(section => section.total_stitches),
     sections,
+    yarn: project.stashes.map((color, stash) => view_stash(color, stash)),
   }
 }
 
@@ -35,4 +39,10 @@ fn view_section(project: Project, section: Section) -> SectionView {
     stitches: colors.sum(color => project.progress.stitches_in(section, color)),
     total_stitches: colors.sum(color => section.stitches_of(color)),
   }
+}
+
+// `balls` has the form that a weighing takes, so a client can edit it and send it back.
+fn view_stash(color: Str, stash: Stash) -> StashView {
+  balls = Map.of(stash.balls.entry_list(), entry => (entry.key, Grams(entry.value.grams())))
+  StashView { color, used_grams: stash.used(), left_grams: stash.left(), balls }
 }

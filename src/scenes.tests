@@ -3,6 +3,7 @@ import json
 import server/scenarios { Reply, TestClient, anonymous, as_user }
 import ./main
 import ./samples { sweater_json }
+import ./stash { Grams }
 
 pub fn with_server(scenario: fn()) { scenarios.run(main.main, scenario) }
 
@@ -47,4 +48,16 @@ pub fn Knitter.reach(self, section: Str, row: Int) -> Reply {
 pub fn Knitter.unravel(self, section: Str, rows: Int) -> Reply {
   body = json.object().put("section", section).put("rows", rows)
   @client.post("{@path}/unraveled", body.finish())
+}
+
+data NewBall is json.Json { color: Text, name: Text, grams: Grams }
+
+pub fn Knitter.add_ball(self, color: Str, name: Str, grams: Grams) -> Reply {
+  @client.post("{@path}/balls", json.encode(NewBall { color, name, grams }))
+}
+
+data NewWeighing is json.Json { color: Text, balls: Map<Text, Grams> }
+
+pub fn Knitter.weigh(self, color: Str, balls: [(Text, Grams)]) -> Reply {
+  @client.post("{@path}/weighings", json.encode(NewWeighing { color, balls: Map.of_pairs(balls) }))
 }
