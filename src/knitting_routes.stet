@@ -45,8 +45,12 @@ fn unravel(caller: SignedIn<Text>, request: Request, id: Str, report: Unraveled)
 data NewBall is Json { color: Text, name: Name, grams: BallGrams }
 
 fn add_ball(caller: SignedIn<Text>, request: Request, id: Str, ball: NewBall) -> Response {
-  change_project(caller, request, id, (project, _) => {
-    change_stash(edit project, ball.color, stash => stash.add_ball(ball.name, ball.grams))
+  change_project(caller, request, id, (project, garment) => {
+    has_begun = project.progress.stitches_by_section(garment, ball.color).sum() > 0
+    change_stash(edit project, ball.color, stash => {
+      stash.add_ball(ball.name, ball.grams, has_begun)
+    })
+
     if project.stashes.any((_, stash) => stash.balls.size > max_balls_per_color) {
       fail error.conflict("This color has too many balls.", code: "too_many_balls")
     }

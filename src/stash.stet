@@ -28,8 +28,14 @@ pub fn Weighing.is_unraveled_in(self, stitches_now: [Int]) -> Bool {
   false
 }
 
-// Balls are kept by the names that the knitter gives them.
-pub type Stash { pub readonly balls: Map<Text, Ball>, pub readonly weighings: List<Weighing> }
+pub type Stash {
+  // By the names that the knitter gives them.
+  pub readonly balls: Map<Text, Ball>,
+  pub readonly weighings: List<Weighing>,
+  // The first ball was added with stitches already standing, whose yarn may not be in `used`.
+  pub readonly began_late: Bool,
+}
+
 pub Stash is store.Row
 
 pub type StashError =
@@ -40,7 +46,7 @@ pub type StashError =
   | heavier_than_before
   | no_weighing
 
-pub fn Stash.new() -> Stash { Stash { balls: Map(), weighings: [] } }
+pub fn Stash.new() -> Stash { Stash { balls: Map(), weighings: [], began_late: false } }
 
 fn Stash.supplied(self) -> Grams { @balls.values().sum(ball => ball.starting_grams) }
 
@@ -54,13 +60,15 @@ pub fn Stash.used(self) -> Grams {
 // What was left at the latest weighing, with any balls that have been added since.
 pub fn Stash.left(self) -> Grams { @supplied() - @used() }
 
-// `grams` is what the ball weighed before any of it was knitted.
-pub fn Stash.add_ball(edit self, name: Str, grams: BallGrams) {
+// `grams` is what the ball weighed before any of it was knitted. `has_begun` is whether any
+// stitches of this color are standing.
+pub fn Stash.add_ball(edit self, name: Str, grams: BallGrams, has_begun: Bool) {
   claim succeeds == not (old @balls).has(name)
   claim @used() == (old self).used() and @weighings == old @weighings
   claim if succeeds { @left() == (old self).left() + grams }
 
   if @balls.has(name) { fail StashError.ball_exists }
+  if @balls.is_empty() { @began_late = has_begun }
   @balls[name] = Ball { starting_grams: grams, readings: [] }
 }
 

@@ -6,14 +6,14 @@ fn Stash.weigh_at(edit self, stitches: Int, readings: [(Text, BallGrams)]) {
 // Ball "a" is down from 50 g to 5 g.
 fn nearly_empty() -> Stash {
   var stash = Stash()
-  stash.add_ball("a", 50)
+  stash.add_ball("a", 50, has_begun: false)
   stash.weigh_at(4_500, [("a", 5)])
   stash
 }
 
 test "use carries on from one ball to the next" {
   var stash = nearly_empty()
-  stash.add_ball("b", 50.5)
+  stash.add_ball("b", 50.5, has_begun: true)
   expect stash.used() == 45 and stash.left() == 55.5
   stash.weigh_at(6_000, [("a", 0), ("b", 40.5)])
   expect stash.used() == 60 and stash.left() == 40.5
@@ -25,12 +25,12 @@ test "a new ball has to be added before it's weighed" {
   var stash = nearly_empty()
   expect stash.weigh_at(6_000, [("a", 40)]) fails :heavier_than_before
   expect stash.weigh_at(6_000, [("a", 0), ("b", 40)]) fails :unknown_ball
-  expect stash.add_ball("a", 50) fails :ball_exists
+  expect stash.add_ball("a", 50, has_begun: true) fails :ball_exists
 }
 
 test "a ball can't be left out until it has been weighed as empty" {
   var stash = nearly_empty()
-  stash.add_ball("b", 50)
+  stash.add_ball("b", 50, has_begun: true)
   expect stash.weigh_at(6_000, [("b", 40)]) fails :missing_ball
 }
 
@@ -57,7 +57,7 @@ type Step = add(BallName, Few) | remove(BallName) | weigh(BallName, Few, Few) | 
 
 fn Stash.try_step(edit self, step: Step) {
   match step {
-    :add(ball, grams) => @add_ball(ball.name, Grams.units(grams))
+    :add(ball, grams) => @add_ball(ball.name, Grams.units(grams), has_begun: true)
     :remove(ball) => @remove_ball(ball.name)
     :weigh(ball, grams, stitches) => {
       var readings = Map.of(@balls.entry_list(), entry => (entry.key, entry.value.grams()))
