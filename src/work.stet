@@ -1,0 +1,68 @@
+// Puts knitting in terms that are the same for every size of a pattern, so that it can be pooled.
+import ./pattern { Garment, Part, Pattern }
+import ./project { Project }
+import ./stretch { find_stretches }
+
+// Some knitting of one color, as stitches in each part. `part` is a position in `Parts.list`.
+pub data Share { part: Int, stitches: Int }
+pub type Work = List<Share>
+
+// What some work weighed. It doesn't say whose it was.
+pub data Measurement { work: Work, grams: F64 }
+
+// A pattern's parts, numbered.
+pub type Parts {
+  pub readonly list: List<Part>,
+  numbers: Map<Part, Int>,
+  // The parts that share a row with another color.
+  colorwork: Set<Part>,
+}
+
+pub fn Parts.new(pattern: Pattern) -> Parts {
+  list = pattern.parts()
+  var numbers = Map<Part, Int>()
+  for number, part in list { numbers[part] = number }
+
+  Parts { list, numbers, colorwork: find_colorwork(pattern) }
+}
+
+fn find_colorwork(pattern: Pattern) -> Set<Part> {
+  var found = Set<Part>()
+  for section in pattern.sizes.flat_map(garment => garment.sections) {
+    for run in section.rows {
+      colors = run.stitches.keys().filter(color => run.stitches_of(color) > 0)
+      if colors.size > 1 {
+        found.extend(colors.map(color => Part { section: section.name, color }))
+      }
+    }
+  }
+
+  found
+}
+
+pub fn Parts.is_colorwork(self, part: Part) -> Bool { @colorwork.has(part) }
+
+// `stitches` is for each of the garment's sections.
+pub fn Parts.work(self, garment: Garment, color: Str, stitches: [Int]) -> Work {
+  var work = List<Share>()
+  for i, section in garment.sections {
+    if stitches[i] == 0 { continue }
+    part = @numbers.get(Part { section: section.name, color })
+      else panic("every stitch is in one of the pattern's parts")
+    work.push(Share { part, stitches: stitches[i] })
+  }
+
+  work
+}
+
+pub fn Parts.measure(self, project: Project, garment: Garment) -> List<Measurement> {
+  var measurements = List<Measurement>()
+  for color, stash in project.stashes {
+    for stretch in find_stretches(stash) {
+      work = @work(garment, color, stretch.stitches)
+      measurements.push(Measurement { work, grams: F64(stretch.grams.units) / 100.0 })
+    }
+  }
+
+  measurements
+}
