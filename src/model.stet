@@ -1,0 +1,93 @@
+// Learns each part's grams per stitch from all projects together, and one knitter's tightness.
+// prior.stet describes the unknowns.
+import ./belief { Belief, Term }
+import ./prior { FirstGuess, Unknowns }
+import ./work { Measurement, Parts, Share }
+
+// How far a weighing is off, as a standard deviation: from the scale, and from uneven knitting.
+const scale_error_grams = 0.6
+const stretch_spread = 0.05
+
+// Gauge drifts and ends are woven in, so no number of weighings makes an estimate surer than this.
+const least_spread = 0.025
+
+// The low and high estimates are the 1st and 99th percentiles.
+const deviations_to_high = 2.33
+
+pub data Range { low: F64, expected: F64, high: F64 }
+
+// What's known about a pattern, and about the one knitter who measured `own`.
+pub type Model { guess: FirstGuess, unknowns: Unknowns, belief: Belief, own: List<Measurement> }
+
+// Each item of `others` is one project's measurements. If `own` is empty, the model is for a
+// knitter of unknown tightness. Returns none if nothing has been measured at all.
+pub fn learn(parts: Parts, take others: List<List<Measurement>>, own: [Measurement]) -> Model? {
+  others.retain(project => not project.is_empty())
+  if others.is_empty() and own.is_empty() { return none }
+  guess = FirstGuess(parts, if own.is_empty() { others } else { others + [copy own] })
+  prior = guess.belief(parts)
+  unknowns = Unknowns { part_count: parts.list.size }
+  var model = Model { guess, unknowns, belief: prior, own }
+
+  // The most ordinary evidence goes first, so that a mistake meets a belief that can discount it.
+  oddness = others.map(project => guess.median_error(project).abs())
+  for at in List.filled_by(others.size, i => i).sorted_by(i => oddness[i]) {
+    model.study(others[at])
+    model.belief.renew_from(unknowns.quirk(0), prior)
+  }
+
+  model.study(own)
+  model
+}
+
+fn Model.study(edit self, project: [Measurement]) {
+  for measurement in project.sorted_by(it => @guess.error(it).abs()) {
+    surprise = (measurement.grams / @expected_grams(measurement.work)).ln()
+    noise_variance = (scale_error_grams / measurement.grams).powi(2) + stretch_spread.powi(2)
+    @belief.observe(@sensitivity(measurement.work), surprise, noise_variance)
+  }
+}
+
+fn Model.grams_of(self, share: Share) -> F64 {
+  learned = @belief.means[@unknowns.rate(share.part)]
+    + @belief.means[@unknowns.quirk(share.part)]
+    + @belief.means[@unknowns.tightness()]
+  F64(share.stitches) * (@guess.log_rates[share.part] + learned).exp()
+}
+
+fn Model.expected_grams(self, work: [Share]) -> F64 { work.sum(share => @grams_of(share)) }
+
+// How the logarithm of the work's weight moves with each unknown.
+fn Model.sensitivity(self, work: [Share]) -> List<Term> {
+  total = @expected_grams(work)
+  var terms: List<Term> = [Term { index: @unknowns.tightness(), weight: 1.0 }]
+  for share in work {
+    weight = @grams_of(share) / total
+    terms.push(Term { index: @unknowns.rate(share.part), weight })
+    terms.push(Term { index: @unknowns.quirk(share.part), weight })
+  }
+
+  terms
+}
+
+// How much yarn this knitter uses beside a typical one. A tight knitter's is below 1.
+pub fn Model.yarn_factor(self) -> F64 { @belief.means[@unknowns.tightness()].exp() }
+
+// The grams that this knitter needs for some work.
+pub fn Model.estimate(self, work: [Share]) -> Range {
+  expected = @expected_grams(work)
+  spread = (@belief.variance_of(@sensitivity(work)) + least_spread.powi(2)).sqrt()
+  margin = (deviations_to_high * spread).exp()
+
+  // A heavy weighing of the knitter's own may have been discounted, and yet be true.
+  in_same_parts = @own.filter(it => it.work.any(a => work.any(b => a.part == b.part)))
+  overrun = max(@overrun(@own), @overrun(in_same_parts))
+  Range { low: expected / margin, expected, high: expected * margin * overrun }
+}
+
+// How many times more these weighed than the model has them, or 1 if they weighed no more.
+fn Model.overrun(self, measurements: [Measurement]) -> F64 {
+  weighed = measurements.sum(it => it.grams)
+  expected = measurements.sum(it => @expected_grams(it.work))
+  if weighed > expected { weighed / expected } else { 1.0 }
+}

@@ -1,0 +1,89 @@
+import ./samples { sweater }
+
+const hem = 0
+const body = 1
+
+// Weighings of 1,000 stitches each.
+fn weighed(part: Int, weights: [F64]) -> List<Measurement> {
+  weights.map(grams => Measurement { work: [Share { part, stitches: 1_000 }], grams })
+}
+
+// 1,000 stitches typically take 8 g in the hem and 10 g in the body.
+fn group() -> List<List<Measurement>> {
+  [0.9, 0.95, 1.0, 1.0, 1.05, 1.11].map(factor => {
+    weighed(hem, List.filled(4, 8.0 * factor)) + weighed(body, List.filled(4, 10.0 * factor))
+  })
+}
+
+fn learned(others: List<List<Measurement>>, own: [Measurement]) -> Model {
+  learn(Parts(sweater()), others, own) else panic("there are measurements")
+}
+
+fn Model.for_10_000(self, part: Int) -> Range { @estimate([Share { part, stitches: 10_000 }]) }
+
+test "nothing is learned from no measurements" {
+  expect learn(Parts(sweater()), [[], []], []) is none
+}
+
+test "each section gets its own rate" {
+  model = learned(group(), [])
+  expect 79.0 < model.for_10_000(hem).expected < 81.0
+  expect 99.0 < model.for_10_000(body).expected < 101.0
+}
+
+test "a stretch that spans two sections is split by what's known of each" {
+  work: List<Share> = [Share { part: hem, stitches: 2_000 }, Share { part: body, stitches: 2_000 }]
+  project = weighed(hem, [8.0, 8.0]) + [Measurement { work, grams: 40.0 }]
+  expect 115.0 < learned(List.filled(10, project), []).for_10_000(body).expected < 125.0
+}
+
+test "a loose or tight hem carries over to the body" {
+  loose = learned(group(), weighed(hem, List.filled(4, 9.6)))
+  expect loose.yarn_factor() > 1.1 and 110.0 < loose.for_10_000(body).expected < 120.0
+  tight = learned(group(), weighed(hem, List.filled(4, 6.8)))
+  expect tight.yarn_factor() < 0.92 and 85.0 < tight.for_10_000(body).expected < 92.0
+}
+
+test "a section isn't taken for light because only a tight knitter has reached it" {
+  var others = List.filled(8, weighed(hem, List.filled(4, 8.0)))
+  others.push(weighed(hem, List.filled(4, 6.8)) + weighed(body, List.filled(4, 8.5)))
+  estimate = learned(others, []).for_10_000(body)
+  expect estimate.expected > 90.0 and estimate.high > 100.0
+}
+
+test "a knitter's own weighings narrow the estimate" {
+  expect learned(group(), []).for_10_000(body).high > 125.0
+  expect learned(group(), weighed(body, List.filled(6, 10.0))).for_10_000(body).high < 112.0
+}
+
+test "someone else's mistyped weighing barely matters" {
+  mistaken: List<List<Measurement>> = [weighed(body, [each(3.0, 100.0)])]
+  expect 97.0 < learned(mistaken + group(), []).for_10_000(body).expected < 103.0
+}
+
+test "one light weighing doesn't bring the high estimate below the typical need" {
+  expect learned(group(), weighed(body, [each(3.0, 5.0)])).for_10_000(body).high > 100.0
+}
+
+test "the high estimate keeps up with a knitter's own pace, however unlikely that is" {
+  grams = each(15.0, 30.0, 100.0)
+  model = learned(group(), weighed(body, List.filled(each(1, 5), grams)))
+  expect model.for_10_000(body).high > grams * 10.0 and model.for_10_000(hem).high > grams * 8.0
+}
+
+type SamplePart = Int where 0 <= it <= 3
+type Stitches = Int where 1 <= it <= 1_000_000_000_000
+type WholeGrams = Int where 3 <= it <= 1_000_000
+
+test "estimates are in order, whatever was weighed" (
+  weighings: List<(SamplePart, Stitches, WholeGrams)>,
+) {
+  measurements = weighings.map(((part, stitches, grams)) => {
+    Measurement { work: [Share { part, stitches }], grams: F64(grams) }
+  })
+
+  half = measurements.size / 2
+  model = learned([copy measurements[..half], weighed(hem, [8.0])], measurements[half..])
+  estimate = model.for_10_000(body)
+  expect 0.0 < estimate.low < estimate.expected < estimate.high < F64.infinity()
+}
