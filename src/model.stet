@@ -70,8 +70,11 @@ fn Model.sensitivity(self, work: [Share]) -> List<Term> {
   terms
 }
 
-// How much yarn this knitter uses beside a typical one. A tight knitter's is below 1.
-pub fn Model.yarn_factor(self) -> F64 { @belief.means[@unknowns.tightness()].exp() }
+// How much yarn this knitter uses beside a typical one, once they've measured something. A tight
+// knitter's is below 1.
+pub fn Model.yarn_factor(self) -> F64? {
+  if @own.is_empty() { none } else { @belief.means[@unknowns.tightness()].exp() }
+}
 
 // The grams that this knitter needs for some work.
 pub fn Model.estimate(self, work: [Share]) -> Range {

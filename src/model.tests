@@ -39,9 +39,13 @@ test "a stretch that spans two sections is split by what's known of each" {
 
 test "a loose or tight hem carries over to the body" {
   loose = learned(group(), weighed(hem, List.filled(4, 9.6)))
-  expect loose.yarn_factor() > 1.1 and 110.0 < loose.for_10_000(body).expected < 120.0
+  expect loose.yarn_factor() is some(more)
+    and more > 1.1
+    and 110.0 < loose.for_10_000(body).expected < 120.0
   tight = learned(group(), weighed(hem, List.filled(4, 6.8)))
-  expect tight.yarn_factor() < 0.92 and 85.0 < tight.for_10_000(body).expected < 92.0
+  expect tight.yarn_factor() is some(less)
+    and less < 0.92
+    and 85.0 < tight.for_10_000(body).expected < 92.0
 }
 
 test "a section isn't taken for light because only a tight knitter has reached it" {

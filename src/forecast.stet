@@ -1,0 +1,132 @@
+// Whether a project's yarn will last. The model only proposes estimates. They're rounded to exact
+// grams here, and the verdict is decided on the same numbers that the knitter is shown.
+import json { Json }
+import ./model { Model, Range }
+import ./pattern { Garment }
+import ./progress { Progress }
+import ./project { Project }
+import ./stash { Grams, Stash }
+import ./work { Parts }
+
+pub data Amounts { low: Grams, expected: Grams, high: Grams }
+
+// Returns none for a range that's too large to state, which takes absurd weighings.
+pub fn round_outward(range: Range) -> Amounts? {
+  Amounts {
+    low: try Grams.from_float(range.low, :floor),
+    expected: try Grams.from_float(range.expected, :half_even),
+    high: try Grams.from_float(range.high, :ceiling),
+  }
+}
+
+// In order of how worrying they are.
+pub type Verdict = finished | enough | uncertain | unknown | short
+
+// `left_grams` and `needed_grams` both count from the latest weighing. A shortage is a negative
+// surplus.
+pub type ColorForecast {
+  pub readonly color: Text,
+  pub readonly verdict: Verdict,
+  pub readonly stitches_left: Int,
+  pub readonly left_grams: Grams,
+  pub readonly needed_grams: Amounts?,
+  pub readonly surplus_grams: Amounts?,
+}
+  claim (@verdict is :enough)
+    == (@stitches_left != 0 and @needed_grams is some(needed) and needed.high <= @left_grams)
+  claim (@verdict is :finished) == (@stitches_left == 0)
+  // Nobody is reassured while the worst case shows a shortage.
+  claim if @verdict is :enough { @surplus_grams is some(surplus) and surplus.low >= 0 }
+
+pub ColorForecast is Json { writes_null = true }
+
+pub type Factor = Decimal(2)
+
+// `verdict` is that of the most worrying color.
+pub data Forecast { verdict: Verdict, yarn_factor: Factor?, colors: List<ColorForecast> }
+pub Forecast is Json { writes_null = true }
+
+// `model` is for this project's knitter, and is none if nobody has measured anything yet.
+pub fn Forecast.new(project: Project, garment: Garment, parts: Parts, model: Model?) -> Forecast {
+  claim if result.verdict is :finished | :enough {
+    every color in result.colors { color.verdict is :finished | :enough }
+  }
+
+  colors = project.stashes.map((color, stash) => {
+    remaining = find_remaining(garment, project.progress, color, stash)
+    needed = if model is some(learned) {
+      estimate_need(remaining, stitches => learned.estimate(parts.work(garment, color, stitches)))
+    } else {
+      none
+    }
+
+    ColorForecast(color, remaining.sum(section => section.now), stash.left(), needed)
+  })
+
+  Forecast {
+    verdict: colors.max_by(color => Int(color.verdict))?.verdict
+      else panic("a pattern has a color"),
+    yarn_factor: if model?.yarn_factor() is some(factor) {
+      Factor.from_float(factor, :half_even)
+    } else {
+      none
+    },
+    colors,
+  }
+}
+
+fn ColorForecast.new(
+  color: Str,
+  stitches_left: Int,
+  left: Grams,
+  needed: Amounts?,
+) -> ColorForecast {
+  claim result.left_grams == left and result.needed_grams == needed
+
+  verdict: Verdict = match needed {
+    _ if stitches_left == 0 => :finished
+    none => :unknown
+    some(need) if need.high <= left => :enough
+    some(need) if need.expected <= left => :uncertain
+    some(_) => :short
+  }
+
+  surplus_grams = needed.map(need => {
+    Amounts { low: left - need.high, expected: left - need.expected, high: left - need.low }
+  })
+
+  ColorForecast {
+    color,
+    verdict,
+    stitches_left,
+    left_grams: left,
+    needed_grams: needed,
+    surplus_grams,
+  }
+}
+
+// A section's stitches of one color that are still to knit, and that were at its latest weighing.
+data Remaining { now: Int, when_weighed: Int }
+
+fn find_remaining(
+  garment: Garment,
+  progress: Progress,
+  color: Str,
+  stash: Stash,
+) -> List<Remaining> {
+  List.filled_by(garment.sections.size, i => {
+    section = garment.sections[i]
+    total = section.stitches_of(color)
+    weighed = if stash.weighings.last() is some(latest) { latest.stitches[i] } else { 0 }
+    Remaining { now: total - progress.stitches_in(section, color), when_weighed: total - weighed }
+  })
+}
+
+// What was weighed has to cover all that was then left to knit, including what has been knitted
+// since. Rows unraveled since should give their yarn back, but the high estimate doesn't rely on
+// it.
+fn estimate_need(remaining: [Remaining], estimate: fn([Int]) -> Range) -> Amounts? {
+  if_reused = estimate(remaining.map(section => section.when_weighed))
+  if_lost = estimate(remaining.map(section => max(section.when_weighed, section.now)))
+  round_outward(Range { ..if_reused, high: max(if_reused.high, if_lost.high) })
+}
