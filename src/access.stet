@@ -3,8 +3,10 @@ import error
 import server/http
 import server/private_rows { Private, Reader }
 import server/saved_state { Tx }
+import ./pattern { Pattern }
 import ./project { Project }
 import ./state { State }
+import ./work { Measurement, Parts }
 
 // Who is asking. The field is private, so that handlers can't read a row themselves.
 pub check Viewer { reader: Reader }
@@ -36,4 +38,26 @@ pub fn read_project(viewer: Viewer, stored: Private<Project>) -> Project? {
 pub fn find_project(state: State, viewer: Viewer, id: Str) -> Project {
   stored = error.found(state.projects.get(viewer.key(id)))
   error.found(read_project(viewer, stored))
+}
+
+// The measurements of each of a pattern's projects, apart from the one whose id is `except`. This
+// is all that's ever read from other members' projects.
+pub fn measure_pool(
+  state: State,
+  pattern_id: Str,
+  pattern: Pattern,
+  parts: Parts,
+  except: Str? = none,
+) -> List<List<Measurement>> {
+  var pool = List<List<Measurement>>()
+  for row in state.projects.all_with_key(it => it.pattern, pattern_id) {
+    (knitter, id) = row.key()
+    if except == id { continue }
+    stored = row.value()
+    project =
+      stored.read(private_rows.read_as(knitter)) else panic("a project is under its knitter")
+    pool.push(parts.measure(project, project.garment_in(pattern)))
+  }
+
+  pool
 }

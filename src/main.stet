@@ -12,19 +12,25 @@ import server/private_rows
 import server/saved_state
 import ./access
 import ./accounts
+import ./estimate_routes
 import ./knitting_routes
 import ./pattern_routes
 import ./project_routes
 import ./state { database }
 
-// A saved project can only be read for its knitter.
-claim never uses private_rows.read_as except [access.viewer_for, access.writer_for]
+// A saved project can only be read for its knitter, or to pool its measurements.
+claim never uses private_rows.read_as except [
+  access.viewer_for,
+  access.writer_for,
+  access.measure_pool,
+]
 
 fn add_routes(edit router: http.Router<Text>) {
   accounts.add_routes(edit router)
   pattern_routes.add_routes(edit router)
   project_routes.add_routes(edit router)
   knitting_routes.add_routes(edit router)
+  estimate_routes.add_routes(edit router)
   router.health("/healthz", () => true)
 }
 

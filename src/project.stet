@@ -15,7 +15,9 @@ pub fn cast_on(pattern_id: Str, pattern: Pattern, size: Str) -> Project? {
   Project { pattern_id, size, progress: Progress(), stashes }
 }
 
-pub fn Project.garment_in(self, pattern: Pattern) -> Garment {
+pub fn Project.garment_in(self, pattern: Pattern) -> read Garment {
+  from pattern
+
   pattern.sizes.first_where(garment => garment.name == @size)
     else panic("a pattern keeps its sizes")
 }

@@ -9,6 +9,9 @@ import ./project { cast_on }
 import ./project_view { ProjectView }
 import ./state { database }
 
+// Each forecast studies all of a pattern's projects.
+const max_projects_per_pattern = 500
+
 pub fn add_routes(edit router: http.Router<Text>) {
   router.write("POST /projects", start)
   router.read("GET /projects", list)
@@ -23,6 +26,10 @@ fn start(caller: SignedIn<Text>, request: Request, new: NewProject) -> Response 
     pattern = error.found(state.patterns.get(new.pattern_id)).pattern
     project = cast_on(new.pattern_id, pattern, new.size)
       else fail error.bad_request("The pattern has no such size.", code: "unknown_size")
+
+    if state.count_projects(new.pattern_id) >= max_projects_per_pattern {
+      fail error.conflict("This pattern has too many projects.", code: "too_many_projects")
+    }
 
     id = tx.new_id()
     state.projects.insert(access.writer_for(tx).key(id), Private(tx.user_id, project))

@@ -46,3 +46,13 @@ test "when a pattern is withdrawn as someone casts on, just one of them succeeds
     expect statuses == (204, 404) or statuses == (409, 201)
   })
 }
+
+test "a pattern has at most 500 projects" with scenarios {
+  with_server(() => {
+    members = ["aino", "eero", "liisa"].map(name => sign_up(name))
+    id = publish_sweater(members[0])
+    for i in 0..500 { expect post_project(members[i % 3], id, "M").status() == 201 }
+
+    expect refusal(post_project(members[0], id, "M")) == "409 too_many_projects"
+  })
+}

@@ -40,6 +40,7 @@ pub fn new_knitter(name: Str) -> Knitter {
 }
 
 pub fn Knitter.project(self) -> Reply { @client.get(@path) }
+pub fn Knitter.forecast(self) -> Reply { @client.get("{@path}/forecast") }
 
 pub fn Knitter.reach(self, section: Str, row: Int) -> Reply {
   @client.post("{@path}/reached", json.object().put("section", section).put("row", row).finish())

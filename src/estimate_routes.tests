@@ -1,0 +1,103 @@
+import server/scenarios { power_loss, start }
+import ./scenes { Knitter, new_knitter, publish_sweater, sign_up, start_project, with_server }
+
+fn Knitter.verdicts(self) -> Text {
+  reply = @forecast()
+  "{reply.text_at("colors.0.verdict")} + {reply.text_at("colors.1.verdict")} = {reply.text_at("verdict")}"
+}
+
+// Knits a whole sweater from 310 g of grey and 30 g of white.
+fn Knitter.knit_it_all(self) {
+  _ = @add_ball("grey", "a", 400)
+  _ = @add_ball("white", "a", 50)
+  _ = @reach("hem", 20)
+  _ = @weigh("grey", [("a", 364)])
+  _ = @reach("body", 100)
+  _ = @weigh("grey", [("a", 144)])
+  _ = @reach("yoke", 30)
+  _ = @weigh("grey", [("a", 90)])
+  _ = @weigh("white", [("a", 20)])
+}
+
+// Aino has finished the sweater, and Eero has just cast on.
+fn leader_and_follower() -> (Knitter, Knitter) {
+  designer = sign_up("aino")
+  pattern_id = publish_sweater(designer)
+  aino = start_project(designer, pattern_id)
+  aino.knit_it_all()
+  (aino, start_project(sign_up("eero"), pattern_id))
+}
+
+test "until someone has weighed their knitting, no amount is called enough" with scenarios {
+  with_server(() => {
+    aino = new_knitter("aino")
+    _ = aino.add_ball("grey", "cone", 10_000)
+    expect aino.verdicts() == "unknown + unknown = unknown"
+    expect aino.forecast().json_at("colors.0.needed_grams") == "null"
+  })
+}
+
+test "one knitter's weighings warn another before the first stitch" with scenarios {
+  with_server(() => {
+    (aino, eero) = leader_and_follower()
+    expect aino.verdicts() == "finished + finished = finished"
+
+    _ = eero.add_ball("grey", "a", 500)
+    _ = eero.add_ball("white", "a", 25)
+    expect eero.verdicts() == "enough + short = short"
+    _ = eero.add_ball("white", "b", 10)
+    expect eero.verdicts() == "enough + uncertain = uncertain"
+    _ = eero.add_ball("white", "c", 25)
+    expect eero.verdicts() == "enough + enough = enough"
+
+    _ = aino.client.delete(aino.path)
+    expect eero.verdicts() == "unknown + unknown = unknown"
+  })
+}
+
+test "after the hem, a loose knitter is short of what does for a tight one" with scenarios {
+  with_server(() => {
+    (_, eero) = leader_and_follower()
+    _ = eero.add_ball("grey", "a", 350)
+    _ = eero.reach("hem", 20)
+    _ = eero.weigh("grey", [("a", 304)])
+    expect eero.forecast().text_at("colors.0.verdict") == "short"
+
+    _ = eero.client.delete("{eero.path}/weighings/latest?color=grey")
+    _ = eero.weigh("grey", [("a", 320)])
+    expect eero.forecast().text_at("colors.0.verdict") == "enough"
+  })
+}
+
+test "a forecast is the same after knitting rows again, and after a power loss" with scenarios {
+  with_server(() => {
+    (_, eero) = leader_and_follower()
+    _ = eero.add_ball("grey", "a", 350)
+    _ = eero.reach("body", 50)
+    _ = eero.weigh("grey", [("a", 240)])
+    before = eero.forecast()
+    expect before.int_at("colors.0.stitches_left") == 19_000
+
+    _ = eero.unravel("body", 30)
+    expect eero.forecast().int_at("colors.0.stitches_left") == 25_600
+    _ = eero.reach("body", 50)
+    power_loss()
+    start([])
+    expect eero.forecast().body == before.body
+  })
+}
+
+test "someone who joins halfway isn't thought to have knitted from thin air" with scenarios {
+  with_server(() => {
+    aino = new_knitter("aino")
+    _ = aino.reach("body", 50)
+    _ = aino.add_ball("grey", "a", 100)
+    _ = aino.reach("body", 55)
+    _ = aino.weigh("grey", [("a", 89)])
+    expect aino.forecast().text_at("colors.0.verdict") == "unknown"
+
+    _ = aino.reach("body", 60)
+    _ = aino.weigh("grey", [("a", 78)])
+    expect aino.forecast().text_at("colors.0.verdict") == "short"
+  })
+}
