@@ -1,15 +1,18 @@
 // The routes that show what has been learned. They learn afresh from the saved weighings each time,
 // so one that's undone or deleted leaves no trace.
+import error
 import server/http { Request, SignedIn }
 import server/verbs { Verbs }
 import ./access
 import ./forecast { Forecast }
 import ./model { learn }
+import ./requirements { Requirements }
 import ./state { database }
 import ./work { Parts }
 
 pub fn add_routes(edit router: http.Router<Text>) {
   router.read("GET /projects/:id/forecast", show_forecast)
+  router.read("GET /patterns/:id/amounts", show_amounts)
 }
 
 fn show_forecast(caller: SignedIn<Text>, request: Request, id: Str) -> Forecast {
@@ -19,5 +22,13 @@ fn show_forecast(caller: SignedIn<Text>, request: Request, id: Str) -> Forecast 
     (garment, parts) = (project.garment_in(pattern), Parts(pattern))
     others = access.measure_pool(state, project.pattern_id, pattern, parts, except: id)
     Forecast(project, garment, parts, learn(parts, others, parts.measure(project, garment)))
+  })
+}
+
+fn show_amounts(_: SignedIn<Text>, request: Request, id: Str) -> Requirements {
+  database.read(request, state => {
+    pattern = error.found(state.patterns.get(id)).pattern
+    parts = Parts(pattern)
+    Requirements(pattern, parts, access.measure_pool(state, id, pattern, parts))
   })
 }

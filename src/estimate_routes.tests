@@ -1,5 +1,9 @@
-import server/scenarios { power_loss, start }
+import server/scenarios { Reply, power_loss, start }
 import ./scenes { Knitter, new_knitter, publish_sweater, sign_up, start_project, with_server }
+
+fn number_at(reply: Reply, path: Str) -> F64 {
+  reply.json_at(path).to_float() else panic("it's a number")
+}
 
 fn Knitter.verdicts(self) -> Text {
   reply = @forecast()
@@ -99,5 +103,24 @@ test "someone who joins halfway isn't thought to have knitted from thin air" wit
     _ = aino.reach("body", 60)
     _ = aino.weigh("grey", [("a", 78)])
     expect aino.forecast().text_at("colors.0.verdict") == "short"
+  })
+}
+
+test "a designer gets amounts even for a size that nobody has knitted" with scenarios {
+  with_server(() => {
+    aino = sign_up("aino")
+    pattern_id = publish_sweater(aino)
+    path = "/patterns/{pattern_id}/amounts"
+    expect aino.get(path).json_at("sizes.1") == `{"size":"L","grams":{"grey":null,"white":null}}`
+
+    for name in ["eero", "liisa"] { start_project(sign_up(name), pattern_id).knit_it_all() }
+
+    reply = aino.get(path)
+    expect reply.int_at("projects") == 2 and reply.int_at("rates.1.measurements") == 2
+    expect 0.0098 < number_at(reply, "rates.1.grams_per_stitch") < 0.0102
+    expect 305.0 < number_at(reply, "sizes.0.grams.grey.expected") < 315.0
+    expect 366.0 < number_at(reply, "sizes.1.grams.grey.expected") < 378.0
+    expect 420.0 < number_at(reply, "sizes.1.grams.grey.high") < 550.0
+    expect 35.0 < number_at(reply, "sizes.1.grams.white.expected") < 37.0
   })
 }

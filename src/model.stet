@@ -21,17 +21,19 @@ pub type Model { guess: FirstGuess, unknowns: Unknowns, belief: Belief, own: Lis
 
 // Each item of `others` is one project's measurements. If `own` is empty, the model is for a
 // knitter of unknown tightness. Returns none if nothing has been measured at all.
-pub fn learn(parts: Parts, take others: List<List<Measurement>>, own: [Measurement]) -> Model? {
-  others.retain(project => not project.is_empty())
-  if others.is_empty() and own.is_empty() { return none }
-  guess = FirstGuess(parts, if own.is_empty() { others } else { others + [copy own] })
+pub fn learn(parts: Parts, others: [List<Measurement>], own: [Measurement]) -> Model? {
+  guess = try FirstGuess.of(parts, others, own)
   prior = guess.belief(parts)
   unknowns = Unknowns { part_count: parts.list.size }
   var model = Model { guess, unknowns, belief: prior, own }
 
   // The most ordinary evidence goes first, so that a mistake meets a belief that can discount it.
-  oddness = others.map(project => guess.median_error(project).abs())
-  for at in List.filled_by(others.size, i => i).sorted_by(i => oddness[i]) {
+  var order = List<(F64, Int)>()
+  for at, project in others {
+    if guess.median_error(project) is some(error) { order.push((error.abs(), at)) }
+  }
+
+  for (_, at) in order.sorted_by(it => it.0) {
     model.study(others[at])
     model.belief.renew_from(unknowns.quirk(0), prior)
   }

@@ -40,21 +40,20 @@ const deviations_per_median = 1.4826
 // A rough look at the pool. It goes by medians, so that a few wrong weighings can't move it far.
 pub type FirstGuess { pub readonly log_rates: List<F64>, pub readonly tightness_spread: F64 }
 
-// Each item of `pool` is one project's measurements.
-pub fn FirstGuess.new(parts: Parts, pool: [List<Measurement>]) -> FirstGuess {
-  require not pool.is_empty(), pool.all(project => not project.is_empty())
-
+// Each item of `others` is one project's measurements. Returns none if nothing has been measured.
+pub fn FirstGuess.of(parts: Parts, others: [List<Measurement>], own: [Measurement]) -> FirstGuess? {
   var guess = FirstGuess {
     log_rates: parts.list.map(part => if parts.is_colorwork(part) { colorwork_extra } else { 0.0 }),
     tightness_spread: usual_tightness_spread,
   }
 
-  errors = pool.map(project => guess.median_error(project))
-  middle = median(errors)
+  var errors = others.filter_map(project => guess.median_error(project))
+  if guess.median_error(own) is some(error) { errors.push(error) }
+  middle = try median(errors)
   for edit rate in guess.log_rates { rate += middle }
 
-  seen = deviations_per_median * median(errors.map(error => (error - middle).abs()))
-  weight = F64(pool.size - 1)
+  seen = deviations_per_median * try median(errors.map(error => (error - middle).abs()))
+  weight = F64(errors.size - 1)
   squares = weight * seen.powi(2) + usual_tightness_weight * usual_tightness_spread.powi(2)
   guess.tightness_spread = (squares / (weight + usual_tightness_weight)).sqrt()
   guess
@@ -66,13 +65,11 @@ pub fn FirstGuess.error(self, measurement: Measurement) -> F64 {
   (measurement.grams / guessed).ln()
 }
 
-pub fn FirstGuess.median_error(self, project: [Measurement]) -> F64 {
+pub fn FirstGuess.median_error(self, project: [Measurement]) -> F64? {
   median(project.map(measurement => @error(measurement)))
 }
 
-fn median(values: [F64]) -> F64 {
-  (sorted.quantiles(values, [0.5]) else panic("there are values, and all are numbers"))[0]
-}
+fn median(values: [F64]) -> F64? { (try sorted.quantiles(values, [0.5]))[0] }
 
 // Where each unknown is in a Belief. The pattern's come first, and then one knitter's.
 pub data Unknowns { part_count: Size }

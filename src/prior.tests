@@ -8,7 +8,7 @@ fn guess_from(weights: [F64]) -> FirstGuess {
     pool.push([Measurement { work: [Share { part: 0, stitches: 1_000 }], grams }])
   }
 
-  FirstGuess(Parts(sweater()), pool)
+  FirstGuess.of(Parts(sweater()), pool, own: []) else panic("there are measurements")
 }
 
 test "one wild project doesn't move the first guess" {

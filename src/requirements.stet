@@ -1,0 +1,58 @@
+// What a designer learns: the yarn for every size, and the grams per stitch that it comes from.
+import json { Json }
+import ./forecast { Amounts, round_outward }
+import ./model { Model, learn }
+import ./pattern { Garment, Pattern }
+import ./work { Measurement, Parts, Share }
+
+// `projects` counts those that have measured something.
+pub data Requirements { projects: Int, sizes: List<SizeNeeds>, rates: List<PartRate> }
+pub Requirements is Json { writes_null = true }
+
+// `grams` is by color, for a knitter of unknown tightness.
+pub data SizeNeeds { size: Text, grams: Map<Text, Amounts?> }
+
+pub type Rate = Decimal(6)
+
+// With no measurements, a part's rate is only inferred from the other parts.
+pub data PartRate { section: Text, color: Text, grams_per_stitch: Rate?, measurements: Int }
+
+pub fn Requirements.new(pattern: Pattern, parts: Parts, pool: [List<Measurement>]) -> Requirements {
+  model = learn(parts, pool, own: [])
+  counts = count_by_part(parts, pool)
+  Requirements {
+    projects: pool.count(project => not project.is_empty()),
+    sizes: pattern.sizes.map(garment => estimate_size(pattern, garment, parts, model)),
+    rates: List.filled_by(parts.list.size, part => PartRate {
+      section: parts.list[part].section,
+      color: parts.list[part].color,
+      grams_per_stitch: estimate_rate(part, model),
+      measurements: counts[part],
+    }),
+  }
+}
+
+fn estimate_size(pattern: Pattern, garment: Garment, parts: Parts, model: Model?) -> SizeNeeds {
+  var grams = Map<Text, Amounts?>()
+  for color in pattern.colors {
+    work = parts.work(garment, color, garment.sections.map(section => section.stitches_of(color)))
+    grams[color] = if model is some(learned) { round_outward(learned.estimate(work)) } else { none }
+  }
+
+  SizeNeeds { size: garment.name, grams }
+}
+
+fn estimate_rate(part: Int, model: Model?) -> Rate? {
+  Rate.from_float((try model).estimate([Share { part, stitches: 1 }]).expected, :half_even)
+}
+
+fn count_by_part(parts: Parts, pool: [List<Measurement>]) -> List<Int> {
+  var counts = List.filled(parts.list.size, 0)
+  for project in pool {
+    for measurement in project {
+      for share in measurement.work { counts[share.part] += 1 }
+    }
+  }
+
+  counts
+}
