@@ -11,8 +11,11 @@ import ./state { database }
 import ./work { Parts }
 
 pub fn add_routes(edit router: http.Router<Text>) {
-  router.read("GET /projects/:id/forecast", show_forecast)
-  router.read("GET /patterns/:id/amounts", show_amounts)
+  // The largest pool takes a second or two, which is more than an ordinary request is given.
+  router.with(http.Options { time_limit: 30s }, group => {
+    group.read("GET /projects/:id/forecast", show_forecast)
+    group.read("GET /patterns/:id/amounts", show_amounts)
+  })
 }
 
 fn show_forecast(caller: SignedIn<Text>, request: Request, id: Str) -> Forecast {
