@@ -1,8 +1,9 @@
 // Tests of the whole server. Those that take `set_up_customer` find each route by themselves.
 import server/access_test { Customer }
 import server/request_search
-import server/scenarios { day, wait }
-import ./scenes { log_in, publish_sweater, sign_up, start_project, with_server }
+import server/scenarios { anonymous, day, wait }
+import server/two_worlds
+import ./scenes { log_in, new_knitter, publish_sweater, sign_up, start_project, with_server }
 
 fn set_up_customer(name: Str) -> Customer {
   (owner, spare) = (sign_up(name), log_in(name))
@@ -31,6 +32,22 @@ test "each route keeps members apart" with scenarios {
 // a panic or gets a 500.
 test "no sequence of requests breaks a rule" (seed: request_search.Seed) with scenarios {
   request_search.run(with_server, seed, set_up_customer)
+}
+
+// This runs in two worlds, and Aino unravels in only one. Then Eero and a guest try every route,
+// and the test fails if they're sent anything different.
+test "nobody else can tell that Aino has unraveled" with scenarios {
+  two_worlds.run(with_server, worlds => {
+    (aino, eero) = (new_knitter("aino"), set_up_customer("eero").people[0])
+    _ = aino.reach("hem", 10)
+    _ = worlds.secretly(
+      owner: aino.client,
+      outsiders: [eero, anonymous()],
+      () => aino.unravel("hem", 5),
+    )
+
+    _ = eero.delete("/patterns/{publish_sweater(eero)}")
+  })
 }
 
 test "an old session needs the password to delete the account" with scenarios {

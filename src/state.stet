@@ -56,42 +56,40 @@ pub State is saved_state.Stored {
 
   // This runs after every change, whichever route made it. If a rule is broken, nothing is saved.
   fn rules(before: State, after: State, edit tx: Tx) {
-    State { patterns: _, projects: _ } = after  // A new table won't compile until it's listed here.
-    guard_patterns(before, after, edit tx)
-    guard_projects(before, after, edit tx)
+    State { patterns, projects } = after  // A new table won't compile until it's listed here.
+
+    own_patterns = patterns.all_old_rows(before.patterns, row => row.designer == tx.user_id)
+      and patterns.all_new_values(before.patterns, row => row.designer, id => id == tx.user_id)
+    kept_own_patterns =
+      tx.keeps_rule("a member can publish and withdraw only their own patterns", own_patterns)
+    proved require kept_own_patterns
+
+    unedited = patterns.all_changes(before.patterns, (_, was, now) => was is none or now is none)
+    kept_unedited = tx.keeps_rule("a published pattern never changes", unedited)
+    proved require kept_unedited
+
+    own_projects = projects.all_changes(before.projects, ((owner, _), _, _) => owner == tx.user_id)
+      and projects.all_new_values(before.projects, row => row.owner, id => id == tx.user_id)
+    kept_own_projects = tx.keeps_rule("a member can change only their own projects", own_projects)
+    proved require kept_own_projects
+
+    none_stranded = patterns.all_changes(before.patterns, (id, _, now) => {
+      now is not none or after.count_projects(id) == 0
+    })
+
+    kept_none_stranded = tx.keeps_rule("a pattern stays while it has projects", none_stranded)
+    proved require kept_none_stranded
+
+    tx.guard_rule(
+      "a member has at most 100 patterns",
+      patterns.count_by(it => it.designer, tx.user_id) <= 100,
+      message: "You have too many patterns.",
+    )
+
+    tx.guard_rule(
+      "a member has at most 200 projects",
+      projects.count_under(tx.user_id) <= 200,
+      message: "You have too many projects.",
+    )
   }
-}
-
-fn guard_patterns(before: State, after: State, edit tx: Tx) {
-  only_own = after.patterns.all_old_rows(before.patterns, row => row.designer == tx.user_id)
-    and after.patterns.all_new_values(before.patterns, row => row.designer, id => id == tx.user_id)
-  tx.guard_rule("a member can publish and withdraw only their own patterns", only_own)
-
-  unedited =
-    after.patterns.all_changes(before.patterns, (_, was, now) => was is none or now is none)
-  tx.guard_rule("a published pattern never changes", unedited)
-
-  tx.guard_rule(
-    "a member has at most 100 patterns",
-    after.patterns.count_by(it => it.designer, tx.user_id) <= 100,
-    message: "You have too many patterns.",
-  )
-}
-
-fn guard_projects(before: State, after: State, edit tx: Tx) {
-  only_own = after.projects.all_changes(before.projects, ((owner, _), _, _) => owner == tx.user_id)
-    and after.projects.all_new_values(before.projects, row => row.owner, id => id == tx.user_id)
-  tx.guard_rule("a member can change only their own projects", only_own)
-
-  none_stranded = after.patterns.all_changes(before.patterns, (id, _, now) => {
-    now is not none or after.count_projects(id) == 0
-  })
-
-  tx.guard_rule("a pattern stays while it has projects", none_stranded)
-
-  tx.guard_rule(
-    "a member has at most 200 projects",
-    after.projects.count_under(tx.user_id) <= 200,
-    message: "You have too many projects.",
-  )
 }
