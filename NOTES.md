@@ -1,7 +1,7 @@
 # Notes
 
 ## Open questions
-- **Is unraveled yarn used again?** The spec doesn't say. We expect that it's wound back, but the high estimate covers every stitch that's left to knit without it, until it has been weighed.
+- **Is unraveled yarn used again?** The spec doesn't say. We take it that it is, so rows that are knitted again cost nothing more. Until they are, or the yarn is weighed, the high estimate covers every stitch left to knit without it. Yarn that's thrown away, or wrongly added as a new ball, shows only at the next weighing.
 - **Does tightness belong to a knitter or to one garment?** We learn it for each project, since needles and yarn change between garments.
 - **How high is the high estimate?** We aim for about one shortage in a hundred among those who have just that much.
 - **Who may join?** Anyone who can reach the server, and every member's weighings are pooled. Many false projects could skew a pattern's estimates.
@@ -13,3 +13,13 @@
 4. Nobody else can see or change my project. Others get only pooled estimates.
 5. The pattern that I'm knitting never changes or disappears under me.
 6. What the service has acknowledged isn't lost, and a retry with the same idempotency key isn't counted twice.
+
+## Other rules
+- Names of sizes, sections, colors and balls have to match exactly, including their case.
+- Posting the same row again changes nothing. An earlier row is refused, and has to be posted as unraveling.
+- A weighing that shows more yarn than before is refused, unless some section has fewer stitches of that color than at the previous one. It can never show more than was added. Only the color's total counts, so yarn may move between balls.
+- A weighing that shows under 3 g of use, or no new stitches, is learned from together with the next one.
+- Nothing is learned between two weighings if a section has shrunk in between.
+- A weighing that disagrees with the pool counts for less, but a knitter's high estimate always keeps up with their own weighings.
+- When a member leaves, their projects are deleted and leave the pool. Their patterns go too, except those that others are knitting, which then stay for good.
+- Pooled estimates name nobody, but while a pattern has one measured project they reflect just that one.

@@ -41,6 +41,13 @@ test "unraveled yarn can come back, but no more than there ever was" {
   expect stash.used() == 10
 }
 
+test "unraveled yarn can be wound into a ball that was added empty" {
+  var stash = nearly_empty()
+  stash.add_ball("unraveled", 0, has_begun: true)
+  stash.weigh_at(1_000, [("a", 5), ("unraveled", 35)])
+  expect stash.used() == 10 and stash.left() == 40
+}
+
 test "a mistyped weighing can be undone, and then its ball removed" {
   var stash = nearly_empty()
   expect stash.remove_ball("a") fails :ball_in_use
