@@ -2,6 +2,8 @@
 //
 // Use is what the balls weighed when they were added, less what they weigh now. A new ball adds the
 // same to both, so it can't look like negative use.
+part stash_lemmas
+
 import server/store
 
 pub type Grams = Decimal(2)
@@ -12,6 +14,23 @@ pub type UsedGrams = Grams where it >= 0
 pub data Ball { starting_grams: BallGrams, readings: List<BallGrams> }
 
 pub fn Ball.grams(self) -> BallGrams { @readings.last() else @starting_grams }
+
+// What had gone from the ball before the latest `skipped` weighings.
+spec fn Ball.used_before(self, skipped: Int) -> Grams {
+  if 0 <= skipped < @readings.size {
+    @starting_grams - @readings[@readings.size - 1 - skipped]
+  } else {
+    0
+  }
+}
+
+spec fn used_before(balls: Map<Text, Ball>, skipped: Int) -> Grams {
+  balls.values().sum(ball => ball.used_before(skipped))
+}
+
+spec fn supplied_by(balls: Map<Text, Ball>) -> Grams {
+  balls.values().sum(ball => ball.starting_grams)
+}
 
 // The yarn used since casting on, and the stitches of this color then standing in each section.
 pub data Weighing { used: UsedGrams, stitches: List<Int> }
@@ -35,6 +54,11 @@ pub type Stash {
   // The first ball was added with stitches already standing, whose yarn may not be in `used`.
   pub readonly began_late: Bool,
 }
+  claim every _, ball in @balls { ball.readings.size <= @weighings.size }
+  // Every weighing agrees with the balls, since undoing can make any of them the latest.
+  claim every skipped in 0..@weighings.size {
+    @weighings[@weighings.size - 1 - skipped].used == used_before(@balls, skipped)
+  }
 
 pub Stash is store.Row
 
@@ -53,19 +77,24 @@ fn Stash.supplied(self) -> Grams { @balls.values().sum(ball => ball.starting_gra
 // What had been used at the latest weighing.
 pub fn Stash.used(self) -> Grams {
   claim result >= 0
+  claim result == @balls.values().sum(ball => ball.starting_grams - ball.grams())
 
   @weighings.last()?.used else 0
 }
 
 // What was left at the latest weighing, with any balls that have been added since.
-pub fn Stash.left(self) -> Grams { @supplied() - @used() }
+pub fn Stash.left(self) -> Grams {
+  claim result == @balls.values().sum(ball => ball.grams())
+
+  @supplied() - @used()
+}
 
 // `grams` is what the ball weighed before any of it was knitted. `has_begun` is whether any
 // stitches of this color are standing.
 pub fn Stash.add_ball(edit self, name: Str, grams: BallGrams, has_begun: Bool) {
   claim succeeds == not (old @balls).has(name)
   claim @used() == (old self).used() and @weighings == old @weighings
-  claim if succeeds { @left() == (old self).left() + grams }
+  claim if succeeds { @left() == (old self).left() + grams } else { identical(self, old self) }
 
   if @balls.has(name) { fail StashError.ball_exists }
   if @balls.is_empty() { @began_late = has_begun }
@@ -74,7 +103,18 @@ pub fn Stash.add_ball(edit self, name: Str, grams: BallGrams, has_begun: Bool) {
 
 // Takes away a ball that has always weighed the same, and so has no part in what was used.
 pub fn Stash.remove_ball(edit self, name: Str) {
-  claim @weighings == old @weighings
+  claim succeeds
+    == ((old @balls).get(name) is some(ball) and ball.readings.all(it => it == ball.starting_grams))
+  claim @used() == (old self).used() and @weighings == old @weighings
+  claim every other: Text {
+    other == name or @balls.get(other) == (old @balls).get(other)
+  }
+
+  claim if succeeds {
+    not @balls.has(name) and @left() == (old self).left() - (old @balls)[name].starting_grams
+  } else {
+    identical(self, old self)
+  }
 
   ball = @balls.get(name) else fail StashError.unknown_ball
   if ball.readings.any(grams => grams != ball.starting_grams) { fail StashError.ball_in_use }
@@ -85,6 +125,18 @@ pub fn Stash.remove_ball(edit self, name: Str) {
 // empty may be left out, or one that was finished and forgotten would still count as yarn in hand.
 pub fn Stash.weigh(edit self, readings: Map<Text, BallGrams>, stitches: [Int]) {
   claim if succeeds { @left() == readings.values().sum() } else { identical(self, old self) }
+  claim if succeeds {
+    @weighings == old @weighings + [Weighing { used: @used(), stitches }]
+  }
+
+  claim every name, ball in @balls { fails or ball.grams() == (readings.get(name) else 0) }
+
+  // A weighing is accepted if it lists the right balls and shows no more yarn than before.
+  claim if (every name, _ in readings { (old @balls).has(name) })
+      and (every name, ball in old @balls { ball.grams() == 0 or readings.has(name) })
+      and readings.values().sum() <= (old self).left() {
+    succeeds
+  }
 
   // Use goes down only if rows have been unraveled.
   claim @used() >= (old self).used()
@@ -101,11 +153,50 @@ pub fn Stash.weigh(edit self, readings: Map<Text, BallGrams>, stitches: [Int]) {
   if left > most { fail StashError.heavier_than_before }
 
   @weighings.push(Weighing { used: @supplied() - left, stitches })
-  for name, edit ball in @balls { ball.readings.push(readings.get(name) else 0) }
+  record_readings(edit @balls, readings)
+}
+
+fn record_readings(edit balls: Map<Text, Ball>, readings: Map<Text, BallGrams>) {
+  proved require every name, _ in readings { balls.has(name) }
+  claim balls.size == (old balls).size
+  claim every at, entry in balls.entry_list() {
+    was = (old balls).entry_list()[at]
+    entry.key == was.key
+      and entry.value.starting_grams == was.value.starting_grams
+      and entry.value.readings == was.value.readings + [readings.get(was.key) else 0]
+  }
+
+  claim supplied_by(balls) == supplied_by(old balls)
+  claim used_before(balls, 0) == supplied_by(balls) - readings.values().sum()
+  claim every skipped: Size {
+    used_before(balls, skipped + 1) == used_before(old balls, skipped)
+  }
+
+  proof sum_ball_by_ball(balls, readings)
+  for name, edit ball in balls { ball.readings.push(readings.get(name) else 0) }
 }
 
 // Forgets the latest weighing, so that a mistyped one can be put right.
 pub fn Stash.undo_weighing(edit self) {
+  claim succeeds == not (old @weighings).is_empty()
+  claim if succeeds {
+    @weighings == (old @weighings)[..(old @weighings).size - 1]
+  } else {
+    identical(self, old self)
+  }
+
+  claim @supplied() == (old self).supplied()
+
   _ = @weighings.pop() else fail StashError.no_weighing
   for _, edit ball in @balls { _ = ball.readings.pop() }
+}
+
+// Nothing calls this. It proves that undoing a weighing puts everything back as it was.
+pub fn undo_restores(stash: Stash, readings: Map<Text, BallGrams>, stitches: [Int]) -> Bool {
+  claim succeeds and result
+
+  var changed = copy stash
+  changed.weigh(readings, stitches) catch _ { return true }
+  changed.undo_weighing()
+  changed == stash
 }
