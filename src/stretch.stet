@@ -4,8 +4,59 @@ import ./stash { Grams, Stash, Weighing }
 // Less than this is lost in a kitchen scale's rounding.
 const least_grams: Grams = 3
 
-// The knitting of one color between two weighings. `stitches` is for each section.
-pub data Stretch { grams: Grams, stitches: List<Int> }
+// The knitting of one color between two weighings, which are numbered from 1, with 0 for casting
+// on. `stitches` is for each section.
+pub data Stretch { from: Size, to: Size, grams: Grams, stitches: List<Int> }
+
+spec fn used_at(stash: Stash, number: Int) -> Grams {
+  if stash.weighings.get(number - 1) is some(weighing) { weighing.used } else { 0 }
+}
+
+spec fn stitches_at(stash: Stash, number: Int, section: Int) -> Int {
+  weighing = stash.weighings.get(number - 1) else return 0
+  weighing.stitches.get(section) else 0
+}
+
+spec fn section_count(stash: Stash) -> Int {
+  if stash.weighings.first() is some(first) { first.stitches.size } else { 0 }
+}
+
+// Whether no section had fewer stitches at this weighing than at the one before.
+spec fn is_intact_at(stash: Stash, number: Int) -> Bool {
+  every i in 0..section_count(stash) {
+    stitches_at(stash, number - 1, i) <= stitches_at(stash, number, i)
+  }
+}
+
+spec fn first_number(stash: Stash) -> Int {
+  if stash.began_late { 1 } else { 0 }
+}
+
+spec fn is_true_of(stretch: Stretch, stash: Stash) -> Bool {
+  first_number(stash) <= stretch.from < stretch.to <= stash.weighings.size
+    and stretch.grams == used_at(stash, stretch.to) - used_at(stash, stretch.from)
+    and stretch.stitches.size == section_count(stash)
+    and (every i, count in stretch.stitches {
+      count == stitches_at(stash, stretch.to, i) - stitches_at(stash, stretch.from, i)
+    })
+    and every number in stretch.from + 1..=stretch.to { is_intact_at(stash, number) }
+}
+
+// Where the first `count` stretches end.
+spec fn end_of(stretches: [Stretch], count: Int, stash: Stash) -> Int {
+  if stretches.get(count - 1) is some(last) { last.to } else { first_number(stash) }
+}
+
+spec fn is_too_little(stash: Stash, from: Int, to: Int) -> Bool {
+  used_at(stash, to) - used_at(stash, from) < 3 or every i in 0..section_count(stash) {
+    stitches_at(stash, to, i) <= stitches_at(stash, from, i)
+  }
+}
+
+spec fn leaves_no_gap(stretches: [Stretch], stash: Stash, last_number: Int) -> Bool {
+  (every i, stretch in stretches { stretch.from == end_of(stretches, i, stash) })
+    and is_too_little(stash, end_of(stretches, stretches.size, stash), last_number)
+}
 
 // A weighing that shows too little yarn or no new stitches is passed over, and its grams go into
 // the next stretch. One that follows unraveling starts afresh, since there's no telling how much of
@@ -16,18 +67,51 @@ pub fn find_stretches(stash: Stash) -> List<Stretch> {
     stretch.grams > 0 and stretch.stitches.all(count => count >= 0)
   }
 
+  // A stretch has just the grams and stitches between its weighings, and spans no unraveling.
+  claim every stretch in result { is_true_of(stretch, stash) }
+
+  // Stretches don't overlap, so no gram or stitch goes into two.
+  claim every later in 0..result.size {
+    every earlier in 0..later { result[earlier].to <= result[later].from }
+  }
+
+  // Without unraveling, they leave out only an end that's too little to learn from.
+  claim if every number in 1..=stash.weighings.size { is_intact_at(stash, number) } {
+    leaves_no_gap(result, stash, stash.weighings.size)
+  }
+
   first = stash.weighings.first() else return []
   cast_on = Weighing { used: 0, stitches: List.filled(first.stitches.size, 0) }
-  var start = if stash.began_late { first } else { cast_on }
+  var from: Size = if stash.began_late { 1 } else { 0 }
   var stretches = List<Stretch>()
-  for weighing in stash.weighings {
+  for at in from..stash.weighings.size {
+    invariant first_number(stash) <= from <= at
+    invariant every stretch in stretches { is_true_of(stretch, stash) and stretch.to <= from }
+    invariant every later in 0..stretches.size {
+      every earlier in 0..later { stretches[earlier].to <= stretches[later].from }
+    }
+
+    invariant every number in from + 1..=at { is_intact_at(stash, number) }
+    invariant every i in 0..section_count(stash) {
+      stitches_at(stash, from, i) <= stitches_at(stash, at, i)
+    }
+
+    invariant at == 0 or stash.weighings[at - 1].stitches.size == section_count(stash)
+    invariant from == 0 or stash.weighings[from - 1].stitches.size == section_count(stash)
+    invariant if every number in 1..=at { is_intact_at(stash, number) } {
+      from == end_of(stretches, stretches.size, stash) and leaves_no_gap(stretches, stash, at)
+    }
+
+    (weighing, to) = (stash.weighings[at], at + 1)
+    previous = stash.weighings.get(at - 1) else cast_on
+    start = stash.weighings.get(from - 1) else cast_on
     grams = weighing.used - start.used
     stitches = List.filled_by(start.stitches.size, i => weighing.stitches[i] - start.stitches[i])
-    if stitches.any(count => count < 0) {
-      start = weighing
+    if previous.is_unraveled_in(weighing.stitches) {
+      from = to
     } else if grams >= least_grams and stitches.any(count => count > 0) {
-      stretches.push(Stretch { grams, stitches })
-      start = weighing
+      stretches.push(Stretch { from, to, grams, stitches })
+      from = to
     }
   }
 

@@ -26,6 +26,11 @@ test "nothing is learned across unraveling, whether or not the yarn came back" {
     == "10.00 for [1000, 0]; 6.00 for [600, 0]"
 }
 
+test "nothing is learned across unraveling that stops short of where the stretch began" {
+  expect stretches_of([(90, 1000, 0), (88, 1200, 0), (97, 1100, 0), (80, 2800, 0)])
+    == "10.00 for [1000, 0]; 17.00 for [1700, 0]"
+}
+
 test "stitches from before the first ball was added don't pass for nearly weightless" {
   expect stretches_of([(95, 9000, 0), (85, 10_000, 0)], has_begun: true) == "10.00 for [1000, 0]"
 }
