@@ -12,10 +12,19 @@ pub data Amounts { low: Grams, expected: Grams, high: Grams }
 
 // Returns none for a range that's too large to state, which takes absurd weighings.
 pub fn round_outward(range: Range) -> Amounts? {
+  // Rounding never narrows a range.
+  claim if result is some(amounts) {
+    F64(amounts.low.units) <= range.low * 100.0 and F64(amounts.high.units) >= range.high * 100.0
+  }
+
+  claim if [range.low, range.expected, range.high].all(grams => 0.0 <= grams <= 1e12) {
+    result is not none
+  }
+
   Amounts {
-    low: try Grams.from_float(range.low, :floor),
-    expected: try Grams.from_float(range.expected, :half_even),
-    high: try Grams.from_float(range.high, :ceiling),
+    low: Grams.units(try (range.low * 100.0).floor().to_int()),
+    expected: Grams.units(try (range.expected * 100.0).round().to_int()),
+    high: Grams.units(try (range.high * 100.0).ceil().to_int()),
   }
 }
 
@@ -52,6 +61,27 @@ pub fn Forecast.new(project: Project, garment: Garment, parts: Parts, model: Mod
     every color in result.colors { color.verdict is :finished | :enough }
   }
 
+  claim if result.verdict is :finished {
+    every color in result.colors { color.stitches_left == 0 }
+  }
+
+  // Each of the project's colors is there, with its own yarn and stitches.
+  claim result.colors.size == project.stashes.size
+  claim every i, entry in project.stashes.entry_list() {
+    describes(result.colors[i], garment, project.progress, entry.key, entry.value)
+  }
+
+  // Nobody hears `enough` unless their balls weigh at least the model's high estimate for all that
+  // they may have to knit from them.
+  claim every i, entry in project.stashes.entry_list() {
+    if result.colors[i].verdict is :enough {
+      stitches = at_worst(find_remaining(garment, project.progress, entry.key, entry.value))
+      model is some(learned)
+        and round_outward(learned.estimate(parts.work(garment, entry.key, stitches))) is some(need)
+        and need.high <= result.colors[i].left_grams
+    }
+  }
+
   colors = project.stashes.map((color, stash) => {
     remaining = find_remaining(garment, project.progress, color, stash)
     needed = if model is some(learned) {
@@ -75,12 +105,25 @@ pub fn Forecast.new(project: Project, garment: Garment, parts: Parts, model: Mod
   }
 }
 
+spec fn describes(
+  shown: ColorForecast,
+  garment: Garment,
+  progress: Progress,
+  color: Str,
+  stash: Stash,
+) -> Bool {
+  shown.color == color
+    and shown.left_grams == stash.balls.values().sum(ball => ball.grams())
+    and shown.stitches_left == garment.sections.sum(it => progress.stitches_not_standing(it, color))
+}
+
 fn ColorForecast.new(
   color: Str,
   stitches_left: Int,
   left: Grams,
   needed: Amounts?,
 ) -> ColorForecast {
+  claim result.color == color and result.stitches_left == stitches_left
   claim result.left_grams == left and result.needed_grams == needed
 
   verdict: Verdict = match needed {
@@ -114,19 +157,45 @@ fn find_remaining(
   color: Str,
   stash: Stash,
 ) -> List<Remaining> {
+  claim result.size == garment.sections.size
+  claim every i, section in garment.sections {
+    weighed = stash.weighings.last()?.stitches.get(i) else 0
+    result[i].now == progress.stitches_not_standing(section, color)
+      and result[i].when_weighed + weighed
+        == section.rows.sum(run => run.repeat * run.stitches_of(color))
+  }
+
+  claim result.sum(it => it.now)
+    == garment.sections.sum(it => progress.stitches_not_standing(it, color))
+
   List.filled_by(garment.sections.size, i => {
     section = garment.sections[i]
     total = section.stitches_of(color)
     weighed = if stash.weighings.last() is some(latest) { latest.stitches[i] } else { 0 }
-    Remaining { now: total - progress.stitches_in(section, color), when_weighed: total - weighed }
+    Remaining { now: progress.stitches_left_in(section, color), when_weighed: total - weighed }
   })
+}
+
+// The stitches in each section that the weighed yarn has to do for, if none comes back from rows
+// that have been unraveled since.
+fn at_worst(remaining: [Remaining]) -> List<Int> {
+  claim result.size == remaining.size
+  claim every i, section in remaining {
+    result[i] >= section.now and result[i] >= section.when_weighed
+  }
+
+  remaining.map(section => max(section.when_weighed, section.now))
 }
 
 // What was weighed has to cover all that was then left to knit, including what has been knitted
 // since. Rows unraveled since should give their yarn back, but the high estimate doesn't rely on
 // it.
 fn estimate_need(remaining: [Remaining], estimate: fn([Int]) -> Range) -> Amounts? {
-  if_reused = estimate(remaining.map(section => section.when_weighed))
-  if_lost = estimate(remaining.map(section => max(section.when_weighed, section.now)))
-  round_outward(Range { ..if_reused, high: max(if_reused.high, if_lost.high) })
+  claim if result is some(need) {
+    round_outward(estimate(at_worst(remaining))) is some(worst) and worst.high <= need.high
+  }
+
+  if_reused = try round_outward(estimate(remaining.map(section => section.when_weighed)))
+  if_lost = try round_outward(estimate(at_worst(remaining)))
+  Amounts { ..if_reused, high: max(if_reused.high, if_lost.high) }
 }

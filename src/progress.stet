@@ -54,7 +54,27 @@ pub fn Progress.stitches_in(self, section: Section, color: Str) -> Int {
 
 // The same for each of a garment's sections, in their order.
 pub fn Progress.stitches_by_section(self, garment: Garment, color: Str) -> List<Int> {
+  claim result.size == garment.sections.size
+  claim every i, section in garment.sections {
+    result[i] == row_by_row(section.rows, color, @rows_in(section))
+  }
+
   garment.sections.map(section => @stitches_in(section, color))
+}
+
+// The stitches of one color in the rest of a section's rows.
+pub fn Progress.stitches_left_in(self, section: Section, color: Str) -> Int {
+  claim result == @stitches_not_standing(section, color)
+  claim result >= 0
+
+  proof all_rows(section.rows, color, @rows_in(section))
+  proof all_rows(section.rows, color, section.rows.sum(run => run.repeat))
+  section.stitches_of(color) - @stitches_in(section, color)
+}
+
+pub spec fn Progress.stitches_not_standing(self, section: Section, color: Str) -> Int {
+  row_by_row(section.rows, color, section.rows.sum(run => run.repeat))
+    - row_by_row(section.rows, color, @rows_in(section))
 }
 
 fn stitches_through(runs: [Run], color: Str, last_row: Size) -> Int {
@@ -95,4 +115,20 @@ proof fn split_off_first_run(runs: [Run], color: Str, last_row: Int) {
       + row_by_row(runs[1..], color, max(last_row - runs[0].repeat, 0))
 
   if last_row > 0 { split_off_first_run(runs, color, last_row - 1) }
+}
+
+// Some of the rows have no more stitches than the whole section, and all of them have just those.
+proof fn all_rows(runs: [Run], color: Str, last_row: Int) {
+  require last_row >= 0
+  claim 0
+    <= row_by_row(runs, color, last_row)
+    <= runs.sum(run => run.repeat * run.stitches_of(color))
+  claim if last_row >= runs.sum(run => run.repeat) {
+    row_by_row(runs, color, last_row) == runs.sum(run => run.repeat * run.stitches_of(color))
+  }
+
+  if runs.size > 0 {
+    split_off_first_run(runs, color, last_row)
+    all_rows(runs[1..], color, max(last_row - runs[0].repeat, 0))
+  }
 }

@@ -17,6 +17,7 @@ pub type Parts {
   // The parts that share a row with another color.
   colorwork: Set<Part>,
 }
+  claim every part, number in @numbers { @list.get(number) == part }
 
 pub fn Parts.new(pattern: Pattern) -> Parts {
   list = pattern.parts()
@@ -44,6 +45,18 @@ pub fn Parts.is_colorwork(self, part: Part) -> Bool { @colorwork.has(part) }
 
 // `stitches` is for each of the garment's sections.
 pub fn Parts.work(self, garment: Garment, color: Str, stitches: [Int]) -> Work {
+  // Every stitch is there once, under its own section and color.
+  claim result.sum(share => share.stitches)
+    == range_list(0, garment.sections.size).sum(i => stitches[i])
+  claim every i, section in garment.sections {
+    stitches[i] == 0 or any share in result {
+      share.stitches == stitches[i]
+        and @list.get(share.part) is some(part)
+        and part.section == section.name
+        and part.color == color
+    }
+  }
+
   var work = List<Share>()
   for i, section in garment.sections {
     if stitches[i] == 0 { continue }
