@@ -32,8 +32,11 @@ type Knitter { project: Project, garment: Garment, rates: Rates, used: Map<Text,
 fn Knitter.new(edit rng: Rng, take rates: Rates) -> Knitter {
   garment = sweater().sizes[rng.below(2)]
   var project = cast_on("kuura", sweater(), garment.name) else panic("that's one of its sizes")
-  for _, edit stash in project.stashes {
-    stash.add_ball("cone", Grams.units(cone_grams * 100), has_begun: false)
+  for color in sweater().colors {
+    project.change_stash(
+      color,
+      it => it.add_ball("cone", Grams.units(cone_grams * 100), has_begun: false),
+    )
   }
 
   tightness = vary(edit rng, 0.12)
@@ -57,7 +60,7 @@ fn Knitter.knit_to(edit self, edit rng: Rng, section: Section, row: Int) {
   @project.progress.reach(section, row)
   @project.progress.unravel(section, rng.below(10))
   @project.progress.reach(section, row)
-  for color, edit stash in @project.stashes {
+  for color in @project.stashes.keys() {
     rate = @rates.get((section.name, color)) else continue
     knitted = @project.progress.stitches_in(section, color) - before.stitches_in(section, color)
     edit used = @used.get_or_insert(color, 0.0)
@@ -66,10 +69,12 @@ fn Knitter.knit_to(edit self, edit rng: Rng, section: Section, row: Int) {
     misreading = if rng.chance(0.02) { 10.0 * rng.normal() } else { 0.0 }
     shown = (F64(cone_grams) - used + misreading).round().to_int() else panic("it's small")
     stitches = @project.progress.stitches_by_section(@garment, color)
-    stash.weigh(
-      Map.of_pairs([("cone", Grams.units(shown * 100))]),
-      stitches,
-    ) catch :heavier_than_before {}
+    @project.change_stash(color, stash => {
+      stash.weigh(
+        Map.of_pairs([("cone", Grams.units(shown * 100))]),
+        stitches,
+      ) catch :heavier_than_before {}
+    })
   }
 }
 

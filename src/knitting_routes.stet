@@ -7,7 +7,7 @@ import server/verbs { Verbs }
 import ./access
 import ./pattern { Garment, Name, Section }
 import ./progress { ProgressError }
-import ./project { Project }
+import ./project { Project, UnknownColor }
 import ./project_view { ProjectView }
 import ./stash { BallGrams, Stash, StashError }
 import ./state { database }
@@ -103,9 +103,13 @@ fn change_project(
 }
 
 fn change_stash(edit project: Project, color: Str, change: fn(edit Stash) fails StashError) {
-  edit stash = project.stashes.get(color)
-    else fail error.bad_request("The pattern has no such color.", code: "unknown_color")
-  change(edit stash) catch e { fail stash_refusal(e) }
+  project.change_stash(color, change) catch e {
+    match e {
+      UnknownColor(_) =>
+        fail error.bad_request("The pattern has no such color.", code: "unknown_color")
+      StashError(cause) => fail stash_refusal(cause)
+    }
+  }
 }
 
 fn find_section(garment: Garment, name: Str) -> Section {

@@ -72,6 +72,10 @@ pub fn Progress.stitches_left_in(self, section: Section, color: Str) -> Int {
   section.stitches_of(color) - @stitches_in(section, color)
 }
 
+pub spec fn Progress.stitches_standing(self, section: Section, color: Str) -> Int {
+  row_by_row(section.rows, color, @rows_in(section))
+}
+
 pub spec fn Progress.stitches_not_standing(self, section: Section, color: Str) -> Int {
   row_by_row(section.rows, color, section.rows.sum(run => run.repeat))
     - row_by_row(section.rows, color, @rows_in(section))

@@ -1,13 +1,34 @@
 // One knitter's garment: a size of a pattern, the rows knitted so far, and the yarn for it.
+import server/store
 import ./pattern { Garment, Pattern }
 import ./progress { Progress }
-import ./stash { Stash }
+import ./stash { Stash, StashError }
 
 // There's a stash for each of the pattern's colors.
-pub data Project { pattern_id: Text, size: Text, progress: Progress, stashes: Map<Text, Stash> }
+pub type Project {
+  pub readonly pattern_id: Text,
+  pub readonly size: Text,
+  pub progress: Progress,
+  pub readonly stashes: Map<Text, Stash>,
+}
+  // A project keeps the pattern, size and colors that it was cast on with.
+  claim every method {
+    @pattern_id == old @pattern_id
+      and @size == old @size
+      and every color: Text { @stashes.has(color) == (old @stashes).has(color) }
+  }
+
+pub Project is store.Row
 
 // Returns none if the pattern has no such size.
 pub fn cast_on(pattern_id: Str, pattern: Pattern, size: Str) -> Project? {
+  claim (result is not none) == pattern.sizes.any(garment => garment.name == size)
+  claim if result is some(project) {
+    project.pattern_id == pattern_id and project.size == size and every color: Text {
+      project.stashes.has(color) == pattern.colors.any(it => it == color)
+    }
+  }
+
   if not pattern.sizes.any(garment => garment.name == size) { return none }
   var stashes = Map<Text, Stash>()
   for color in pattern.colors { stashes[color] = Stash() }
@@ -15,8 +36,16 @@ pub fn cast_on(pattern_id: Str, pattern: Pattern, size: Str) -> Project? {
   Project { pattern_id, size, progress: Progress(), stashes }
 }
 
+pub data UnknownColor {}
+
+pub fn Project.change_stash(edit self, color: Str, change: fn(edit Stash) fails StashError) {
+  edit stash = @stashes.get(color) else fail UnknownColor {}
+  change(edit stash)
+}
+
 pub fn Project.garment_in(self, pattern: Pattern) -> read Garment {
   from pattern
+  claim result.name == @size
 
   pattern.sizes.first_where(garment => garment.name == @size)
     else panic("a pattern keeps its sizes")

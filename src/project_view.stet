@@ -18,6 +18,9 @@ pub data SectionView { name: Text, rows: Int, total_rows: Int, stitches: Int, to
 pub data StashView { color: Text, used_grams: Grams, left_grams: Grams, balls: Map<Text, Grams> }
 
 pub fn ProjectView.new(id: Str, project: Project, garment: Garment) -> ProjectView {
+  // The progress that's shown is the stitches of every color in the rows still standing.
+  claim result.stitches == garment.sections.sum(section => stitches_standing(project, section))
+
   sections = garment.sections.map(section => view_section(project, section))
   ProjectView {
     id,
@@ -30,7 +33,14 @@ pub fn ProjectView.new(id: Str, project: Project, garment: Garment) -> ProjectVi
   }
 }
 
+spec fn stitches_standing(project: Project, section: Section) -> Int {
+  project.stashes.keys().sum(color => project.progress.stitches_standing(section, color))
+}
+
 fn view_section(project: Project, section: Section) -> SectionView {
+  claim result.rows == project.progress.rows_in(section)
+  claim result.stitches == stitches_standing(project, section)
+
   colors = project.stashes.keys()
   SectionView {
     name: section.name,

@@ -9,9 +9,11 @@ test "colorwork is where colors share a row" {
 test "a weighing measures the parts of its own color" {
   pattern = sweater()
   var project = cast_on("kuura", pattern, "L") else panic("that's one of its sizes")
-  edit white = project.stashes.get("white") else panic("that's one of its colors")
-  white.add_ball("a", 50, has_begun: false)
-  white.weigh(Map.of_pairs([("a", 37.5)]), [0, 0, 600])
+  project.change_stash("white", white => {
+    white.add_ball("a", 50, has_begun: false)
+    white.weigh(Map.of_pairs([("a", 37.5)]), [0, 0, 600])
+  })
+
   expect Parts(pattern).measure(project, project.garment_in(pattern))
     == [Measurement { work: [Share { part: 3, stitches: 600 }], grams: 12.5 }]
 }
