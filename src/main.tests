@@ -1,9 +1,12 @@
 // Tests of the whole server. Those that take `set_up_customer` find each route by themselves.
 import server/access_test { Customer }
 import server/request_search
-import server/scenarios { anonymous, day, wait }
+import server/scenarios { Reply, anonymous, day, wait }
 import server/two_worlds
-import ./scenes { log_in, new_knitter, publish_sweater, sign_up, start_project, with_server }
+import ./scenes {
+  Knitter, log_in, new_knitter, publish_sweater, sign_up, start_project, with_server,
+}
+import ./stash { Grams }
 
 fn set_up_customer(name: Str) -> Customer {
   (owner, spare) = (sign_up(name), log_in(name))
@@ -47,6 +50,53 @@ test "nobody else can tell that Aino has unraveled" with scenarios {
     )
 
     _ = eero.delete("/patterns/{publish_sweater(eero)}")
+  })
+}
+
+// Aino and Eero are knitting the same pattern, so his forecast does learn from her weighings.
+fn knit_together() -> (Knitter, Knitter) {
+  (aino, eero) = (sign_up("aino"), set_up_customer("eero").people[0])
+  pattern_id = publish_sweater(aino)
+  hers = start_project(aino, pattern_id)
+  _ = hers.add_ball("grey", "first", 30)
+  (hers, start_project(eero, pattern_id))
+}
+
+// Knits the hem from 40 g, which empties the first ball, and then goes on without weighing.
+fn knit_hem(knitter: Knitter, ball: Str, grams: Grams, body_rows: Int) -> Reply {
+  _ = knitter.add_ball("grey", ball, grams)
+  _ = knitter.reach("hem", 20)
+  expect knitter.weigh("grey", [("first", 0), (ball, grams - 10)]).status() == 200
+  knitter.reach("body", body_rows)
+}
+
+// She uses the same yarn in both worlds, and has plenty left in only one.
+test "nobody else can tell what Aino's balls are called, or how much yarn she has left"
+    with scenarios {
+  two_worlds.run(with_server, worlds => {
+    (aino, eero) = knit_together()
+    _ = worlds.secretly_either(
+      owner: aino.client,
+      outsiders: [eero.client, anonymous()],
+      () => {
+        _ = aino.add_ball("white", "handspun", 80)
+        _ = aino.weigh("white", [("handspun", 80)])
+        knit_hem(aino, "silk", 900, body_rows: 60)
+      },
+      () => knit_hem(aino, "leftovers", 10, body_rows: 0),
+    )
+
+    // A refusal could give a name away too. Eero removes each ball again, or both worlds would
+    // have one of that name.
+    for ball in ["silk", "leftovers", "handspun"] {
+      for knitter in [eero, Knitter { ..aino, client: eero.client }] {
+        _ = knitter.weigh("grey", [(ball, 500)])
+        _ = knitter.add_ball("grey", ball, 100)
+        _ = knitter.client.delete("{knitter.path}/balls?color=grey&name={ball}")
+      }
+    }
+
+    expect not eero.forecast().contains("unknown")
   })
 }
 

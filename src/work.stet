@@ -1,6 +1,7 @@
 // Puts knitting in terms that are the same for every size of a pattern, so that it can be pooled.
 import ./pattern { Garment, Part, Pattern }
 import ./project { Project }
+import ./stash { Stash }
 import ./stretch { find_stretches }
 
 // Some knitting of one color, as stitches in each part. `part` is a position in `Parts.list`.
@@ -70,12 +71,20 @@ pub fn Parts.work(self, garment: Garment, color: Str, stitches: [Int]) -> Work {
 
 pub fn Parts.measure(self, project: Project, garment: Garment) -> List<Measurement> {
   var measurements = List<Measurement>()
-  for color, stash in project.stashes {
-    for stretch in find_stretches(stash) {
-      work = @work(garment, color, stretch.stitches)
-      measurements.push(Measurement { work, grams: F64(stretch.grams.units) / 100.0 })
-    }
-  }
+  for color, stash in project.stashes { measurements.append(@measure_color(garment, color, stash)) }
 
   measurements
+}
+
+fn Parts.measure_color(self, garment: Garment, color: Str, stash: Stash) -> List<Measurement> {
+  find_stretches(stash).map(stretch => Measurement {
+    work: @work(garment, color, stretch.stitches),
+    grams: F64(stretch.grams.units) / 100.0,
+  })
+}
+
+// What's pooled from a color depends on the yarn used, and not on the balls' names or what's left.
+pub proof fn balls_are_not_pooled(parts: Parts, garment: Garment, color: Str, a: Stash, b: Stash) {
+  require identical(a.weighings, b.weighings), a.began_late == b.began_late
+  claim identical(parts.measure_color(garment, color, a), parts.measure_color(garment, color, b))
 }
