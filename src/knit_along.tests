@@ -1,128 +1,91 @@
-// Tries the forecasts on simulated groups whose true use of yarn is known. Their knitters differ in
-// tightness, knit unevenly, unravel, use scales that show whole grams, and sometimes misread them.
+// Tries the forecasts on simulated groups, whose true use of yarn is known.
 import random { Rng }
 import ./forecast { Forecast }
+import ./knitters { Fabric, Habits, Knitter, Rates, vary }
 import ./model { learn }
-import ./pattern { Garment, Section }
-import ./project { Project, cast_on }
+import ./requirements { Requirements }
 import ./samples { sweater }
 import ./stash { Grams }
-import ./work { Parts }
+import ./work { Measurement, Parts }
 
-const cone_grams = 5_000
-
-// Grams per stitch, by section and color.
-type Rates = Map<(Text, Text), F64>
-
-// A random factor around 1.
-fn vary(edit rng: Rng, spread: F64) -> F64 { (rng.normal() * spread).exp() }
-
-fn draw_pattern_rates(edit rng: Rng) -> Rates {
+// Every row of a section takes the same yarn for each stitch.
+fn even_fabric(edit rng: Rng) -> Fabric {
   plain = 0.012 * vary(edit rng, 0.4)
-  Map.of_pairs([
+  rates: Rates = Map.of_pairs([
     (("hem", "grey"), plain * (0.75 + 0.35 * rng.float())),
     (("body", "grey"), plain),
     (("yoke", "grey"), plain * (1.0 + 0.4 * rng.float())),
     (("yoke", "white"), plain * (1.1 + 1.2 * rng.float())),
   ])
+
+  Fabric { pattern: sweater(), rates }
 }
 
-type Knitter { project: Project, garment: Garment, rates: Rates, used: Map<Text, F64> = Map() }
+// `others_rows` is how far each of the other knitters has come.
+data Group { others_rows: List<Int>, habits: Habits = Habits {} }
 
-fn Knitter.new(edit rng: Rng, take rates: Rates) -> Knitter {
-  garment = sweater().sizes[rng.below(2)]
-  var project = cast_on("kuura", sweater(), garment.name) else panic("that's one of its sizes")
-  for color in sweater().colors {
-    project.change_stash(
-      color,
-      it => it.add_ball("cone", Grams.units(cone_grams * 100), has_begun: false),
-    )
-  }
-
-  tightness = vary(edit rng, 0.12)
-  for _, edit rate in rates { rate *= tightness * vary(edit rng, 0.04) }
-
-  Knitter { project, garment, rates }
-}
-
-// Knits the garment's first rows, and weighs after every ten.
-fn Knitter.knit(edit self, edit rng: Rng, rows: Int) {
-  var rows_left = rows
-  for section in copy @garment.sections {
-    for row in 10..=min(section.row_count(), rows_left) by 10 { @knit_to(edit rng, section, row) }
-
-    rows_left -= section.row_count()
-  }
-}
-
-fn Knitter.knit_to(edit self, edit rng: Rng, section: Section, row: Int) {
-  before = copy @project.progress
-  @project.progress.reach(section, row)
-  @project.progress.unravel(section, rng.below(10))
-  @project.progress.reach(section, row)
-  for color in @project.stashes.keys() {
-    rate = @rates.get((section.name, color)) else continue
-    knitted = @project.progress.stitches_in(section, color) - before.stitches_in(section, color)
-    edit used = @used.get_or_insert(color, 0.0)
-    used += F64(knitted) * rate * vary(edit rng, 0.04)
-
-    misreading = if rng.chance(0.02) { 10.0 * rng.normal() } else { 0.0 }
-    shown = (F64(cone_grams) - used + misreading).round().to_int() else panic("it's small")
-    stitches = @project.progress.stitches_by_section(@garment, color)
-    @project.change_stash(color, stash => {
-      stash.weigh(
-        Map.of_pairs([("cone", Grams.units(shown * 100))]),
-        stitches,
-      ) catch :heavier_than_before {}
-    })
-  }
-}
-
-fn Knitter.true_grams_left_to_knit(self, color: Str) -> F64 {
-  @garment.sections.sum(section => {
-    stitches = section.stitches_of(color) - @project.progress.stitches_in(section, color)
-    F64(stitches) * (@rates.get((section.name, color)) else 0.0)
+fn Group.measure(self, edit rng: Rng, fabric: Fabric, parts: Parts) -> List<List<Measurement>> {
+  @others_rows.map(rows => {
+    var other = Knitter(edit rng, fabric, @habits)
+    other.knit(edit rng, rows)
+    parts.measure(other.project, other.garment)
   })
 }
+
+fn to_float(grams: Grams) -> F64 { F64(grams.units) / 100.0 }
 
 // What a forecast allows for the rest of one color, as multiples of what that will truly take.
 data Outcome { expected: F64, high: F64 }
 
-// The forecast for a knitter who has done `rows`, while each of the others has done `others_rows`.
-fn simulate_group(edit rng: Rng, color: Str, rows: Int, others_rows: [Int]) -> Outcome {
-  (parts, rates) = (Parts(sweater()), draw_pattern_rates(edit rng))
-  others = others_rows.map(their_rows => {
-    var other = Knitter(edit rng, rates)
-    other.knit(edit rng, their_rows)
-    parts.measure(other.project, other.garment)
-  })
-
-  var knitter = Knitter(edit rng, rates)
+// The forecast for one more knitter, who has done `rows`. It's none if there's no estimate.
+fn Group.forecast(self, edit rng: Rng, color: Str, rows: Int) -> Outcome? {
+  fabric = even_fabric(edit rng)
+  parts = Parts(fabric.pattern)
+  others = @measure(edit rng, fabric, parts)
+  var knitter = Knitter(edit rng, fabric, @habits)
   knitter.knit(edit rng, rows)
   model = learn(parts, others, parts.measure(knitter.project, knitter.garment))
   colors = Forecast(knitter.project, knitter.garment, parts, model).colors
-  surplus =
-    colors.first_where(it => it.color == color)?.surplus_grams else panic("there's a forecast")
-
-  truly_left = F64(cone_grams) - (knitter.used.get(color) else 0.0)
-  need = knitter.true_grams_left_to_knit(color)
+  surplus = try colors.first_where(it => it.color == color)?.surplus_grams
+  (in_hand, need) = (knitter.true_grams_in_hand(color), knitter.true_grams_left_to_knit(color))
   Outcome {
-    expected: (truly_left - F64(surplus.expected.units) / 100.0) / need,
-    high: (truly_left - F64(surplus.low.units) / 100.0) / need,
+    expected: (in_hand - to_float(surplus.expected)) / need,
+    high: (in_hand - to_float(surplus.low)) / need,
   }
+}
+
+// The designer's amount for the size that one more knitter then picks.
+fn Group.amount(self, edit rng: Rng, color: Str, habits: Habits) -> Outcome? {
+  fabric = even_fabric(edit rng)
+  parts = Parts(fabric.pattern)
+  sizes = Requirements(fabric.pattern, parts, @measure(edit rng, fabric, parts)).sizes
+  knitter = Knitter(edit rng, fabric, habits)
+  size = sizes.first_where(it => it.size == knitter.garment.name) else panic("every size is there")
+  (grams, need) = (try size.grams[color], knitter.true_grams_left_to_knit(color))
+  Outcome { expected: to_float(grams.expected) / need, high: to_float(grams.high) / need }
 }
 
 // `shortages` counts those who would run out with just the high estimate.
 data Score { shortages: Int, mean_error: F64, mean_margin: F64 }
 
-fn score_500_groups(color: Str, rows: Int, others_rows: [Int]) -> Score {
-  var rng = random.new(1)
-  outcomes = List.filled_by(500, _ => simulate_group(edit rng, color, rows, others_rows))
+// Scores the first 500 groups that have an estimate.
+fn score_500(simulate_group: fn(edit Rng) -> Outcome?) -> Score {
+  var rng = random.new(1), outcomes = List<Outcome>()
+  while outcomes.size < 500 {
+    if simulate_group(edit rng) is some(outcome) { outcomes.push(outcome) }
+  }
+
   Score {
     shortages: outcomes.count(it => it.high < 1.0),
     mean_error: outcomes.sum(it => (it.expected - 1.0).abs()) / 500.0,
     mean_margin: outcomes.sum(it => it.high - 1.0) / 500.0,
   }
+}
+
+fn score_500_groups(color: Str, rows: Int, others_rows: [Int]) -> Score {
+  score_500(
+    rng => Group { others_rows }.forecast(edit rng, color, rows) else panic("there's a forecast")
+  )
 }
 
 const strung_out: List<Int> = [20, 60, 100, 140, 150, 150]
@@ -146,4 +109,38 @@ test "a third of the way in, the estimates are close enough to act on" {
 test "pooling more than halves the error for a color that a knitter hasn't begun" {
   alone = score_500_groups("white", 50, [])
   expect score_500_groups("white", 50, strung_out).mean_error < alone.mean_error / 2.0
+}
+
+const untidy: List<Habits> = [
+  Habits { uses_small_balls: true },
+  Habits { weighs_at_random: true },
+  Habits { joins_late: true },
+  Habits { weighs_after_unraveling: true },
+  Habits {
+    uses_small_balls: true,
+    weighs_at_random: true,
+    joins_late: true,
+    weighs_after_unraveling: true,
+  },
+]
+
+test "at most 2% of untidy knitters run out with the high estimate" {
+  groups: List<List<Int>> = [[], [150], strung_out]
+  group = Group { others_rows: groups[each(0..3)], habits: untidy[each(0..5)] }
+  (color, rows) = (each("grey", "white"), each(20, 50, 130))
+  expect score_500(rng => group.forecast(edit rng, color, rows)).shortages <= 10
+}
+
+test "at most 2% of new knitters run out with a designer's high amount" {
+  groups: List<List<Int>> = [[20], [150], [20, 20, 20, 20, 20], strung_out, List.filled(12, 150)]
+  group = Group { others_rows: groups[each(0..5)], habits: each(Habits {}, untidy[4]) }
+  color = each("grey", "white")
+  expect score_500(rng => group.amount(edit rng, color, Habits {})).shortages <= 10
+}
+
+// A loose knitter here uses a fifth more than a typical one, as about one in fifteen does.
+test "once a dozen have finished, the high amount does for 95% of loose knitters" {
+  (group, color) = (Group { others_rows: List.filled(12, 150) }, each("grey", "white"))
+  loose = score_500(rng => group.amount(edit rng, color, Habits { yarn_factor: 1.2 }))
+  expect loose.shortages <= 25 and loose.mean_margin < 0.2
 }

@@ -1,0 +1,182 @@
+// Simulated knitters, whose true use of yarn is known. They differ in tightness, knit unevenly, use
+// scales that show whole grams, and sometimes misread them.
+import random { Rng }
+import ./pattern { Garment, Pattern }
+import ./project { Project, cast_on }
+import ./stash { BallGrams, Grams }
+
+// Grams per stitch, by section and color.
+pub type Rates = Map<(Text, Text), F64>
+
+// What truly takes yarn, for a typical knitter.
+// A color that's carried behind another's stitch costs `carried_cost` of a stitch of its own.
+pub data Fabric { pattern: Pattern, rates: Rates, carried_cost: F64 = 0.0 }
+
+// The defaults are those of a tidy knitter, who has one cone and weighs after every ten rows.
+pub data Habits {
+  // How much yarn they use beside a typical knitter. If it's none, it's drawn.
+  yarn_factor: F64? = none,
+  uses_small_balls: Bool = false,
+  // About every 25 rows, wherever in a section that falls.
+  weighs_at_random: Bool = false,
+  // Somewhere in the first half of what they knit.
+  joins_late: Bool = false,
+  // Winds up to 15 rows back onto the ball, and weighs before knitting them again.
+  weighs_after_unraveling: Bool = false,
+}
+
+// A random factor around 1.
+pub fn vary(edit rng: Rng, spread: F64) -> F64 { (rng.normal() * spread).exp() }
+
+// `number` counts within the section. `grams` is by color, in the pattern's order.
+data Row { section: Int, number: Int, grams: List<F64> }
+
+// A color's balls, which are used up in order, each joined to the one before.
+data Yarn { balls: List<F64> = [], used: F64 = 0.0 }
+
+pub type Knitter {
+  pub readonly project: Project,
+  pub readonly garment: Garment,
+  colors: List<Text>,
+  habits: Habits,
+  rows: List<Row>,
+  yarns: List<Yarn>,
+  // What each of the standing rows took.
+  standing: List<List<F64>> = [],
+}
+
+pub fn Knitter.new(edit rng: Rng, fabric: Fabric, habits: Habits) -> Knitter {
+  pattern = fabric.pattern
+  garment = pattern.sizes[rng.below(pattern.sizes.size)]
+  tightness = habits.yarn_factor else vary(edit rng, 0.12)
+  var rates = copy fabric.rates
+  for _, edit rate in rates { rate *= tightness * vary(edit rng, 0.04) }
+
+  var rows = List<Row>()
+  for at, section in garment.sections {
+    var number = 0
+    for run in section.rows {
+      width = run.stitches.values().sum()
+      grams = pattern.colors.map(color => {
+        own = run.stitches.get(color) else return 0.0
+        rate = rates.get((section.name, color)) else panic("every part has a rate")
+        rate * (F64(own) + fabric.carried_cost * F64(width - own))
+      })
+
+      for _ in 0..run.repeat {
+        number += 1
+        rows.push(Row { section: at, number, grams })
+      }
+    }
+  }
+
+  Knitter {
+    project: cast_on("kuura", pattern, garment.name) else panic("that's one of its sizes"),
+    garment,
+    colors: pattern.colors.map(color => Text(color)),
+    habits,
+    rows,
+    yarns: pattern.colors.map(_ => Yarn {}),
+  }
+}
+
+// Knits the garment's first rows, and reports them.
+pub fn Knitter.knit(edit self, edit rng: Rng, rows: Int) {
+  joining_row = if @habits.joins_late { rng.below(rows / 2 + 1) } else { 0 }
+  while @standing.size < joining_row { @knit_row(1.0) }
+
+  @join(edit rng)
+  var evenness = 1.0
+  while @standing.size < min(rows, @rows.size) {
+    if @standing.size % 10 == 0 { evenness = vary(edit rng, 0.04) }
+    @knit_row(evenness)
+    is_due = if @habits.weighs_at_random { rng.chance(0.04) } else { @standing.size % 10 == 0 }
+    if is_due { @weigh(edit rng) }
+    if @habits.weighs_after_unraveling and rng.chance(0.02) {
+      @unravel(rng.between(1, 15), joining_row)
+      @weigh(edit rng)
+    }
+  }
+
+  @report_rows()
+}
+
+fn Knitter.knit_row(edit self, evenness: F64) {
+  grams = @rows[@standing.size].grams.map(it => it * evenness)
+  for i, edit yarn in @yarns { yarn.used += grams[i] }
+
+  @standing.push(grams)
+}
+
+// Balls are added as they are, so what was knitted before doesn't come from them.
+fn Knitter.join(edit self, edit rng: Rng) {
+  @report_rows()
+  for i, color in copy @colors {
+    count = @rows.sum(row => row.grams[i] / 40.0).to_int_clamped(0, 1_000) + 1
+    balls: List<F64> = if @habits.uses_small_balls {
+      List.filled_by(count, _ => 50.0 + rng.normal())
+    } else {
+      [5_000.0]
+    }
+
+    has_begun = @project.progress.stitches_by_section(@garment, color).sum() > 0
+    @project.change_stash(color, stash => {
+      for name, grams in balls { stash.add_ball("{name}", on_scale(grams), has_begun) }
+    })
+
+    @yarns[i] = Yarn { balls }
+  }
+
+  if not @standing.is_empty() { @weigh(edit rng) }
+}
+
+fn Knitter.unravel(edit self, count: Int, joining_row: Int) {
+  for _ in 0..min(count, @standing.size - joining_row) {
+    grams = @standing.pop() else panic("there's a row")
+    for i, edit yarn in @yarns { yarn.used -= grams[i] }
+  }
+}
+
+fn Knitter.report_rows(edit self) {
+  var rows_left = @standing.size
+  for section in @garment.sections {
+    (rows, reported) = (min(rows_left, section.row_count()), @project.progress.rows_in(section))
+    if rows < reported { @project.progress.unravel(section, reported - rows) }
+    if rows > reported { @project.progress.reach(section, rows) }
+    rows_left -= rows
+  }
+}
+
+fn on_scale(grams: F64) -> Grams { Grams.units(grams.round().to_int_clamped(0, 10_000) * 100) }
+
+// Weighs each color that has been knitted with. One weighing in fifty is off by about 10 g.
+fn Knitter.weigh(edit self, edit rng: Rng) {
+  @report_rows()
+  for i, color in copy @colors {
+    stitches = @project.progress.stitches_by_section(@garment, color)
+    if stitches.sum() == 0 and @project.stashes[color].weighings.is_empty() { continue }
+
+    var gone = @yarns[i].used + if rng.chance(0.02) { 10.0 * rng.normal() } else { 0.0 }
+    var readings = Map<Text, BallGrams>()
+    for name, grams in @yarns[i].balls {
+      readings["{name}"] = on_scale(grams - gone)
+      gone = max(gone - grams, 0.0)
+    }
+
+    @project.change_stash(color, it => it.weigh(readings, stitches) catch :heavier_than_before {})
+  }
+}
+
+fn Knitter.color_at(self, color: Str) -> Int {
+  @colors.find_where(it => it == color) else panic("that's one of its colors")
+}
+
+pub fn Knitter.true_grams_in_hand(self, color: Str) -> F64 {
+  yarn = @yarns[@color_at(color)]
+  yarn.balls.sum() - yarn.used
+}
+
+pub fn Knitter.true_grams_left_to_knit(self, color: Str) -> F64 {
+  at = @color_at(color)
+  @rows[@standing.size..].sum(row => row.grams[at])
+}
