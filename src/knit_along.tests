@@ -3,6 +3,7 @@ import random { Rng }
 import ./forecast { Forecast }
 import ./knitters { Fabric, Habits, Knitter, Rates, vary }
 import ./model { learn }
+import ./pattern { RowCount, Run, Runs, StitchCount }
 import ./requirements { Requirements }
 import ./samples { sweater }
 import ./stash { Grams }
@@ -21,8 +22,45 @@ fn even_fabric(edit rng: Rng) -> Fabric {
   Fabric { pattern: sweater(), rates }
 }
 
-// `others_rows` is how far each of the other knitters has come.
-data Group { others_rows: List<Int>, habits: Habits = Habits {} }
+fn run(repeat: RowCount, grey: StitchCount, white: StitchCount) -> Run {
+  Run { repeat, stitches: Map.of_pairs([("grey", grey), ("white", white)]) }
+}
+
+// Yokes of 30 rows, in which the colors' shares of a row change.
+type Yoke = plain_last | plain_first | fading
+
+fn Yoke.rows(self) -> Runs {
+  match self {
+    :plain_last => [run(20, 150, 100), run(10, 100, 0)]
+    :plain_first => [run(15, 250, 0), run(15, 100, 150)]
+    :fading => List.filled_by(10, i => run(3, 225 - 22 * i, 25 + 22 * i))
+  }
+}
+
+// A color takes yarn for its own stitches, and for being carried behind the other's.
+fn stranded_fabric(edit rng: Rng, yoke: Yoke, carried_cost: F64) -> Fabric {
+  var fabric = even_fabric(edit rng)
+  for edit garment in fabric.pattern.sizes { garment.sections[2].rows = yoke.rows() }
+  plain = fabric.rates[("body", "grey")]
+  for color in ["grey", "white"] { fabric.rates[("yoke", color)] = plain * vary(edit rng, 0.05) }
+  Fabric { ..fabric, carried_cost }
+}
+
+// `others_rows` is how far each of the other knitters has come. With no `yoke`, the fabric is even.
+data Group {
+  others_rows: List<Int>,
+  habits: Habits = Habits {},
+  yoke: Yoke? = none,
+  carried_cost: F64 = 0.3,
+}
+
+fn Group.draw_fabric(self, edit rng: Rng) -> Fabric {
+  if @yoke is some(yoke) {
+    stranded_fabric(edit rng, yoke, @carried_cost)
+  } else {
+    even_fabric(edit rng)
+  }
+}
 
 fn Group.measure(self, edit rng: Rng, fabric: Fabric, parts: Parts) -> List<List<Measurement>> {
   @others_rows.map(rows => {
@@ -39,7 +77,7 @@ data Outcome { expected: F64, high: F64 }
 
 // The forecast for one more knitter, who has done `rows`. It's none if there's no estimate.
 fn Group.forecast(self, edit rng: Rng, color: Str, rows: Int) -> Outcome? {
-  fabric = even_fabric(edit rng)
+  fabric = @draw_fabric(edit rng)
   parts = Parts(fabric.pattern)
   others = @measure(edit rng, fabric, parts)
   var knitter = Knitter(edit rng, fabric, @habits)
@@ -56,7 +94,7 @@ fn Group.forecast(self, edit rng: Rng, color: Str, rows: Int) -> Outcome? {
 
 // The designer's amount for the size that one more knitter then picks.
 fn Group.amount(self, edit rng: Rng, color: Str, habits: Habits) -> Outcome? {
-  fabric = even_fabric(edit rng)
+  fabric = @draw_fabric(edit rng)
   parts = Parts(fabric.pattern)
   sizes = Requirements(fabric.pattern, parts, @measure(edit rng, fabric, parts)).sizes
   knitter = Knitter(edit rng, fabric, habits)
@@ -65,25 +103,28 @@ fn Group.amount(self, edit rng: Rng, color: Str, habits: Habits) -> Outcome? {
   Outcome { expected: to_float(grams.expected) / need, high: to_float(grams.high) / need }
 }
 
-// `shortages` counts those who would run out with just the high estimate.
-data Score { shortages: Int, mean_error: F64, mean_margin: F64 }
+// With fewer, chance alone would often take a true 1% over 2%.
+const group_count = 2_000
 
-// Scores the first 500 groups that have an estimate.
-fn score_500(simulate_group: fn(edit Rng) -> Outcome?) -> Score {
+// `percent_short` is of those who would run out with just the high estimate.
+data Score { percent_short: F64, mean_error: F64, mean_margin: F64 }
+
+// Scores the first groups that have an estimate.
+fn score(simulate_group: fn(edit Rng) -> Outcome?) -> Score {
   var rng = random.new(1), outcomes = List<Outcome>()
-  while outcomes.size < 500 {
+  while outcomes.size < group_count {
     if simulate_group(edit rng) is some(outcome) { outcomes.push(outcome) }
   }
 
   Score {
-    shortages: outcomes.count(it => it.high < 1.0),
-    mean_error: outcomes.sum(it => (it.expected - 1.0).abs()) / 500.0,
-    mean_margin: outcomes.sum(it => it.high - 1.0) / 500.0,
+    percent_short: F64(100 * outcomes.count(it => it.high < 1.0)) / F64(group_count),
+    mean_error: outcomes.sum(it => (it.expected - 1.0).abs()) / F64(group_count),
+    mean_margin: outcomes.sum(it => it.high - 1.0) / F64(group_count),
   }
 }
 
-fn score_500_groups(color: Str, rows: Int, others_rows: [Int]) -> Score {
-  score_500(
+fn score_tidy(color: Str, rows: Int, others_rows: [Int]) -> Score {
+  score(
     rng => Group { others_rows }.forecast(edit rng, color, rows) else panic("there's a forecast")
   )
 }
@@ -93,22 +134,22 @@ const strung_out: List<Int> = [20, 60, 100, 140, 150, 150]
 // The aim is 1%, and the rest allows for chance.
 test "at most 2% run out with the high estimate, however far they and the others have come" {
   groups: List<List<Int>> = [[20], [150], [20, 20, 20, 20, 20], strung_out]
-  score = score_500_groups(each("grey", "white"), each(0, 20, 50, 130), groups[each(0..4)])
-  expect score.shortages <= 10
+  scored = score_tidy(each("grey", "white"), each(0, 20, 50, 130), groups[each(0..4)])
+  expect scored.percent_short <= 2.0
 }
 
 test "the same goes for someone who knits alone" {
-  expect score_500_groups(each("grey", "white"), each(20, 50, 130), []).shortages <= 10
+  expect score_tidy(each("grey", "white"), each(20, 50, 130), []).percent_short <= 2.0
 }
 
 test "a third of the way in, the estimates are close enough to act on" {
-  score = score_500_groups("grey", 50, strung_out)
-  expect score.mean_error < 0.03 and score.mean_margin < 0.15
+  scored = score_tidy("grey", 50, strung_out)
+  expect scored.mean_error < 0.03 and scored.mean_margin < 0.15
 }
 
 test "pooling more than halves the error for a color that a knitter hasn't begun" {
-  alone = score_500_groups("white", 50, [])
-  expect score_500_groups("white", 50, strung_out).mean_error < alone.mean_error / 2.0
+  alone = score_tidy("white", 50, [])
+  expect score_tidy("white", 50, strung_out).mean_error < alone.mean_error / 2.0
 }
 
 const untidy: List<Habits> = [
@@ -128,19 +169,45 @@ test "at most 2% of untidy knitters run out with the high estimate" {
   groups: List<List<Int>> = [[], [150], strung_out]
   group = Group { others_rows: groups[each(0..3)], habits: untidy[each(0..5)] }
   (color, rows) = (each("grey", "white"), each(20, 50, 130))
-  expect score_500(rng => group.forecast(edit rng, color, rows)).shortages <= 10
+  expect score(rng => group.forecast(edit rng, color, rows)).percent_short <= 2.0
 }
 
 test "at most 2% of new knitters run out with a designer's high amount" {
   groups: List<List<Int>> = [[20], [150], [20, 20, 20, 20, 20], strung_out, List.filled(12, 150)]
   group = Group { others_rows: groups[each(0..5)], habits: each(Habits {}, untidy[4]) }
   color = each("grey", "white")
-  expect score_500(rng => group.amount(edit rng, color, Habits {})).shortages <= 10
+  expect score(rng => group.amount(edit rng, color, Habits {})).percent_short <= 2.0
 }
 
 // A loose knitter here uses a fifth more than a typical one, as about one in fifteen does.
 test "once a dozen have finished, the high amount does for 95% of loose knitters" {
   (group, color) = (Group { others_rows: List.filled(12, 150) }, each("grey", "white"))
-  loose = score_500(rng => group.amount(edit rng, color, Habits { yarn_factor: 1.2 }))
-  expect loose.shortages <= 25 and loose.mean_margin < 0.2
+  loose = score(rng => group.amount(edit rng, color, Habits { yarn_factor: 1.2 }))
+  expect loose.percent_short <= 5.0 and loose.mean_margin < 0.2
+}
+
+// These groups may all be partway through the yoke, so that nobody has weighed its last rows.
+test "at most 2% run out where the colors' shares of a row change within a section" {
+  groups: List<List<Int>> = [[], [130, 130, 130], strung_out]
+  group = Group {
+    others_rows: groups[each(0..3)],
+    yoke: each(Yoke.all),
+    carried_cost: each(0.0, 0.3, 0.5),
+  }
+
+  (color, rows) = each(("grey", 50), ("grey", 130), ("grey", 140), ("white", 130))
+  expect score(rng => group.forecast(edit rng, color, rows)).percent_short <= 2.0
+}
+
+test "the same goes for untidy knitters, and for a designer's high amount" {
+  group = Group { others_rows: strung_out, habits: untidy[4], yoke: each(Yoke.all) }
+  color = each("grey", "white")
+  expect score(rng => group.forecast(edit rng, color, 135)).percent_short <= 2.0
+  expect score(rng => group.amount(edit rng, color, Habits {})).percent_short <= 2.0
+}
+
+test "late in such a yoke, the estimate is still close" {
+  group = Group { others_rows: strung_out, yoke: :fading, carried_cost: each(0.0, 0.3, 0.5) }
+  late = score(rng => group.forecast(edit rng, "grey", 140))
+  expect late.mean_error < 0.12 and late.mean_margin < 0.35
 }

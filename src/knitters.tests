@@ -58,7 +58,8 @@ pub fn Knitter.new(edit rng: Rng, fabric: Fabric, habits: Habits) -> Knitter {
     for run in section.rows {
       width = run.stitches.values().sum()
       grams = pattern.colors.map(color => {
-        own = run.stitches.get(color) else return 0.0
+        own = run.stitches.get(color) else 0
+        if own == 0 { return 0.0 }
         rate = rates.get((section.name, color)) else panic("every part has a rate")
         rate * (F64(own) + fabric.carried_cost * F64(width - own))
       })

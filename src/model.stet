@@ -54,7 +54,8 @@ fn Model.grams_of(self, share: Share) -> F64 {
   learned = @belief.means[@unknowns.rate(share.part)]
     + @belief.means[@unknowns.quirk(share.part)]
     + @belief.means[@unknowns.tightness()]
-  F64(share.stitches) * (@guess.log_rates[share.part] + learned).exp()
+    + @belief.means[@unknowns.strands()] * share.strand_extra
+  F64(share.stitches) * (@guess.log_rates[share.part] + share.strand_extra + learned).exp()
 }
 
 fn Model.expected_grams(self, work: [Share]) -> F64 { work.sum(share => @grams_of(share)) }
@@ -63,12 +64,15 @@ fn Model.expected_grams(self, work: [Share]) -> F64 { work.sum(share => @grams_o
 fn Model.sensitivity(self, work: [Share]) -> List<Term> {
   total = @expected_grams(work)
   var terms: List<Term> = [Term { index: @unknowns.tightness(), weight: 1.0 }]
+  var strand_weight = 0.0
   for share in work {
     weight = @grams_of(share) / total
     terms.push(Term { index: @unknowns.rate(share.part), weight })
     terms.push(Term { index: @unknowns.quirk(share.part), weight })
+    strand_weight += weight * share.strand_extra
   }
 
+  terms.push(Term { index: @unknowns.strands(), weight: strand_weight })
   terms
 }
 

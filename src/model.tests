@@ -75,15 +75,29 @@ test "the high estimate keeps up with a knitter's own pace, however unlikely tha
   expect model.for_10_000(body).high > grams * 10.0 and model.for_10_000(hem).high > grams * 8.0
 }
 
+test "what a carried strand takes is learned, even if it's nothing" {
+  (yoke, extra) = (2, 0.4)
+  heavy_grams = each(10.0, 15.0, 20.0)
+  heavy: List<Share> = [Share { part: yoke, stitches: 1_000, strand_extra: extra }]
+  project =
+    weighed(yoke, [10.0, 10.0]) + List.filled(2, Measurement { work: heavy, grams: heavy_grams })
+  model = learned(List.filled(10, project), [])
+  expect (model.estimate(heavy).expected / heavy_grams - 1.0).abs() < 0.03
+  expect 97.0 < model.for_10_000(yoke).expected < 103.0
+}
+
 type SamplePart = Int where 0 <= it <= 3
 type Stitches = Int where 1 <= it <= 1_000_000_000_000
 type WholeGrams = Int where 3 <= it <= 1_000_000
 
+// One stitch in the widest row is the most that a pattern can give.
+type StrandExtra = Int where -11 <= it <= 11
+
 test "estimates are in order, whatever was weighed" (
-  weighings: List<(SamplePart, Stitches, WholeGrams)>,
+  weighings: List<(SamplePart, Stitches, WholeGrams, StrandExtra)>,
 ) {
-  measurements = weighings.map(((part, stitches, grams)) => {
-    Measurement { work: [Share { part, stitches }], grams: F64(grams) }
+  measurements = weighings.map(((part, stitches, grams, extra)) => {
+    Measurement { work: [Share { part, stitches, strand_extra: F64(extra) }], grams: F64(grams) }
   })
 
   half = measurements.size / 2

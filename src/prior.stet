@@ -3,6 +3,7 @@
 // The logarithm of a knitter's grams per stitch in a part is a first guess plus three unknowns: how
 // the part differs from that guess for everyone, the knitter's tightness, and the knitter's own
 // quirk in that part. A spread is a standard deviation of such a logarithm, so 0.1 is about 10%.
+// One more unknown says how far the guess in strands.stet is off for the pattern.
 import sorted
 import ./belief { Belief }
 import ./pattern { Part }
@@ -21,6 +22,9 @@ const pattern_spreads = Spreads {
 }
 
 const colorwork_extra = 0.3
+
+// As a share of the guess. It allows for intarsia, in which nothing is carried.
+const strand_spread = 0.8
 
 const quirk_spreads = Spreads {
   overall: 0.0,
@@ -61,7 +65,9 @@ pub fn FirstGuess.of(parts: Parts, others: [List<Measurement>], own: [Measuremen
 
 // The logarithm of how many times more the work weighed than was guessed.
 pub fn FirstGuess.error(self, measurement: Measurement) -> F64 {
-  guessed = measurement.work.sum(share => F64(share.stitches) * @log_rates[share.part].exp())
+  guessed = measurement.work.sum(
+    share => F64(share.stitches) * (@log_rates[share.part] + share.strand_extra).exp()
+  )
   (measurement.grams / guessed).ln()
 }
 
@@ -75,8 +81,9 @@ fn median(values: [F64]) -> F64? { (try sorted.quantiles(values, [0.5]))[0] }
 pub data Unknowns { part_count: Size }
 
 pub fn Unknowns.rate(self, part: Int) -> Int { part }
-pub fn Unknowns.quirk(self, part: Int) -> Int { @part_count + part }
-pub fn Unknowns.tightness(self) -> Int { 2 * @part_count }
+pub fn Unknowns.strands(self) -> Int { @part_count }
+pub fn Unknowns.quirk(self, part: Int) -> Int { @part_count + 1 + part }
+pub fn Unknowns.tightness(self) -> Int { 2 * @part_count + 1 }
 
 pub fn FirstGuess.belief(self, parts: Parts) -> Belief {
   unknowns = Unknowns { part_count: parts.list.size }
@@ -84,6 +91,8 @@ pub fn FirstGuess.belief(self, parts: Parts) -> Belief {
   Belief(unknowns.tightness() + 1, (i, j) => {
     if max(i, j) == unknowns.tightness() {
       if i == j { @tightness_spread.powi(2) } else { 0.0 }
+    } else if i == unknowns.strands() or j == unknowns.strands() {
+      if i == j { strand_spread.powi(2) } else { 0.0 }
     } else if max(i, j) < first_quirk {
       pattern_spreads.covariance(parts, parts.list[i], parts.list[j])
     } else if min(i, j) >= first_quirk {

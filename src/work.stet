@@ -2,10 +2,12 @@
 import ./pattern { Garment, Part, Pattern }
 import ./project { Project }
 import ./stash { Stash }
+import ./strands { Strands }
 import ./stretch { find_stretches }
 
 // Some knitting of one color, as stitches in each part. `part` is a position in `Parts.list`.
-pub data Share { part: Int, stitches: Int }
+// `strand_extra` is 0 for stitches that are like the part's average (`Strands.extra_for`).
+pub data Share { part: Int, stitches: Int, strand_extra: F64 = 0.0 }
 pub type Work = List<Share>
 
 // What some work weighed. It doesn't say whose it was.
@@ -17,6 +19,8 @@ pub type Parts {
   numbers: Map<Part, Int>,
   // The parts that share a row with another color.
   colorwork: Set<Part>,
+  // For each of those, by the size's name and the part's number.
+  strands: Map<(Text, Int), Strands>,
 }
   claim every part, number in @numbers { @list.get(number) == part }
 
@@ -25,7 +29,8 @@ pub fn Parts.new(pattern: Pattern) -> Parts {
   var numbers = Map<Part, Int>()
   for number, part in list { numbers[part] = number }
 
-  Parts { list, numbers, colorwork: find_colorwork(pattern) }
+  colorwork = find_colorwork(pattern)
+  Parts { list, numbers, colorwork, strands: find_strands(pattern, list, colorwork) }
 }
 
 fn find_colorwork(pattern: Pattern) -> Set<Part> {
@@ -42,10 +47,28 @@ fn find_colorwork(pattern: Pattern) -> Set<Part> {
   found
 }
 
+fn find_strands(
+  pattern: Pattern,
+  parts: [Part],
+  colorwork: Set<Part>,
+) -> Map<(Text, Int), Strands> {
+  var strands = Map<(Text, Int), Strands>()
+  for number, part in parts {
+    if not colorwork.has(part) { continue }
+    for garment in pattern.sizes {
+      section = garment.sections.first_where(it => it.name == part.section) else continue
+      strands[(garment.name, number)] = Strands(section, part.color)
+    }
+  }
+
+  strands
+}
+
 pub fn Parts.is_colorwork(self, part: Part) -> Bool { @colorwork.has(part) }
 
-// `stitches` is for each of the garment's sections.
-pub fn Parts.work(self, garment: Garment, color: Str, stitches: [Int]) -> Work {
+// `stitches` is for each of the garment's sections. They're the last ones there, unless `ends` says
+// how many were standing after them.
+pub fn Parts.work(self, garment: Garment, color: Str, stitches: [Int], ends: [Int] = []) -> Work {
   // Every stitch is there once, under its own section and color.
   claim result.sum(share => share.stitches)
     == range_list(0, garment.sections.size).sum(i => stitches[i])
@@ -63,7 +86,8 @@ pub fn Parts.work(self, garment: Garment, color: Str, stitches: [Int]) -> Work {
     if stitches[i] == 0 { continue }
     part = @numbers.get(Part { section: section.name, color })
       else panic("every stitch is in one of the pattern's parts")
-    work.push(Share { part, stitches: stitches[i] })
+    strand_extra = @strands.get((garment.name, part))?.extra_for(stitches[i], ends.get(i)) else 0.0
+    work.push(Share { part, stitches: stitches[i], strand_extra })
   }
 
   work
@@ -78,7 +102,7 @@ pub fn Parts.measure(self, project: Project, garment: Garment) -> List<Measureme
 
 fn Parts.measure_color(self, garment: Garment, color: Str, stash: Stash) -> List<Measurement> {
   find_stretches(stash).map(stretch => Measurement {
-    work: @work(garment, color, stretch.stitches),
+    work: @work(garment, color, stretch.stitches, ends: stash.weighings[stretch.to - 1].stitches),
     grams: F64(stretch.grams.units) / 100.0,
   })
 }
