@@ -211,3 +211,10 @@ test "late in such a yoke, the estimate is still close" {
   late = score(rng => group.forecast(edit rng, "grey", 140))
   expect late.mean_error < 0.12 and late.mean_margin < 0.35
 }
+
+// The last row takes about a gram, which is as little as the scale shows.
+test "at most 2% run out among those who weigh just before the last rows" {
+  habits = Habits { weighs_before_asking: true, uses_small_balls: each(false, true) }
+  group = Group { others_rows: strung_out, habits }
+  expect score(rng => group.forecast(edit rng, "grey", 149)).percent_short <= 2.0
+}

@@ -23,6 +23,7 @@ pub data Habits {
   joins_late: Bool = false,
   // Winds up to 15 rows back onto the ball, and weighs before knitting them again.
   weighs_after_unraveling: Bool = false,
+  weighs_before_asking: Bool = false,
 }
 
 // A random factor around 1.
@@ -99,7 +100,7 @@ pub fn Knitter.knit(edit self, edit rng: Rng, rows: Int) {
     }
   }
 
-  @report_rows()
+  if @habits.weighs_before_asking { @weigh(edit rng) } else { @report_rows() }
 }
 
 fn Knitter.knit_row(edit self, evenness: F64) {

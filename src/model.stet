@@ -91,7 +91,11 @@ pub fn Model.estimate(self, work: [Share]) -> Range {
   // A heavy weighing of the knitter's own may have been discounted, and yet be true.
   in_same_parts = @own.filter(it => it.work.any(a => work.any(b => a.part == b.part)))
   overrun = max(@overrun(@own), @overrun(in_same_parts))
-  Range { low: expected / margin, expected, high: expected * margin * overrun }
+  for_knitting = expected * (margin * overrun - 1.0)
+
+  // The yarn in hand may be less than the scale showed, which matters when few grams are needed.
+  for_scale = if work.is_empty() { 0.0 } else { deviations_to_high * scale_error_grams }
+  Range { low: expected / margin, expected, high: expected + for_knitting.hypot(for_scale) }
 }
 
 // How many times more these weighed than the model has them, or 1 if they weighed no more.
