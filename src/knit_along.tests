@@ -218,3 +218,13 @@ test "at most 2% run out among those who weigh just before the last rows" {
   group = Group { others_rows: strung_out, habits }
   expect score(rng => group.forecast(edit rng, "grey", 149)).percent_short <= 2.0
 }
+
+// README.md gives this as the place where the 2% stops holding, so change it along with this test.
+test "the high estimate allows for later rows that are 3% heavier, but not 10%" {
+  rows = each(20, 50, 130)
+  for (later_factor, is_covered) in [(1.03, true), (1.1, false)] {
+    group = Group { others_rows: strung_out, habits: Habits { later_factor } }
+    short = score(rng => group.forecast(edit rng, "grey", rows)).percent_short
+    expect if is_covered { short <= 2.0 } else { 5.0 < short < 45.0 }
+  }
+}

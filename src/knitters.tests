@@ -24,6 +24,8 @@ pub data Habits {
   // Winds up to 15 rows back onto the ball, and weighs before knitting them again.
   weighs_after_unraveling: Bool = false,
   weighs_before_asking: Bool = false,
+  // How many times as much yarn the rows take that they have yet to knit when they ask.
+  later_factor: F64 = 1.0,
 }
 
 // A random factor around 1.
@@ -180,5 +182,5 @@ pub fn Knitter.true_grams_in_hand(self, color: Str) -> F64 {
 
 pub fn Knitter.true_grams_left_to_knit(self, color: Str) -> F64 {
   at = @color_at(color)
-  @rows[@standing.size..].sum(row => row.grams[at])
+  @habits.later_factor * @rows[@standing.size..].sum(row => row.grams[at])
 }
