@@ -106,6 +106,19 @@ test "someone who joins halfway isn't thought to have knitted from thin air" wit
   })
 }
 
+test "nor is someone who joins halfway, and adds their balls before posting their rows"
+    with scenarios {
+  with_server(() => {
+    aino = new_knitter("aino")
+    _ = aino.add_ball("grey", "a", 100)
+    _ = aino.reach("body", 50)
+    _ = aino.weigh("grey", [("a", 100)])
+    _ = aino.reach("body", 55)
+    _ = aino.weigh("grey", [("a", 89)])
+    expect aino.forecast().text_at("colors.0.verdict") == "short"
+  })
+}
+
 test "a designer gets amounts even for a size that nobody has knitted" with scenarios {
   with_server(() => {
     aino = sign_up("aino")

@@ -94,7 +94,12 @@ fn Yarn.undo(edit self) -> Text {
 // How many pairs of weighings can be learned from, for one section.
 fn Yarn.count_measurements(self, section: Int) -> Int {
   cast_on = Entry { balls: Map(), used: 0, stitches: [0, 0, 0] }
-  entries = if @is_late { copy @entries } else { [cast_on] + @entries }
+  entries = if @is_late or @entries.first()?.used == 0 {
+    copy @entries
+  } else {
+    [cast_on] + @entries
+  }
+
   var count = 0, first = 0
   for last in 1..entries.size {
     (from, before, to) = (entries[first], entries[last - 1], entries[last])

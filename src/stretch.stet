@@ -28,8 +28,13 @@ spec fn is_intact_at(stash: Stash, number: Int) -> Bool {
   }
 }
 
+// Where learning starts.
 spec fn first_number(stash: Stash) -> Int {
-  if stash.began_late { 1 } else { 0 }
+  if stash.began_late or (not stash.weighings.is_empty() and used_at(stash, 1) == 0) {
+    1
+  } else {
+    0
+  }
 }
 
 spec fn is_true_of(stretch: Stretch, stash: Stash) -> Bool {
@@ -82,7 +87,9 @@ pub fn find_stretches(stash: Stash) -> List<Stretch> {
 
   first = stash.weighings.first() else return []
   cast_on = Weighing { used: 0, stitches: List.filled(first.stitches.size, 0) }
-  var from: Size = if stash.began_late { 1 } else { 0 }
+
+  // Stitches that seem to have taken no yarn were knitted before their balls were added.
+  var from: Size = if stash.began_late or first.used == 0 { 1 } else { 0 }
   var stretches = List<Stretch>()
   for at in from..stash.weighings.size {
     invariant first_number(stash) <= from <= at
