@@ -1,6 +1,7 @@
 import tasks
-import server/scenarios
-import ./scenes { new_knitter, refusal, with_server }
+import server/scenarios { Reply }
+import ./scenes { Knitter, new_knitter, refusal, with_server }
+import ./stash { Grams }
 
 test "progress follows the rows reached and unraveled" with scenarios {
   with_server(() => {
@@ -44,6 +45,53 @@ test "whatever fails, an acknowledged report is kept and a retry doesn't count t
 
     expect aino.unravel("hem", 3).status() == 200
     expect aino.project().int_at("sections.0.rows") == 7
+  })
+}
+
+test "whatever fails, a weighing that's retried or an undo that's retried counts once"
+    with scenarios {
+  is_undo = each(false, true)
+  with_server(() => {
+    aino = new_knitter("aino")
+    _ = aino.add_ball("grey", "a", 50)
+    for grams in [Grams(40), 30] { _ = aino.weigh("grey", [("a", grams)]) }
+
+    retrying = Knitter { ..aino, client: aino.client.with_header("idempotency-key", "once") }
+    due = if is_undo { "40.00" } else { "20.00" }
+    reply = simulate(() => weigh_or_undo(retrying, is_undo))
+    if reply.end is :status(200) { expect aino.project().json_at("yarn.0.left_grams") == due }
+
+    expect weigh_or_undo(retrying, is_undo).json_at("yarn.0.left_grams") == due
+    earlier = if is_undo { "50.00" } else { "30.00" }
+    expect weigh_or_undo(aino, is_undo: true).json_at("yarn.0.left_grams") == earlier
+  })
+}
+
+fn weigh_or_undo(knitter: Knitter, is_undo: Bool) -> Reply {
+  if is_undo {
+    return knitter.client.delete("{knitter.path}/weighings/latest?color=grey")
+  }
+
+  knitter.weigh("grey", [("a", 20)])
+}
+
+test "a ball that's added during a weighing is neither lost nor taken for negative use"
+    with scenarios {
+  with_server(() => {
+    aino = new_knitter("aino")
+    _ = aino.add_ball("grey", "a", 50)
+    (weighed, added) = simulate(only: [], () => {
+      tasks.all(() => aino.weigh("grey", [("a", 10)]), () => aino.add_ball("grey", "b", 50))
+    })
+
+    shown = aino.project()
+    totals = "{shown.json_at("yarn.0.used_grams")} + {shown.json_at("yarn.0.left_grams")}"
+    expect added.status() == 200
+    if weighed.status() == 200 {
+      expect totals == "40.00 + 60.00"
+    } else {
+      expect refusal(weighed) == "409 missing_ball" and totals == "0.00 + 100.00"
+    }
   })
 }
 
