@@ -2,8 +2,6 @@
 //
 // Use is what the balls weighed when they were added, less what they weigh now. A new ball adds the
 // same to both, so it can't look like negative use.
-part stash_lemmas
-
 import server/store
 
 pub type Grams = Decimal(2)
@@ -174,6 +172,21 @@ fn record_readings(edit balls: Map<Text, Ball>, readings: Map<Text, BallGrams>) 
 
   proof sum_ball_by_ball(balls, readings)
   for name, edit ball in balls { ball.readings.push(readings.get(name) else 0) }
+}
+
+// Readings that all name balls have the same total when they're looked up ball by ball.
+proof fn sum_ball_by_ball(balls: Map<Text, Ball>, readings: Map<Text, BallGrams>) {
+  require every name, _ in readings { balls.has(name) }
+  claim balls.entry_list().sum(ball => (readings.get(ball.key) else 0).units)
+    == readings.entry_list().sum(reading => reading.value.units)
+
+  sum_by_rows_or_columns(
+    balls.entry_list(),
+    readings.entry_list(),
+    (ball, reading) => if ball.key == reading.key { reading.value.units } else { 0 },
+    ball => (readings.get(ball.key) else 0).units,
+    reading => reading.value.units,
+  )
 }
 
 // Forgets the latest weighing, so that a mistyped one can be put right.

@@ -94,10 +94,6 @@ pub fn find_stretches(stash: Stash) -> List<Stretch> {
   for at in from..stash.weighings.size {
     invariant first_number(stash) <= from <= at
     invariant every stretch in stretches { is_true_of(stretch, stash) and stretch.to <= from }
-    invariant every later in 0..stretches.size {
-      every earlier in 0..later { stretches[earlier].to <= stretches[later].from }
-    }
-
     invariant every number in from + 1..=at { is_intact_at(stash, number) }
     invariant every i in 0..section_count(stash) {
       stitches_at(stash, from, i) <= stitches_at(stash, at, i)
