@@ -4,7 +4,7 @@
 - **Is unraveled yarn used again?** The spec doesn't say. We take it that it is, so rows that are knitted again cost nothing more. Until they are, or the yarn is weighed, the high estimate covers every stitch left to knit without it. Yarn that's thrown away, or wrongly added as a new ball, shows only at the next weighing.
 - **Does tightness belong to a knitter or to one garment?** We learn it for each project, since needles and yarn change between garments.
 - **How high is the high estimate?** We aim for about one shortage in a hundred among those who have just that much. README.md says when that can't be relied on.
-- **Should a forecast allow for a gauge that changes later?** We allow for only a few percent, since more would make most forecasts `uncertain`.
+- **Should a forecast allow for a gauge that changes later?** We allow for only a few percent, since more would make more forecasts `uncertain`.
 - **Who may join?** Anyone who can reach the server, and every member's weighings are pooled. Many false projects could skew a pattern's estimates.
 
 ## Rules that must always hold
