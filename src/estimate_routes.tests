@@ -119,6 +119,18 @@ test "nor is someone who joins halfway, and adds their balls before posting thei
   })
 }
 
+test "nor when the scale shows a gram less than it did as the ball was added" with scenarios {
+  with_server(() => {
+    aino = new_knitter("aino")
+    _ = aino.add_ball("grey", "a", 100)
+    _ = aino.reach("body", 50)
+    _ = aino.weigh("grey", [("a", 99)])
+    _ = aino.reach("body", 55)
+    _ = aino.weigh("grey", [("a", 88)])
+    expect aino.forecast().text_at("colors.0.verdict") == "short"
+  })
+}
+
 test "a designer gets amounts even for a size that nobody has knitted" with scenarios {
   with_server(() => {
     aino = sign_up("aino")
