@@ -19,7 +19,7 @@
 - Names of sizes, sections, colors and balls have to match exactly, including their case.
 - Posting the same row again changes nothing. An earlier row is refused, and has to be posted as unraveling.
 - A weighing that shows more yarn than before is refused, unless some section has fewer stitches of that color than at the previous one. It can never show more than was added. Only the color's total counts, so yarn may move between balls.
-- If a color's first weighing shows no use, learning starts there, as for someone who joins partway.
+- If a color's first weighings show under 3 g of use in all, learning starts at the last of them, as for someone who joins partway.
 - Any other weighing that shows under 3 g of use, or no new stitches, is learned from together with the next one.
 - Nothing is learned between two weighings if a section has shrunk in between.
 - A weighing that disagrees with the pool counts for less, but a knitter's high estimate always keeps up with their own weighings.

@@ -26,7 +26,8 @@ fn count_stitches(section: Int, color: Int, rows: Int) -> Int {
 }
 
 // A weighing, in whole grams.
-data Entry { balls: Map<Text, Int>, used: Int, stitches: List<Int> }
+// `is_early` is whether it was made before the first ball was added.
+data Entry { balls: Map<Text, Int>, used: Int, stitches: List<Int>, is_early: Bool = false }
 
 data Yarn { added: Map<Text, Int> = Map(), entries: List<Entry> = [], is_late: Bool = false }
 
@@ -59,7 +60,11 @@ fn Notebook.unravel(edit self, section: Int, rows: Int) -> Text {
 
 fn Yarn.add(edit self, ball: Str, grams: Int, stitches: [Int]) -> Text {
   if @added.has(ball) { return "ball_exists" }
-  if @added.is_empty() { @is_late = stitches.sum() > 0 }
+  if @added.is_empty() {
+    @is_late = stitches.sum() > 0
+    for edit entry in @entries { entry.is_early = true }
+  }
+
   @added[ball] = grams
   "ok"
 }
@@ -94,11 +99,8 @@ fn Yarn.undo(edit self) -> Text {
 // How many pairs of weighings can be learned from, for one section.
 fn Yarn.count_measurements(self, section: Int) -> Int {
   cast_on = Entry { balls: Map(), used: 0, stitches: [0, 0, 0] }
-  entries = if @is_late or @entries.first()?.used == 0 {
-    copy @entries
-  } else {
-    [cast_on] + @entries
-  }
+  var entries = if @is_late { @entries.filter(it => not it.is_early) } else { [cast_on] + @entries }
+  while entries.size > 1 and entries[0].used < 3 and entries[1].used < 3 { _ = entries.remove(0) }
 
   var count = 0, first = 0
   for last in 1..entries.size {

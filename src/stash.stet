@@ -51,7 +51,10 @@ pub type Stash {
   pub readonly weighings: List<Weighing>,
   // The first ball was added with stitches already standing, whose yarn may not be in `used`.
   pub readonly began_late: Bool,
+  // How many of the weighings were made before that ball was added.
+  pub readonly early_weighings: Size = 0,
 }
+  claim @early_weighings <= @weighings.size
   claim every _, ball in @balls { ball.readings.size <= @weighings.size }
   // Every weighing agrees with the balls, since undoing can make any of them the latest.
   claim every skipped in 0..@weighings.size {
@@ -95,7 +98,11 @@ pub fn Stash.add_ball(edit self, name: Str, grams: BallGrams, has_begun: Bool) {
   claim if succeeds { @left() == (old self).left() + grams } else { identical(self, old self) }
 
   if @balls.has(name) { fail StashError.ball_exists }
-  if @balls.is_empty() { @began_late = has_begun }
+  if @balls.is_empty() {
+    @began_late = has_begun
+    @early_weighings = @weighings.size
+  }
+
   @balls[name] = Ball { starting_grams: grams, readings: [] }
 }
 
@@ -201,6 +208,7 @@ pub fn Stash.undo_weighing(edit self) {
   claim @supplied() == (old self).supplied()
 
   _ = @weighings.pop() else fail StashError.no_weighing
+  @early_weighings = min(@early_weighings, @weighings.size)
   for _, edit ball in @balls { _ = ball.readings.pop() }
 }
 

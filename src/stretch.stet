@@ -30,11 +30,9 @@ spec fn is_intact_at(stash: Stash, number: Int) -> Bool {
 
 // Where learning starts.
 spec fn first_number(stash: Stash) -> Int {
-  if stash.began_late or (not stash.weighings.is_empty() and used_at(stash, 1) == 0) {
-    1
-  } else {
-    0
-  }
+  first_use = stash.weighings.find_where(it => it.used >= 3) else stash.weighings.size
+  if not stash.began_late { return first_use }
+  max(first_use, min(stash.early_weighings + 1, stash.weighings.size))
 }
 
 spec fn is_true_of(stretch: Stretch, stash: Stash) -> Bool {
@@ -67,6 +65,8 @@ spec fn leaves_no_gap(stretches: [Stretch], stash: Stash, last_number: Int) -> B
 // the next stretch. One that follows unraveling starts afresh, since there's no telling how much of
 // that yarn came back.
 pub fn find_stretches(stash: Stash) -> List<Stretch> {
+  require stash.weighings.all(it => it.stitches.size == stash.weighings[0].stitches.size)
+
   // Nothing is ever learned from negative use.
   claim every stretch in result {
     stretch.grams > 0 and stretch.stitches.all(count => count >= 0)
@@ -88,8 +88,12 @@ pub fn find_stretches(stash: Stash) -> List<Stretch> {
   first = stash.weighings.first() else return []
   cast_on = Weighing { used: 0, stitches: List.filled(first.stitches.size, 0) }
 
-  // Stitches that seem to have taken no yarn were knitted before their balls were added.
-  var from: Size = if stash.began_late or first.used == 0 { 1 } else { 0 }
+  // Stitches that seem to have taken next to no yarn were knitted before their balls were added.
+  var from: Size = stash.weighings.find_where(it => it.used >= least_grams) else return []
+  if stash.began_late {
+    from = max(from, min(stash.early_weighings + 1, stash.weighings.size))
+  }
+
   var stretches = List<Stretch>()
   for at in from..stash.weighings.size {
     invariant first_number(stash) <= from <= at
@@ -99,8 +103,6 @@ pub fn find_stretches(stash: Stash) -> List<Stretch> {
       stitches_at(stash, from, i) <= stitches_at(stash, at, i)
     }
 
-    invariant at == 0 or stash.weighings[at - 1].stitches.size == section_count(stash)
-    invariant from == 0 or stash.weighings[from - 1].stitches.size == section_count(stash)
     invariant if every number in 1..=at { is_intact_at(stash, number) } {
       from == end_of(stretches, stretches.size, stash) and leaves_no_gap(stretches, stash, at)
     }

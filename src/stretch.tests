@@ -16,7 +16,8 @@ test "a stretch runs from one weighing to the next, across sections" {
 }
 
 test "too little yarn, or yarn without stitches, joins the next stretch" {
-  expect stretches_of([(98, 200, 0), (97, 300, 0)]) == "3.00 for [300, 0]"
+  expect stretches_of([(100, 0, 0), (90, 900, 0), (88, 1100, 0), (87, 1200, 0)])
+    == "10.00 for [900, 0]; 3.00 for [300, 0]"
   expect stretches_of([(90, 0, 0), (80, 2000, 0)]) == "20.00 for [2000, 0]"
 }
 

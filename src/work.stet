@@ -110,5 +110,6 @@ fn Parts.measure_color(self, garment: Garment, color: Str, stash: Stash) -> List
 // What's pooled from a color depends on the yarn used, and not on the balls' names or what's left.
 pub proof fn balls_are_not_pooled(parts: Parts, garment: Garment, color: Str, a: Stash, b: Stash) {
   require identical(a.weighings, b.weighings), a.began_late == b.began_late
+  require a.early_weighings == b.early_weighings
   claim identical(parts.measure_color(garment, color, a), parts.measure_color(garment, color, b))
 }
