@@ -1,5 +1,9 @@
-import server/scenarios { Reply, power_loss, start }
+import json
+import server/scenarios { Reply, TestClient, power_loss, start }
+import ./pattern { Garment, Pattern, Section, StitchCount }
+import ./samples { run }
 import ./scenes { Knitter, new_knitter, publish_sweater, sign_up, start_project, with_server }
+import ./stash { Grams }
 
 fn number_at(reply: Reply, path: Str) -> F64 {
   reply.json_at(path).to_float() else panic("it's a number")
@@ -128,6 +132,57 @@ test "nor when the scale shows a gram less than it did as the ball was added" wi
     _ = aino.reach("body", 55)
     _ = aino.weigh("grey", [("a", 88)])
     expect aino.forecast().text_at("colors.0.verdict") == "short"
+  })
+}
+
+// Each size has a body of 100 rows, and then 40 with a white motif of this many stitches.
+fn publish_motif(designer: TestClient, white: StitchCount) -> Text {
+  widths: List<(Text, StitchCount)> = [("S", 160), ("M", 320)]
+  sizes = widths.map(((name, width)) => {
+    body = Section { name: "body", rows: [run(100, width, 0)] }
+    motif = Section { name: "motif", rows: [run(40, width - white, white)] }
+    Garment { name, sections: [body, motif] }
+  })
+
+  pattern = Pattern { title: "Tähti", colors: ["grey", "white"], sizes }
+  designer.post("/patterns", json.encode(pattern)).text_at("id")
+}
+
+// A stitch takes 0.01 g, and being carried behind one takes 0.003 g.
+fn Knitter.knit_body(self, width: Int) {
+  _ = @add_ball("grey", "a", 900)
+  for row in 20..=100 by 20 {
+    _ = @reach("body", row)
+    _ = @weigh("grey", [("a", Grams.units(90_000 - row * width))])
+  }
+}
+
+test "a color that's carried further in a larger size isn't taken to need the same" with scenarios {
+  with_server(() => {
+    aino = sign_up("aino")
+    pattern_id = publish_motif(aino, white: 30)
+    for _ in 0..8 {
+      small = start_project(aino, pattern_id, "S")
+      small.knit_body(160)
+      _ = small.add_ball("white", "a", 50)
+      _ = small.reach("motif", 40)
+      _ = small.weigh("white", [("a", 22.4)])
+    }
+
+    eero = start_project(sign_up("eero"), pattern_id)
+    eero.knit_body(320)
+    _ = eero.add_ball("white", "a", 40)  // It takes 46.8 g.
+    expect eero.forecast().text_at("colors.1.verdict") == "short"
+  })
+}
+
+test "a color with few stitches in a row is taken to be carried behind the rest" with scenarios {
+  with_server(() => {
+    designer = sign_up("aino")
+    aino = start_project(designer, publish_motif(designer, white: 20))
+    aino.knit_body(320)
+    _ = aino.add_ball("white", "a", 35)  // It takes 44 g.
+    expect aino.forecast().text_at("colors.1.verdict") == "short"
   })
 }
 

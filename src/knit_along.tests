@@ -3,9 +3,9 @@ import random { Rng }
 import ./forecast { Forecast }
 import ./knitters { Fabric, Habits, Knitter, Rates, vary }
 import ./model { learn }
-import ./pattern { RowCount, Run, Runs, StitchCount }
+import ./pattern { Runs }
 import ./requirements { Requirements }
-import ./samples { sweater }
+import ./samples { run, sweater }
 import ./stash { Grams }
 import ./work { Measurement, Parts }
 
@@ -20,10 +20,6 @@ fn even_fabric(edit rng: Rng) -> Fabric {
   ])
 
   Fabric { pattern: sweater(), rates }
-}
-
-fn run(repeat: RowCount, grey: StitchCount, white: StitchCount) -> Run {
-  Run { repeat, stitches: Map.of_pairs([("grey", grey), ("white", white)]) }
 }
 
 // Yokes of 30 rows, in which the colors' shares of a row change.

@@ -1,6 +1,6 @@
 // A pattern that several files' tests share.
 import json
-import ./pattern { Pattern }
+import ./pattern { Pattern, RowCount, Run, StitchCount }
 
 // Size M has 30,000 grey stitches and 2,000 white ones, and L a fifth more.
 pub const sweater_json = `{"title":"Kuura","colors":["grey","white"],"sizes":[`
@@ -17,4 +17,8 @@ pub const sweater_json = `{"title":"Kuura","colors":["grey","white"],"sizes":[`
 
 pub fn sweater() -> Pattern {
   json.try_decode<Pattern>(sweater_json) else panic("it's a pattern")
+}
+
+pub fn run(repeat: RowCount, grey: StitchCount, white: StitchCount) -> Run {
+  Run { repeat, stitches: Map.of_pairs([("grey", grey), ("white", white)]) }
 }

@@ -29,8 +29,8 @@ pub fn post_project(client: TestClient, pattern_id: Str, size: Str) -> Reply {
 // A member, and the path of one of their projects.
 pub data Knitter { client: TestClient, path: Text }
 
-pub fn start_project(client: TestClient, pattern_id: Str) -> Knitter {
-  Knitter { client, path: "/projects/{post_project(client, pattern_id, "M").text_at("id")}" }
+pub fn start_project(client: TestClient, pattern_id: Str, size: Str = "M") -> Knitter {
+  Knitter { client, path: "/projects/{post_project(client, pattern_id, size).text_at("id")}" }
 }
 
 // Someone who has just cast on a sweater of their own design.
