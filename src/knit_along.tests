@@ -22,21 +22,23 @@ fn even_fabric(edit rng: Rng) -> Fabric {
   Fabric { pattern: sweater(), rates }
 }
 
-// Yokes of 30 rows, in which the colors' shares of a row change.
-type Yoke = plain_last | plain_first | fading
+// Yokes of 30 rows, in which the colors' shares of a row change. A motif's are drawn for each size,
+// from a few white stitches in a wide row to half of a narrow one.
+type Yoke = plain_last | plain_first | fading | motif
 
-fn Yoke.rows(self) -> Runs {
+fn Yoke.rows(self, edit rng: Rng) -> Runs {
   match self {
     :plain_last => [run(20, 150, 100), run(10, 100, 0)]
     :plain_first => [run(15, 250, 0), run(15, 100, 150)]
     :fading => List.filled_by(10, i => run(3, 225 - 22 * i, 25 + 22 * i))
+    :motif => [run(30, rng.between(100, 300), [10, 25, 50, 100][rng.below(4)])]
   }
 }
 
 // A color takes yarn for its own stitches, and for being carried behind the other's.
 fn stranded_fabric(edit rng: Rng, yoke: Yoke, carried_cost: F64) -> Fabric {
   var fabric = even_fabric(edit rng)
-  for edit garment in fabric.pattern.sizes { garment.sections[2].rows = yoke.rows() }
+  for edit garment in fabric.pattern.sizes { garment.sections[2].rows = yoke.rows(edit rng) }
   plain = fabric.rates[("body", "grey")]
   for color in ["grey", "white"] { fabric.rates[("yoke", color)] = plain * vary(edit rng, 0.05) }
   Fabric { ..fabric, carried_cost }
@@ -200,6 +202,19 @@ test "the same goes for untidy knitters, and for a designer's high amount" {
   color = each("grey", "white")
   expect score(rng => group.forecast(edit rng, color, 135)).percent_short <= 2.0
   expect score(rng => group.amount(edit rng, color, Habits {})).percent_short <= 2.0
+}
+
+test "at most 2% run out of a motif's color, however far it's carried in their size" {
+  groups: List<List<Int>> = [[20], [150], [150, 150, 150], strung_out]
+  group = Group { others_rows: groups[each(0..4)], yoke: :motif, carried_cost: each(0.0, 0.3, 0.5) }
+  expect score(rng => group.forecast(edit rng, "white", 50)).percent_short <= 2.0
+  expect score(rng => group.amount(edit rng, "white", Habits {})).percent_short <= 2.0
+}
+
+test "once a dozen have finished, the estimate for a stranded motif is close in every size" {
+  group = Group { others_rows: List.filled(12, 150), yoke: :motif, carried_cost: each(0.3, 0.5) }
+  scored = score(rng => group.forecast(edit rng, "white", 50))
+  expect scored.mean_error < 0.08 and scored.mean_margin < 0.35
 }
 
 test "late in such a yoke, the estimate is still close" {
