@@ -23,7 +23,7 @@
 - Any other weighing that shows under 3 g of use, or no new stitches, is learned from together with the next one.
 - Nothing is learned between two weighings if a section has shrunk in between.
 - A weighing that disagrees with the pool counts for less, but a knitter's high estimate always keeps up with their own weighings.
-- In a row with several colors, each is first taken to be carried behind the others' stitches, at 0.3 of a stitch. The pattern's weighings correct that.
+- In a row with several colors, each is first taken to be carried behind the others' stitches, at 0.3 of a stitch. The pattern's weighings correct that. Until they do, a small intarsia motif is overestimated, perhaps several times.
 - A high estimate for any stitches is at least 1.4 g over the expected one, to allow for the scale.
 - When a member leaves, their projects are deleted and leave the pool. Their patterns go too, except those that others are knitting, which then stay for good.
 - Pooled estimates name nobody, but while a pattern has one measured project they reflect just that one. Others can also tell that a pattern is being knitted, and which sections have been weighed.

@@ -183,6 +183,11 @@ test "a color with few stitches in a row is taken to be carried behind the rest"
     aino.knit_body(320)
     _ = aino.add_ball("white", "a", 35)  // It takes 44 g.
     expect aino.forecast().text_at("colors.1.verdict") == "short"
+
+    // If it's intarsia, one weighing shows that, and the other half takes another 4 g.
+    _ = aino.reach("motif", 20)
+    _ = aino.weigh("white", [("a", 31)])
+    expect 4.0 <= number_at(aino.forecast(), "colors.1.needed_grams.expected") < 4.5
   })
 }
 

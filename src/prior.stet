@@ -21,10 +21,13 @@ const pattern_spreads = Spreads {
   colorwork_part: 0.35,
 }
 
+// The least that colorwork is first guessed to add, however little is carried.
 const colorwork_extra = 0.3
 
-// As a share of the guess. It allows for intarsia, in which nothing is carried.
+// As shares of the guess in strands.stet, for the rows within a part and for a part as a whole.
+// They allow for intarsia, in which nothing is carried.
 const strand_spread = 0.8
+const average_strand_spread = 0.4
 
 const quirk_spreads = Spreads {
   overall: 0.0,
@@ -47,7 +50,9 @@ pub type FirstGuess { pub readonly log_rates: List<F64>, pub readonly tightness_
 // Each item of `others` is one project's measurements. Returns none if nothing has been measured.
 pub fn FirstGuess.of(parts: Parts, others: [List<Measurement>], own: [Measurement]) -> FirstGuess? {
   var guess = FirstGuess {
-    log_rates: parts.list.map(part => if parts.is_colorwork(part) { colorwork_extra } else { 0.0 }),
+    log_rates: parts.list.map(
+      part => parts.average_extra(part).map(it => max(it, colorwork_extra)) else 0.0
+    ),
     tightness_spread: usual_tightness_spread,
   }
 
@@ -94,7 +99,9 @@ pub fn FirstGuess.belief(self, parts: Parts) -> Belief {
     } else if i == unknowns.strands() or j == unknowns.strands() {
       if i == j { strand_spread.powi(2) } else { 0.0 }
     } else if max(i, j) < first_quirk {
+      extra = if i == j { parts.average_extra(parts.list[i]) else 0.0 } else { 0.0 }
       pattern_spreads.covariance(parts, parts.list[i], parts.list[j])
+        + (average_strand_spread * extra).powi(2)
     } else if min(i, j) >= first_quirk {
       quirk_spreads.covariance(parts, parts.list[i - first_quirk], parts.list[j - first_quirk])
     } else {

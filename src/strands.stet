@@ -1,5 +1,5 @@
 // In stranded knitting, a color also takes yarn behind the other colors' stitches. So its stitches
-// cost more in the rows where it has fewer of them, even within one section.
+// cost more in the rows where it has fewer of them, even within one section, and in a wider size.
 import ./pattern { Section }
 
 // A first guess at what being carried behind a stitch takes, as a share of knitting one.
@@ -25,14 +25,22 @@ pub fn Strands.new(section: Section, color: Str) -> Strands {
   Strands { totals }
 }
 
-// The logarithm of how many times the section's average some stitches are guessed to take. They're
+// The logarithm of how many times a plain stitch's yarn some stitches are guessed to take. They're
 // the last `stitches` before `end`, or before the end of the section if that's none.
 pub fn Strands.extra_for(self, stitches: Int, end: Int?) -> F64 {
-  whole = @totals[@totals.size - 1]
-  last = end else whole.own
-  part = Count { own: stitches, carried: @carried_by(last) - @carried_by(last - stitches) }
-  (part.yarn_per_stitch() / whole.yarn_per_stitch()).ln()
+  last = end else @whole().own
+  Count { own: stitches, carried: @carried_by(last) - @carried_by(last - stitches) }.extra()
 }
+
+// The same for all of a section's stitches, in all of its sizes together.
+pub fn average_extra(sizes: [Strands]) -> F64 {
+  Count {
+    own: sizes.sum(it => it.whole().own),
+    carried: sizes.sum(it => it.whole().carried),
+  }.extra()
+}
+
+fn Strands.whole(self) -> Count { @totals[@totals.size - 1] }
 
 // How many stitches the color has been carried behind, once it has this many of its own.
 fn Strands.carried_by(self, own: Int) -> F64 {
@@ -42,4 +50,4 @@ fn Strands.carried_by(self, own: Int) -> F64 {
   from.carried + F64(own - from.own) / F64(to.own - from.own) * (to.carried - from.carried)
 }
 
-fn Count.yarn_per_stitch(self) -> F64 { 1.0 + carried_cost * @carried / F64(@own) }
+fn Count.extra(self) -> F64 { (1.0 + carried_cost * @carried / F64(@own)).ln() }

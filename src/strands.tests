@@ -14,7 +14,7 @@ test "any span of rows gets the guess that it would, counted a row at a time" (d
   for to in 1..=rows.size {
     for from in 0..to {
       (stitches, end) = (rows[from..to].sum(row => row.0), rows[..to].sum(row => row.0))
-      due = yarn_per_stitch(rows[from..to]) / yarn_per_stitch(rows)
+      due = yarn_per_stitch(rows[from..to])
       expect (strands.extra_for(stitches, end).exp() - due).abs() < 1e-9
       if to == rows.size {
         expect strands.extra_for(stitches, none) == strands.extra_for(stitches, end)

@@ -2,25 +2,27 @@
 import ./pattern { Garment, Part, Pattern }
 import ./project { Project }
 import ./stash { Stash }
-import ./strands { Strands }
+import ./strands { Strands, average_extra }
 import ./stretch { find_stretches }
 
 // Some knitting of one color, as stitches in each part. `part` is a position in `Parts.list`.
-// `strand_extra` is 0 for stitches that are like the part's average (`Strands.extra_for`).
+// `strand_extra` is 0 for stitches that are like the part's average over all sizes.
 pub data Share { part: Int, stitches: Int, strand_extra: F64 = 0.0 }
 pub type Work = List<Share>
 
 // What some work weighed. It doesn't say whose it was.
 pub data Measurement { work: Work, grams: F64 }
 
+// A part's strands, by the size's name. All sizes share one rate, so they're set against one
+// average.
+data Colorwork { average_extra: F64, sizes: Map<Text, Strands> }
+
 // A pattern's parts, numbered.
 pub type Parts {
   pub readonly list: List<Part>,
   numbers: Map<Part, Int>,
   // The parts that share a row with another color.
-  colorwork: Set<Part>,
-  // For each of those, by the size's name and the part's number.
-  strands: Map<(Text, Int), Strands>,
+  colorwork: Map<Part, Colorwork>,
 }
   claim every part, number in @numbers { @list.get(number) == part }
 
@@ -29,8 +31,8 @@ pub fn Parts.new(pattern: Pattern) -> Parts {
   var numbers = Map<Part, Int>()
   for number, part in list { numbers[part] = number }
 
-  colorwork = find_colorwork(pattern)
-  Parts { list, numbers, colorwork, strands: find_strands(pattern, list, colorwork) }
+  colorwork = Map.of(find_colorwork(pattern).keys(), part => (part, Colorwork(pattern, part)))
+  Parts { list, numbers, colorwork }
 }
 
 fn find_colorwork(pattern: Pattern) -> Set<Part> {
@@ -47,24 +49,20 @@ fn find_colorwork(pattern: Pattern) -> Set<Part> {
   found
 }
 
-fn find_strands(
-  pattern: Pattern,
-  parts: [Part],
-  colorwork: Set<Part>,
-) -> Map<(Text, Int), Strands> {
-  var strands = Map<(Text, Int), Strands>()
-  for number, part in parts {
-    if not colorwork.has(part) { continue }
-    for garment in pattern.sizes {
-      section = garment.sections.first_where(it => it.name == part.section) else continue
-      strands[(garment.name, number)] = Strands(section, part.color)
-    }
+fn Colorwork.new(pattern: Pattern, part: Part) -> Colorwork {
+  var sizes = Map<Text, Strands>()
+  for garment in pattern.sizes {
+    section = garment.sections.first_where(it => it.name == part.section) else continue
+    sizes[garment.name] = Strands(section, part.color)
   }
 
-  strands
+  Colorwork { average_extra: average_extra(sizes.values()), sizes }
 }
 
 pub fn Parts.is_colorwork(self, part: Part) -> Bool { @colorwork.has(part) }
+
+// What strands are guessed to add to a part, on average. It's none unless the part is colorwork.
+pub fn Parts.average_extra(self, part: Part) -> F64? { @colorwork.get(part)?.average_extra }
 
 // `stitches` is for each of the garment's sections. They're the last ones there, unless `ends` says
 // how many were standing after them.
@@ -84,10 +82,15 @@ pub fn Parts.work(self, garment: Garment, color: Str, stitches: [Int], ends: [In
   var work = List<Share>()
   for i, section in garment.sections {
     if stitches[i] == 0 { continue }
-    part = @numbers.get(Part { section: section.name, color })
-      else panic("every stitch is in one of the pattern's parts")
-    strand_extra = @strands.get((garment.name, part))?.extra_for(stitches[i], ends.get(i)) else 0.0
-    work.push(Share { part, stitches: stitches[i], strand_extra })
+    part = Part { section: section.name, color }
+    number = @numbers.get(part) else panic("every stitch is in one of the pattern's parts")
+    strand_extra = if @colorwork.get(part) is some(colorwork) {
+      colorwork.sizes[garment.name].extra_for(stitches[i], ends.get(i)) - colorwork.average_extra
+    } else {
+      0.0
+    }
+
+    work.push(Share { part: number, stitches: stitches[i], strand_extra })
   }
 
   work
