@@ -75,6 +75,12 @@ test "the high estimate keeps up with a knitter's own pace, however unlikely tha
   expect model.for_10_000(body).high > grams * 10.0 and model.for_10_000(hem).high > grams * 8.0
 }
 
+test "a heavy section isn't averaged away because a row of another is left" {
+  own = weighed(hem, List.filled(20, 8.0)) + weighed(body, [15.0])
+  rest: List<Share> = [Share { part: hem, stitches: 200 }, Share { part: body, stitches: 10_000 }]
+  expect learned(group(), own).estimate(rest).high > 1.6 + 150.0
+}
+
 test "what a carried strand takes is learned, even if it's nothing" {
   (yoke, extra) = (2, 0.4)
   heavy_grams = each(10.0, 15.0, 20.0)
