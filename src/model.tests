@@ -1,4 +1,4 @@
-import ./samples { sweater }
+import ./samples { run, sweater }
 
 const hem = 0
 const body = 1
@@ -110,4 +110,46 @@ test "estimates are in order, whatever was weighed" (
   model = learned([copy measurements[..half], weighed(hem, [8.0])], measurements[half..])
   estimate = model.for_10_000(body)
   expect 0.0 < estimate.low < estimate.expected < estimate.high < F64.infinity()
+}
+
+// How many times the group's yarn a knitter takes, in tenths.
+type Pace = Int where 5 <= it <= 30
+type Count = Int where 0 <= it <= 20
+
+// With a white hem, the parts are white, grey, grey and white. The group has weighed them all.
+fn learned_with_white_hem(own: [Measurement]) -> Model {
+  var pattern = sweater()
+  for edit garment in pattern.sizes { garment.sections[0].rows = [run(20, 0, 200)] }
+  others = [0.9, 1.0, 1.0, 1.1].map(factor => {
+    [0, 1, 2, 3].flat_map(part => weighed(part, List.filled(4, 10.0 * factor)))
+  })
+
+  learn(Parts(pattern), others, own) else panic("there are measurements")
+}
+
+// Each part has the knitter's pace, how often they've weighed it, and hundreds of stitches left.
+test "the high estimate covers the rest of each weighed part, at the knitter's pace in it" (
+  parts: [(Pace, Count, Count); 4],
+) {
+  var own = List<Measurement>(), rest = List<Share>(), need = 0.0
+  for part, (pace, weighings, hundreds) in parts {
+    own.append(weighed(part, List.filled(weighings, F64(pace))))
+    if weighings > 0 and hundreds > 0 {
+      rest.push(Share { part, stitches: 100 * hundreds })
+      need += F64(pace * hundreds) / 10.0
+    }
+  }
+
+  expect learned_with_white_hem(own).estimate(rest).high >= need
+}
+
+test "a heavier yarn for one color is allowed for in the sections that are still to come" (
+  pace: Pace,
+  grey_weighings: Count,
+  white_weighings: Count,
+) {
+  own = weighed(hem, List.filled(white_weighings + 1, F64(pace)))
+    + weighed(body, List.filled(grey_weighings, 10.0))
+  white_yoke = 3
+  expect learned_with_white_hem(own).for_10_000(white_yoke).high >= 10.0 * F64(pace)
 }
