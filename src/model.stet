@@ -1,6 +1,7 @@
 // Learns each part's grams per stitch from all projects together, and one knitter's tightness.
 // prior.stet describes the unknowns.
 import ./belief { Belief, Term }
+import ./pattern { Part }
 import ./prior { FirstGuess, Unknowns }
 import ./work { Measurement, Parts, Share }
 
@@ -17,7 +18,13 @@ const deviations_to_high = 2.33
 pub data Range { low: F64, expected: F64, high: F64 }
 
 // What's known about a pattern, and about the one knitter who measured `own`.
-pub type Model { guess: FirstGuess, unknowns: Unknowns, belief: Belief, own: List<Measurement> }
+pub type Model {
+  parts: List<Part>,
+  guess: FirstGuess,
+  unknowns: Unknowns,
+  belief: Belief,
+  own: List<Measurement>,
+}
 
 // Each item of `others` is one project's measurements. If `own` is empty, the model is for a
 // knitter of unknown tightness. Returns none if nothing has been measured at all.
@@ -25,7 +32,7 @@ pub fn learn(parts: Parts, others: [List<Measurement>], own: [Measurement]) -> M
   guess = try FirstGuess.of(parts, others, own)
   prior = guess.belief(parts)
   unknowns = Unknowns { part_count: parts.list.size }
-  var model = Model { guess, unknowns, belief: prior, own }
+  var model = Model { parts: parts.list, guess, unknowns, belief: prior, own }
 
   // The most ordinary evidence goes first, so that a mistake meets a belief that can discount it.
   var order = List<(F64, Int)>()
@@ -50,12 +57,15 @@ fn Model.study(edit self, project: [Measurement]) {
   }
 }
 
-fn Model.grams_of(self, share: Share) -> F64 {
+fn Model.typical_grams_of(self, share: Share) -> F64 {
   learned = @belief.means[@unknowns.rate(share.part)]
-    + @belief.means[@unknowns.quirk(share.part)]
-    + @belief.means[@unknowns.tightness()]
     + @belief.means[@unknowns.strands()] * share.strand_extra
   F64(share.stitches) * (@guess.log_rates[share.part] + share.strand_extra + learned).exp()
+}
+
+fn Model.grams_of(self, share: Share) -> F64 {
+  personal = @belief.means[@unknowns.quirk(share.part)] + @belief.means[@unknowns.tightness()]
+  @typical_grams_of(share) * personal.exp()
 }
 
 fn Model.expected_grams(self, work: [Share]) -> F64 { work.sum(share => @grams_of(share)) }
@@ -87,20 +97,29 @@ pub fn Model.estimate(self, work: [Share]) -> Range {
   expected = @expected_grams(work)
   spread = (@belief.variance_of(@sensitivity(work)) + least_spread.powi(2)).sqrt()
   margin = (deviations_to_high * spread).exp()
-
-  // A heavy weighing of the knitter's own may have been discounted, and yet be true.
-  in_same_parts = @own.filter(it => it.work.any(a => work.any(b => a.part == b.part)))
-  overrun = max(@overrun(@own), @overrun(in_same_parts))
-  for_knitting = expected * (margin * overrun - 1.0)
+  for_knitting = margin * @grams_at_own_pace(work) - expected
 
   // The yarn in hand may be less than the scale showed, which matters when few grams are needed.
   for_scale = if work.is_empty() { 0.0 } else { deviations_to_high * scale_error_grams }
   Range { low: expected / margin, expected, high: expected + for_knitting.hypot(for_scale) }
 }
 
-// How many times more these weighed than the model has them, or 1 if they weighed no more.
-fn Model.overrun(self, measurements: [Measurement]) -> F64 {
-  weighed = measurements.sum(it => it.grams)
-  expected = measurements.sum(it => @expected_grams(it.work))
-  if weighed > expected { weighed / expected } else { 1.0 }
+// A heavy weighing of the knitter's own may have been discounted, and yet be true. So each share
+// is taken at the heaviest pace of any group of their weighings that bears on it.
+fn Model.grams_at_own_pace(self, work: [Share]) -> F64 {
+  overall = max(@pace_in(_ => true), @pace_in(part => work.any(it => it.part == part)))
+  work.sum(share => {
+    in_color = @pace_in(part => @parts[part].color == @parts[share.part].color)
+    in_part = @pace_in(part => part == share.part)
+    max(@grams_of(share), @typical_grams_of(share) * max(overall, max(in_color, in_part)))
+  })
+}
+
+// How many times a typical knitter's yarn this one has taken in some parts, or 0 if they haven't
+// weighed those.
+fn Model.pace_in(self, includes: fn(Int) -> Bool) -> F64 {
+  measurements = @own.filter(it => it.work.any(share => includes(share.part)))
+  if measurements.is_empty() { return 0.0 }
+  typical = measurements.sum(it => it.work.sum(share => @typical_grams_of(share)))
+  measurements.sum(it => it.grams) / typical
 }
