@@ -95,6 +95,22 @@ test "a forecast is the same after knitting rows again, and after a power loss" 
   })
 }
 
+test "yarn isn't relied on from rows that were knitted and unraveled since the weighing"
+    with scenarios {
+  with_server(() => {
+    aino = new_knitter("aino")
+    _ = aino.add_ball("grey", "a", 420)
+    _ = aino.reach("body", 20)
+    _ = aino.weigh("grey", [("a", 376)])
+    _ = aino.reach("body", 90)
+    expect aino.forecast().text_at("colors.0.verdict") == "enough"
+
+    // The ball has 222 g now, and the rest takes 256 g.
+    _ = aino.unravel("body", 70)
+    expect aino.forecast().text_at("colors.0.verdict") == "uncertain"
+  })
+}
+
 test "someone who joins halfway isn't thought to have knitted from thin air" with scenarios {
   with_server(() => {
     aino = new_knitter("aino")
