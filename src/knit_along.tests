@@ -230,6 +230,13 @@ test "at most 2% run out among those who weigh just before the last rows" {
   expect score(rng => group.forecast(edit rng, "grey", 149)).percent_short <= 2.0
 }
 
+test "at most 2% run out among those who have just unraveled, and can't use that yarn" {
+  habits = Habits { discards_before_asking: true, weighs_at_random: each(false, true) }
+  group = Group { others_rows: strung_out, habits, yoke: each(none, Yoke.motif) }
+  (color, rows) = each(("grey", 49), ("grey", 139), ("white", 139))
+  expect score(rng => group.forecast(edit rng, color, rows)).percent_short <= 2.0
+}
+
 // README.md gives this as the place where the 2% stops holding, so change it along with this test.
 test "the high estimate allows for later rows that are 3% heavier, but not 10%" {
   rows = each(20, 50, 130)

@@ -24,6 +24,8 @@ pub data Habits {
   // Winds up to 15 rows back onto the ball, and weighs before knitting them again.
   weighs_after_unraveling: Bool = false,
   weighs_before_asking: Bool = false,
+  // Unravels up to 40 rows just before asking, and can't use their yarn again.
+  discards_before_asking: Bool = false,
   // How many times as much yarn the rows take that they have yet to knit when they ask.
   later_factor: F64 = 1.0,
 }
@@ -97,11 +99,12 @@ pub fn Knitter.knit(edit self, edit rng: Rng, rows: Int) {
     is_due = if @habits.weighs_at_random { rng.chance(0.04) } else { @standing.size % 10 == 0 }
     if is_due { @weigh(edit rng) }
     if @habits.weighs_after_unraveling and rng.chance(0.02) {
-      @unravel(rng.between(1, 15), joining_row)
+      @unravel(rng.between(1, 15), joining_row, keeps_yarn: true)
       @weigh(edit rng)
     }
   }
 
+  if @habits.discards_before_asking { @unravel(rng.between(1, 40), joining_row, keeps_yarn: false) }
   if @habits.weighs_before_asking { @weigh(edit rng) } else { @report_rows() }
 }
 
@@ -134,9 +137,11 @@ fn Knitter.join(edit self, edit rng: Rng) {
   if not @standing.is_empty() { @weigh(edit rng) }
 }
 
-fn Knitter.unravel(edit self, count: Int, joining_row: Int) {
+fn Knitter.unravel(edit self, count: Int, joining_row: Int, keeps_yarn: Bool) {
+  @report_rows()
   for _ in 0..min(count, @standing.size - joining_row) {
     grams = @standing.pop() else panic("there's a row")
+    if not keeps_yarn { continue }
     for i, edit yarn in @yarns { yarn.used -= grams[i] }
   }
 }
