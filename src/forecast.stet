@@ -6,7 +6,7 @@ import ./pattern { Garment }
 import ./progress { Progress }
 import ./project { Project }
 import ./stash { Grams, Stash }
-import ./work { Parts }
+import ./work { Parts, Work }
 
 pub data Amounts { low: Grams, expected: Grams, high: Grams }
 
@@ -75,9 +75,10 @@ pub fn Forecast.new(project: Project, garment: Garment, parts: Parts, model: Mod
   // they may have to knit from them.
   claim every i, entry in project.stashes.entry_list() {
     if result.colors[i].verdict is :enough {
-      stitches = at_worst(find_remaining(garment, project.progress, entry.key, entry.value))
+      remaining = find_remaining(garment, project.progress, entry.key, entry.value)
+      work = work_if_lost(parts, garment, entry.key, remaining)
       model is some(learned)
-        and round_outward(learned.estimate(parts.work(garment, entry.key, stitches))) is some(need)
+        and round_outward(learned.estimate(work)) is some(need)
         and need.high <= result.colors[i].left_grams
     }
   }
@@ -85,7 +86,10 @@ pub fn Forecast.new(project: Project, garment: Garment, parts: Parts, model: Mod
   colors = project.stashes.map((color, stash) => {
     remaining = find_remaining(garment, project.progress, color, stash)
     needed = if model is some(learned) {
-      estimate_need(remaining, stitches => learned.estimate(parts.work(garment, color, stitches)))
+      combine(
+        if_reused: learned.estimate(work_if_reused(parts, garment, color, remaining)),
+        if_lost: learned.estimate(work_if_lost(parts, garment, color, remaining)),
+      )
     } else {
       none
     }
@@ -149,7 +153,8 @@ fn ColorForecast.new(
 }
 
 // A section's stitches of one color that are still to knit, and that were at its latest weighing.
-data Remaining { now: Int, when_weighed: Int }
+// `loose` have been unraveled since then and not knitted again, and they end at `furthest`.
+data Remaining { now: Int, when_weighed: Int, loose: Int, furthest: Int }
 
 fn find_remaining(
   garment: Garment,
@@ -168,34 +173,45 @@ fn find_remaining(
   claim result.sum(it => it.now)
     == garment.sections.sum(it => progress.stitches_not_standing(it, color))
 
+  // Together they cover all that's left, and all that has been knitted from the weighed yarn.
+  claim every i, left in result {
+    weighed = stash.weighings.last()?.stitches.get(i) else 0
+    knitted = max((stash.furthest.get(i) else 0) - weighed, 0)
+    left.loose >= 0 and left.when_weighed + left.loose >= left.now + knitted
+  }
+
   List.filled_by(garment.sections.size, i => {
     section = garment.sections[i]
-    total = section.stitches_of(color)
+    (total, now) = (section.stitches_of(color), progress.stitches_left_in(section, color))
     weighed = if stash.weighings.last() is some(latest) { latest.stitches[i] } else { 0 }
-    Remaining { now: progress.stitches_left_in(section, color), when_weighed: total - weighed }
+    furthest = max(weighed, stash.furthest.get(i) else 0)
+    loose = max(furthest - (total - now), 0)
+    Remaining { now, when_weighed: total - weighed, loose, furthest }
   })
 }
 
-// The stitches in each section that the weighed yarn has to do for, if none comes back from rows
-// that have been unraveled since.
-fn at_worst(remaining: [Remaining]) -> List<Int> {
-  claim result.size == remaining.size
-  claim every i, section in remaining {
-    result[i] >= section.now and result[i] >= section.when_weighed
-  }
-
-  remaining.map(section => max(section.when_weighed, section.now))
+// What was weighed has to cover all that was then left to knit, including what has been knitted
+// since.
+fn work_if_reused(parts: Parts, garment: Garment, color: Str, remaining: [Remaining]) -> Work {
+  parts.work(garment, color, remaining.map(it => it.when_weighed))
 }
 
-// What was weighed has to cover all that was then left to knit, including what has been knitted
-// since. Rows unraveled since should give their yarn back, but the high estimate doesn't rely on
-// it.
-fn estimate_need(remaining: [Remaining], estimate: fn([Int]) -> Range) -> Amounts? {
+// If no yarn comes back from rows that have been unraveled since, it has to cover those too.
+fn work_if_lost(parts: Parts, garment: Garment, color: Str, remaining: [Remaining]) -> Work {
+  claim result.sum(share => share.stitches)
+    == range_list(0, garment.sections.size).sum(i => remaining[i].when_weighed + remaining[i].loose)
+
+  loose =
+    parts.work(garment, color, remaining.map(it => it.loose), remaining.map(it => it.furthest))
+  work_if_reused(parts, garment, color, remaining) + loose
+}
+
+// Unraveled rows should give their yarn back, but the high estimate doesn't rely on it.
+fn combine(if_reused: Range, if_lost: Range) -> Amounts? {
   claim if result is some(need) {
-    round_outward(estimate(at_worst(remaining))) is some(worst) and worst.high <= need.high
+    round_outward(if_lost) is some(worst) and worst.high <= need.high
   }
 
-  if_reused = try round_outward(estimate(remaining.map(section => section.when_weighed)))
-  if_lost = try round_outward(estimate(at_worst(remaining)))
-  Amounts { ..if_reused, high: max(if_reused.high, if_lost.high) }
+  (likely, worst) = (try round_outward(if_reused), try round_outward(if_lost))
+  Amounts { ..likely, high: max(likely.high, worst.high) }
 }

@@ -1,3 +1,7 @@
+import ./pattern { Pattern }
+import ./project { cast_on }
+import ./samples { sweater }
+
 const need = Amounts { low: 90, expected: 100, high: 110 }
 
 test "there's enough only when the high estimate fits" {
@@ -20,17 +24,60 @@ test "rounding never shaves the high estimate" {
   expect round_outward(Range { low: 1.0, expected: 2.0, high: each(1e30, 0.0 / 0.0) }) is none
 }
 
-// Every stitch takes exactly a gram.
-fn need_for(remaining: [Remaining]) -> Amounts? {
-  estimate_need(remaining, stitches => {
-    grams = F64(stitches.sum())
-    Range { low: grams, expected: grams, high: grams }
-  })
+// The rows of the body that the grey has to do for, if unraveled yarn is used again and if it
+// isn't.
+fn rows_to_cover(project: Project, pattern: Pattern) -> (Int, Int) {
+  (garment, parts) = (project.garment_in(pattern), Parts(pattern))
+  remaining = find_remaining(garment, project.progress, "grey", project.stashes["grey"])
+  (
+    body_rows_in(work_if_reused(parts, garment, "grey", remaining)),
+    body_rows_in(work_if_lost(parts, garment, "grey", remaining)),
+  )
 }
 
-test "knitting since the weighing still needs its yarn, and unraveled yarn isn't relied on" {
-  (knitted, unraveled) =
-    (Remaining { now: 10, when_weighed: 30 }, Remaining { now: 5, when_weighed: 1 })
-  expect need_for([knitted]) == Amounts { low: 30, expected: 30, high: 30 }
-  expect need_for([knitted, unraveled]) == Amounts { low: 31, expected: 31, high: 35 }
+fn body_rows_in(work: Work) -> Int { work.filter(it => it.part == 1).sum(it => it.stitches) / 220 }
+
+type Row = Size where it <= 100
+type Step = go_to(Row) | weigh | undo
+
+test "knitting since the weighing still needs its yarn, and unraveled yarn isn't relied on" (
+  steps: List<Step>,
+) {
+  pattern = sweater()
+  (garment, body) = (pattern.sizes[0], pattern.sizes[0].sections[1])
+  var project = cast_on("kuura", pattern, "M") else panic("that's one of its sizes")
+
+  // Every row that the knitter has stood at, and where among them each weighing was.
+  var rows: List<Int> = [0], weighings = List<Int>()
+  for step in steps {
+    standing = rows[rows.size - 1]
+    match step {
+      :go_to(row) => {
+        if row < standing {
+          project.unravel(garment, body, standing - row)
+        } else {
+          project.reach(body, row)
+        }
+
+        rows.push(row)
+      }
+      :weigh => {
+        project.change_stash("grey", it => it.weigh(Map(), [0, 220 * standing, 0]))
+        weighings.push(rows.size - 1)
+      }
+      :undo => if weighings.pop() is not none {
+        project.change_stash("grey", it => it.undo_weighing())
+      }
+    }
+
+    since = rows[(weighings.last() else 0)..]
+    knitted = (since.max() else panic("there's a row")) - since[0]
+    expect rows_to_cover(project, pattern) == (100 - since[0], knitted + 100 - rows[rows.size - 1])
+  }
+}
+
+test "only the high estimate does without unraveled yarn" {
+  if_reused = Range { low: 30.0, expected: 31.0, high: 32.0 }
+  expect combine(if_reused, Range { low: 34.0, expected: 35.0, high: 36.0 })
+    == Amounts { low: 30, expected: 31, high: 36 }
 }

@@ -150,8 +150,8 @@ fn Knitter.report_rows(edit self) {
   var rows_left = @standing.size
   for section in @garment.sections {
     (rows, reported) = (min(rows_left, section.row_count()), @project.progress.rows_in(section))
-    if rows < reported { @project.progress.unravel(section, reported - rows) }
-    if rows > reported { @project.progress.reach(section, rows) }
+    if rows < reported { @project.unravel(@garment, section, reported - rows) }
+    if rows > reported { @project.reach(section, rows) }
     rows_left -= rows
   }
 }

@@ -29,7 +29,7 @@ data Reached is Json { section: Text, row: Size }
 fn reach(caller: SignedIn<Text>, request: Request, id: Str, report: Reached) -> Response {
   change_project(caller, request, id, (project, garment) => {
     section = find_section(garment, report.section)
-    project.progress.reach(section, report.row) catch e { fail progress_refusal(e) }
+    project.reach(section, report.row) catch e { fail progress_refusal(e) }
   })
 }
 
@@ -38,7 +38,7 @@ data Unraveled is Json { section: Text, rows: Size }
 fn unravel(caller: SignedIn<Text>, request: Request, id: Str, report: Unraveled) -> Response {
   change_project(caller, request, id, (project, garment) => {
     section = find_section(garment, report.section)
-    project.progress.unravel(section, report.rows) catch e { fail progress_refusal(e) }
+    project.unravel(garment, section, report.rows) catch e { fail progress_refusal(e) }
   })
 }
 

@@ -1,14 +1,14 @@
 // One knitter's garment: a size of a pattern, the rows knitted so far, and the yarn for it.
 import server/store
-import ./pattern { Garment, Pattern }
+import ./pattern { Garment, Pattern, Section }
 import ./progress { Progress }
-import ./stash { Stash, StashError }
+import ./stash { Stash, StashError, covers }
 
 // There's a stash for each of the pattern's colors.
 pub type Project {
   pub readonly pattern_id: Text,
   pub readonly size: Text,
-  pub progress: Progress,
+  pub readonly progress: Progress,
   pub readonly stashes: Map<Text, Stash>,
 }
   // A project keeps the pattern, size and colors that it was cast on with.
@@ -34,6 +34,22 @@ pub fn cast_on(pattern_id: Str, pattern: Pattern, size: Str) -> Project? {
   for color in pattern.colors { stashes[color] = Stash() }
 
   Project { pattern_id, size, progress: Progress(), stashes }
+}
+
+pub fn Project.reach(edit self, section: Section, row: Size) { @progress.reach(section, row) }
+
+// This is the only way to take rows back, so the yarn's records hear of every unraveling.
+pub fn Project.unravel(edit self, garment: Garment, section: Section, count: Size) {
+  claim if fails { identical(self, old self) }
+  claim every color, stash in @stashes {
+    fails or covers(stash.furthest, (old @progress).stitches_by_section(garment, color))
+  }
+
+  before = copy @progress
+  @progress.unravel(section, count)
+  for color, edit stash in @stashes {
+    stash.note_unraveling(before.stitches_by_section(garment, color))
+  }
 }
 
 pub data UnknownColor {}

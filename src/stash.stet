@@ -31,7 +31,8 @@ spec fn supplied_by(balls: Map<Text, Ball>) -> Grams {
 }
 
 // The yarn used since casting on, and the stitches of this color then standing in each section.
-pub data Weighing { used: UsedGrams, stitches: List<Int> }
+// `furthest` is what the stash's was, for undoing.
+pub data Weighing { used: UsedGrams, stitches: List<Int>, furthest: List<Int> = [] }
 
 // Whether some section now has fewer stitches than it had at this weighing.
 pub fn Weighing.is_unraveled_in(self, stitches_now: [Int]) -> Bool {
@@ -53,6 +54,9 @@ pub type Stash {
   pub readonly began_late: Bool,
   // How many of the weighings were made before that ball was added.
   pub readonly early_weighings: Size = 0,
+  // The most stitches that stood in each section as rows were unraveled, since the latest weighing.
+  // It's empty if none were.
+  pub readonly furthest: List<Int> = [],
 }
   claim @early_weighings <= @weighings.size
   claim every _, ball in @balls { ball.readings.size <= @weighings.size }
@@ -126,12 +130,28 @@ pub fn Stash.remove_ball(edit self, name: Str) {
   @balls.retain((other, _) => other != name)
 }
 
+// Notes that rows are about to be unraveled, while `stitches` are standing.
+pub fn Stash.note_unraveling(edit self, stitches: [Int]) {
+  claim identical(self, Stash { ..old self, furthest: @furthest })
+  claim covers(@furthest, old @furthest) and covers(@furthest, stitches)
+
+  @furthest = further_of(@furthest, stitches)
+}
+
+pub spec fn covers(furthest: [Int], stitches: [Int]) -> Bool {
+  stitches.size <= furthest.size and every i, count in stitches { count <= furthest[i] }
+}
+
+fn further_of(a: [Int], b: [Int]) -> List<Int> {
+  List.filled_by(max(a.size, b.size), i => max(a.get(i) else b[i], b.get(i) else a[i]))
+}
+
 // Records what each ball weighs while `stitches` are standing. Only balls that are known to be
 // empty may be left out, or one that was finished and forgotten would still count as yarn in hand.
 pub fn Stash.weigh(edit self, readings: Map<Text, BallGrams>, stitches: [Int]) {
   claim if succeeds { @left() == readings.values().sum() } else { identical(self, old self) }
   claim if succeeds {
-    @weighings == old @weighings + [Weighing { used: @used(), stitches }]
+    @weighings == old @weighings + [Weighing { used: @used(), stitches, furthest: old @furthest }]
   }
 
   claim every name, ball in @balls { fails or ball.grams() == (readings.get(name) else 0) }
@@ -157,7 +177,8 @@ pub fn Stash.weigh(edit self, readings: Map<Text, BallGrams>, stitches: [Int]) {
   most = if may_gain { @supplied() } else { @left() }
   if left > most { fail StashError.heavier_than_before }
 
-  @weighings.push(Weighing { used: @supplied() - left, stitches })
+  @weighings.push(Weighing { used: @supplied() - left, stitches, furthest: @furthest })
+  @furthest = []
   record_readings(edit @balls, readings)
 }
 
@@ -207,7 +228,12 @@ pub fn Stash.undo_weighing(edit self) {
 
   claim @supplied() == (old self).supplied()
 
-  _ = @weighings.pop() else fail StashError.no_weighing
+  // No unraveling is forgotten, whether it came before the weighing or after.
+  claim covers(@furthest, old @furthest)
+  claim if (old @weighings).last() is some(latest) { covers(@furthest, latest.furthest) }
+
+  undone = @weighings.pop() else fail StashError.no_weighing
+  @furthest = further_of(@furthest, undone.furthest)
   @early_weighings = min(@early_weighings, @weighings.size)
   for _, edit ball in @balls { _ = ball.readings.pop() }
 }
