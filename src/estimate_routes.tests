@@ -111,6 +111,21 @@ test "yarn isn't relied on from rows that were knitted and unraveled since the w
   })
 }
 
+test "yarn that was unraveled and thrown away isn't charged to the standing rows" with scenarios {
+  with_server(() => {
+    aino = new_knitter("aino")
+    _ = aino.add_ball("grey", "a", 500)
+    _ = aino.reach("body", 10)
+    _ = aino.weigh("grey", [("a", 478)])
+    _ = aino.reach("body", 50)
+    _ = aino.unravel("body", 35)
+    _ = aino.weigh("grey", [("a", 390)])
+
+    // The rest takes 267 g.
+    expect aino.forecast().text_at("colors.0.verdict") == "enough"
+  })
+}
+
 test "someone who joins halfway isn't thought to have knitted from thin air" with scenarios {
   with_server(() => {
     aino = new_knitter("aino")
