@@ -21,7 +21,7 @@
 - A weighing that shows more yarn than before is refused, unless some section has fewer stitches of that color than at the previous one. It can never show more than was added. Only the color's total counts, so yarn may move between balls.
 - If a color's first weighings show under 3 g of use in all, learning starts at the last of them, as for someone who joins partway.
 - Any other weighing that shows under 3 g of use, or no new stitches, is learned from together with the next one.
-- Nothing is learned between two weighings if a section has shrunk in between.
+- Nothing is learned between two weighings if a section has fewer stitches at the second, or if more was unraveled in between than a tenth of the new stitches.
 - A weighing that disagrees with the pool counts for less, but a knitter's high estimate always keeps up with their own weighings: overall, in each color, and in each of its sections.
 - In a row with several colors, each is first taken to be carried behind the others' stitches, at 0.3 of a stitch. The pattern's weighings correct that. Until they do, a small intarsia motif is overestimated, perhaps several times.
 - A high estimate for any stitches is at least 1.4 g over the expected one, to allow for the scale.

@@ -27,9 +27,20 @@ fn count_stitches(section: Int, color: Int, rows: Int) -> Int {
 
 // A weighing, in whole grams.
 // `is_early` is whether it was made before the first ball was added.
-data Entry { balls: Map<Text, Int>, used: Int, stitches: List<Int>, is_early: Bool = false }
+data Entry {
+  balls: Map<Text, Int>,
+  used: Int,
+  stitches: List<Int>,
+  unraveled: Int,
+  is_early: Bool = false,
+}
 
-data Yarn { added: Map<Text, Int> = Map(), entries: List<Entry> = [], is_late: Bool = false }
+data Yarn {
+  added: Map<Text, Int> = Map(),
+  entries: List<Entry> = [],
+  is_late: Bool = false,
+  unraveled: Int = 0,
+}
 
 fn Yarn.grams_in(self, ball: Str) -> Int {
   @entries.last()?.balls.get(ball) else (@added.get(ball) else panic("it has been added"))
@@ -54,6 +65,11 @@ fn Notebook.reach(edit self, section: Int, row: Int) -> Text {
 
 fn Notebook.unravel(edit self, section: Int, rows: Int) -> Text {
   if rows > @rows[section] { return "too_few_rows" }
+  for color, edit yarn in @yarns {
+    yarn.unraveled += count_stitches(section, color, @rows[section])
+      - count_stitches(section, color, @rows[section] - rows)
+  }
+
   @rows[section] -= rows
   "ok"
 }
@@ -88,7 +104,13 @@ fn Yarn.weigh(edit self, listed: Map<Text, Int>, stitches: List<Int>) -> Text {
   }
 
   balls = Map.of(@added.keys(), ball => (ball, listed.get(ball) else 0))
-  @entries.push(Entry { balls, used: @added.values().sum() - total, stitches })
+  @entries.push(Entry {
+    balls,
+    used: @added.values().sum() - total,
+    stitches,
+    unraveled: @unraveled,
+  })
+
   "ok"
 }
 
@@ -98,14 +120,15 @@ fn Yarn.undo(edit self) -> Text {
 
 // How many pairs of weighings can be learned from, for one section.
 fn Yarn.count_measurements(self, section: Int) -> Int {
-  cast_on = Entry { balls: Map(), used: 0, stitches: [0, 0, 0] }
+  cast_on = Entry { balls: Map(), used: 0, stitches: [0, 0, 0], unraveled: 0 }
   var entries = if @is_late { @entries.filter(it => not it.is_early) } else { [cast_on] + @entries }
   while entries.size > 1 and entries[0].used < 3 and entries[1].used < 3 { _ = entries.remove(0) }
 
   var count = 0, first = 0
   for last in 1..entries.size {
     (from, before, to) = (entries[first], entries[last - 1], entries[last])
-    if [0, 1, 2].any(i => to.stitches[i] < before.stitches[i]) {
+    is_doubtful = to.unraveled - from.unraveled > (to.stitches.sum() - from.stitches.sum()) / 10
+    if is_doubtful or [0, 1, 2].any(i => to.stitches[i] < before.stitches[i]) {
       first = last
     } else if to.used - from.used >= 3 and to.stitches != from.stitches {
       if to.stitches[section] > from.stitches[section] { count += 1 }

@@ -48,7 +48,10 @@ pub fn Project.unravel(edit self, garment: Garment, section: Section, count: Siz
   before = copy @progress
   @progress.unravel(section, count)
   for color, edit stash in @stashes {
-    stash.note_unraveling(before.stitches_by_section(garment, color))
+    stash.note_unraveling(
+      before.stitches_by_section(garment, color),
+      @progress.stitches_by_section(garment, color),
+    )
   }
 }
 

@@ -31,8 +31,13 @@ spec fn supplied_by(balls: Map<Text, Ball>) -> Grams {
 }
 
 // The yarn used since casting on, and the stitches of this color then standing in each section.
-// `furthest` is what the stash's was, for undoing.
-pub data Weighing { used: UsedGrams, stitches: List<Int>, furthest: List<Int> = [] }
+// `unraveled` and `furthest` are as the stash had them.
+pub data Weighing {
+  used: UsedGrams,
+  stitches: List<Int>,
+  unraveled: Int = 0,
+  furthest: List<Int> = [],
+}
 
 // Whether some section now has fewer stitches than it had at this weighing.
 pub fn Weighing.is_unraveled_in(self, stitches_now: [Int]) -> Bool {
@@ -54,6 +59,8 @@ pub type Stash {
   pub readonly began_late: Bool,
   // How many of the weighings were made before that ball was added.
   pub readonly early_weighings: Size = 0,
+  // The stitches that have been unraveled since casting on, even if they've been knitted again.
+  pub readonly unraveled: Int = 0,
   // The most stitches that stood in each section as rows were unraveled, since the latest weighing.
   // It's empty if none were.
   pub readonly furthest: List<Int> = [],
@@ -130,12 +137,13 @@ pub fn Stash.remove_ball(edit self, name: Str) {
   @balls.retain((other, _) => other != name)
 }
 
-// Notes that rows are about to be unraveled, while `stitches` are standing.
-pub fn Stash.note_unraveling(edit self, stitches: [Int]) {
-  claim identical(self, Stash { ..old self, furthest: @furthest })
-  claim covers(@furthest, old @furthest) and covers(@furthest, stitches)
+// Notes that rows have been unraveled, given each section's standing stitches before and after.
+pub fn Stash.note_unraveling(edit self, before: [Int], after: [Int]) {
+  claim identical(self, Stash { ..old self, unraveled: @unraveled, furthest: @furthest })
+  claim covers(@furthest, old @furthest) and covers(@furthest, before)
 
-  @furthest = further_of(@furthest, stitches)
+  @unraveled += before.sum() - after.sum()
+  @furthest = further_of(@furthest, before)
 }
 
 pub spec fn covers(furthest: [Int], stitches: [Int]) -> Bool {
@@ -151,7 +159,9 @@ fn further_of(a: [Int], b: [Int]) -> List<Int> {
 pub fn Stash.weigh(edit self, readings: Map<Text, BallGrams>, stitches: [Int]) {
   claim if succeeds { @left() == readings.values().sum() } else { identical(self, old self) }
   claim if succeeds {
-    @weighings == old @weighings + [Weighing { used: @used(), stitches, furthest: old @furthest }]
+    @weighings
+      == old @weighings
+        + [Weighing { used: @used(), stitches, unraveled: @unraveled, furthest: old @furthest }]
   }
 
   claim every name, ball in @balls { fails or ball.grams() == (readings.get(name) else 0) }
@@ -177,7 +187,8 @@ pub fn Stash.weigh(edit self, readings: Map<Text, BallGrams>, stitches: [Int]) {
   most = if may_gain { @supplied() } else { @left() }
   if left > most { fail StashError.heavier_than_before }
 
-  @weighings.push(Weighing { used: @supplied() - left, stitches, furthest: @furthest })
+  used = @supplied() - left
+  @weighings.push(Weighing { used, stitches, unraveled: @unraveled, furthest: @furthest })
   @furthest = []
   record_readings(edit @balls, readings)
 }

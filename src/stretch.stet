@@ -4,6 +4,10 @@ import ./stash { Grams, Stash, Weighing }
 // Less than this is lost in a kitchen scale's rounding.
 const least_grams: Grams = 3
 
+// Unraveled yarn may have been thrown away, so a stretch needs this many stitches for each one
+// that was unraveled during it.
+const stitches_per_unraveled = 10
+
 // The knitting of one color between two weighings, which are numbered from 1, with 0 for casting
 // on. `stitches` is for each section.
 pub data Stretch { from: Size, to: Size, grams: Grams, stitches: List<Int> }
@@ -17,6 +21,10 @@ spec fn stitches_at(stash: Stash, number: Int, section: Int) -> Int {
   weighing.stitches.get(section) else 0
 }
 
+spec fn unraveled_at(stash: Stash, number: Int) -> Int {
+  if stash.weighings.get(number - 1) is some(weighing) { weighing.unraveled } else { 0 }
+}
+
 spec fn section_count(stash: Stash) -> Int {
   if stash.weighings.first() is some(first) { first.stitches.size } else { 0 }
 }
@@ -26,6 +34,11 @@ spec fn is_intact_at(stash: Stash, number: Int) -> Bool {
   every i in 0..section_count(stash) {
     stitches_at(stash, number - 1, i) <= stitches_at(stash, number, i)
   }
+}
+
+// Whether nothing at all was unraveled up to this weighing.
+spec fn is_untouched_at(stash: Stash, number: Int) -> Bool {
+  is_intact_at(stash, number) and unraveled_at(stash, number) == 0
 }
 
 // Where learning starts.
@@ -42,6 +55,8 @@ spec fn is_true_of(stretch: Stretch, stash: Stash) -> Bool {
     and (every i, count in stretch.stitches {
       count == stitches_at(stash, stretch.to, i) - stitches_at(stash, stretch.from, i)
     })
+    and 10 * (unraveled_at(stash, stretch.to) - unraveled_at(stash, stretch.from))
+      <= stretch.stitches.sum()
     and every number in stretch.from + 1..=stretch.to { is_intact_at(stash, number) }
 }
 
@@ -62,8 +77,8 @@ spec fn leaves_no_gap(stretches: [Stretch], stash: Stash, last_number: Int) -> B
 }
 
 // A weighing that shows too little yarn or no new stitches is passed over, and its grams go into
-// the next stretch. One that follows unraveling starts afresh, since there's no telling how much of
-// that yarn came back.
+// the next stretch. One that follows more than a little unraveling starts afresh, since there's no
+// telling how much of that yarn came back.
 pub fn find_stretches(stash: Stash) -> List<Stretch> {
   require stash.weighings.all(it => it.stitches.size == stash.weighings[0].stitches.size)
 
@@ -72,7 +87,8 @@ pub fn find_stretches(stash: Stash) -> List<Stretch> {
     stretch.grams > 0 and stretch.stitches.all(count => count >= 0)
   }
 
-  // A stretch has just the grams and stitches between its weighings, and spans no unraveling.
+  // A stretch has just the grams and stitches between its weighings, and spans no weighing at
+  // which a section had shrunk. At most a tenth as many stitches were unraveled during it.
   claim every stretch in result { is_true_of(stretch, stash) }
 
   // Stretches don't overlap, so no gram or stitch goes into two.
@@ -81,7 +97,7 @@ pub fn find_stretches(stash: Stash) -> List<Stretch> {
   }
 
   // Without unraveling, they leave out only an end that's too little to learn from.
-  claim if every number in 1..=stash.weighings.size { is_intact_at(stash, number) } {
+  claim if every number in 1..=stash.weighings.size { is_untouched_at(stash, number) } {
     leaves_no_gap(result, stash, stash.weighings.size)
   }
 
@@ -103,7 +119,7 @@ pub fn find_stretches(stash: Stash) -> List<Stretch> {
       stitches_at(stash, from, i) <= stitches_at(stash, at, i)
     }
 
-    invariant if every number in 1..=at { is_intact_at(stash, number) } {
+    invariant if every number in 1..=at { is_untouched_at(stash, number) } {
       from == end_of(stretches, stretches.size, stash) and leaves_no_gap(stretches, stash, at)
     }
 
@@ -112,7 +128,9 @@ pub fn find_stretches(stash: Stash) -> List<Stretch> {
     start = stash.weighings.get(from - 1) else cast_on
     grams = weighing.used - start.used
     stitches = List.filled_by(start.stitches.size, i => weighing.stitches[i] - start.stitches[i])
-    if previous.is_unraveled_in(weighing.stitches) {
+    unraveled = weighing.unraveled - start.unraveled
+    if previous.is_unraveled_in(weighing.stitches)
+        or unraveled * stitches_per_unraveled > stitches.sum() {
       from = to
     } else if grams >= least_grams and stitches.any(count => count > 0) {
       stretches.push(Stretch { from, to, grams, stitches })
