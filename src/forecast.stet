@@ -2,11 +2,11 @@
 // grams here, and the verdict is decided on the same numbers that the knitter is shown.
 import json { Json }
 import ./model { Model, Range }
-import ./pattern { Garment }
+import ./pattern { Garment, Part }
 import ./progress { Progress }
 import ./project { Project }
 import ./stash { Grams, Stash }
-import ./work { Parts, Work }
+import ./work { Parts, Share, Work }
 
 pub data Amounts { low: Grams, expected: Grams, high: Grams }
 
@@ -200,10 +200,21 @@ fn work_if_reused(parts: Parts, garment: Garment, color: Str, remaining: [Remain
 fn work_if_lost(parts: Parts, garment: Garment, color: Str, remaining: [Remaining]) -> Work {
   claim result.sum(share => share.stitches)
     == range_list(0, garment.sections.size).sum(i => remaining[i].when_weighed + remaining[i].loose)
+  claim every i, section in garment.sections {
+    part = Part { section: section.name, color }
+    has_share(result, parts, part, remaining[i].when_weighed)
+      and has_share(result, parts, part, remaining[i].loose)
+  }
 
   loose =
     parts.work(garment, color, remaining.map(it => it.loose), remaining.map(it => it.furthest))
   work_if_reused(parts, garment, color, remaining) + loose
+}
+
+spec fn has_share(work: [Share], parts: Parts, part: Part, stitches: Int) -> Bool {
+  stitches == 0 or any share in work {
+    share.stitches == stitches and parts.list.get(share.part) == part
+  }
 }
 
 // Unraveled rows should give their yarn back, but the high estimate doesn't rely on it.

@@ -70,7 +70,7 @@ fn knit_hem(knitter: Knitter, ball: Str, grams: Grams, body_rows: Int) -> Reply 
   knitter.reach("body", body_rows)
 }
 
-// She uses the same yarn in both worlds, and has plenty left in only one.
+// She uses the same yarn in both worlds, but has plenty left, and unravels, in only one.
 test "nobody else can tell what Aino's balls are called, or how much yarn she has left"
     with scenarios {
   two_worlds.run(with_server, worlds => {
@@ -81,7 +81,8 @@ test "nobody else can tell what Aino's balls are called, or how much yarn she ha
       () => {
         _ = aino.add_ball("white", "handspun", 80)
         _ = aino.weigh("white", [("handspun", 80)])
-        knit_hem(aino, "silk", 900, body_rows: 60)
+        _ = knit_hem(aino, "silk", 900, body_rows: 60)
+        aino.unravel("body", 30)
       },
       () => knit_hem(aino, "leftovers", 10, body_rows: 0),
     )

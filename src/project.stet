@@ -36,11 +36,22 @@ pub fn cast_on(pattern_id: Str, pattern: Pattern, size: Str) -> Project? {
   Project { pattern_id, size, progress: Progress(), stashes }
 }
 
-pub fn Project.reach(edit self, section: Section, row: Size) { @progress.reach(section, row) }
+pub fn Project.reach(edit self, section: Section, row: Size) {
+  claim if succeeds { @progress.rows_in(section) == row } else { identical(self, old self) }
+  claim agree_apart_from(section, @progress, old @progress)
+
+  @progress.reach(section, row)
+}
 
 // This is the only way to take rows back, so the yarn's records hear of every unraveling.
 pub fn Project.unravel(edit self, garment: Garment, section: Section, count: Size) {
-  claim if fails { identical(self, old self) }
+  claim if succeeds {
+    @progress.rows_in(section) == (old @progress).rows_in(section) - count
+  } else {
+    identical(self, old self)
+  }
+
+  claim agree_apart_from(section, @progress, old @progress)
   claim every color, stash in @stashes {
     fails or covers(stash.furthest, (old @progress).stitches_by_section(garment, color))
   }
@@ -52,6 +63,12 @@ pub fn Project.unravel(edit self, garment: Garment, section: Section, count: Siz
       before.stitches_by_section(garment, color),
       @progress.stitches_by_section(garment, color),
     )
+  }
+}
+
+spec fn agree_apart_from(section: Section, a: Progress, b: Progress) -> Bool {
+  every other: Section {
+    other.name == section.name or a.rows_in(other) == b.rows_in(other)
   }
 }
 
