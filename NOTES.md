@@ -2,10 +2,14 @@
 
 ## Open questions
 - **Is unraveled yarn used again?** The spec doesn't say. We take it that it is, so rows that are knitted again cost nothing more. Until they are, or the yarn is weighed, the high estimate covers every stitch left to knit without it. Yarn that's thrown away, or wrongly added as a new ball, shows only at the next weighing.
+- **Should the yarn that comes back from unraveling be limited?** We accept any amount up to what was added, since a tighter limit would rest on an estimate and refuse some honest weighings. So after unraveling one row, a new 50 g ball that's weighed under the old one's name takes the yarn used from 48 g to 0, against the spirit of rule 2. The yarn left is still right, and nothing is learned from it. But someone who joined partway is refused if they unravel more than they've knitted since.
+- **Should weighings of rows that were later unraveled still count?** They do, since most rows are knitted again at the same gauge. Someone who unraveled 60 rows and began again 28% looser was told, 20 rows in, that 179 g was enough for 184 g.
+- **Is yarn that goes with no new stitches a row that wasn't posted yet, or waste?** We take it as the row, because that errs on the high side. After a 15 g swatch, a lone knitter's first forecast was 315 g for what takes 180 g. Unraveled yarn that's weighed and then thrown away does the same.
+- **Should a late joiner have to say so?** We go by the order of their reports. One who adds balls before posting rows, and doesn't weigh until they've knitted on, looks like someone with very light yarn. With no pool to correct that, 50 g was called enough for 90 g. One who never weighs is forecast for the whole garment.
 - **Does tightness belong to a knitter or to one garment?** We learn it for each project, since needles and yarn change between garments.
 - **How high is the high estimate?** We aim for about one shortage in a hundred among those who have just that much. README.md says when that can't be relied on.
 - **Should a forecast allow for a gauge that changes later?** We allow for only a few percent, since more would make more forecasts `uncertain`.
-- **Who may join?** Anyone who can reach the server, and every member's weighings are pooled. Many false projects could skew a pattern's estimates.
+- **Who may join?** Anyone who can reach the server, and every member's weighings are pooled. One member's ten false projects outweighed six honest ones, and had 150 g called enough for 200 g. Three accounts can take all of a pattern's 500 places, and one can fill 650 MB of memory with patterns. Invitations would stop all of those.
 
 ## Rules that must always hold
 1. My progress is exactly the stitches in the rows still standing. What I unravel and knit again counts once.
@@ -17,7 +21,7 @@
 
 ## Other rules
 - Names of sizes, sections, colors and balls have to match exactly, including their case.
-- Posting the same row again changes nothing. An earlier row is refused, and has to be posted as unraveling.
+- Posting the same row again changes nothing. An earlier row is refused, and has to be posted as unraveling. So a mistyped row that's taken back counts as unraveled, and raises the high estimate until the next weighing.
 - A weighing that shows more yarn than before is refused, unless some section has fewer stitches of that color than at the previous one. It can never show more than was added. Only the color's total counts, so yarn may move between balls.
 - If a color's first weighings show under 3 g of use in all, learning starts at the last of them, as for someone who joins partway.
 - Any other weighing that shows under 3 g of use, or no new stitches, is learned from together with the next one.
