@@ -2,7 +2,7 @@
 
 ## Open questions
 - **Is unraveled yarn used again?** The spec doesn't say. We take it that it is, so rows that are knitted again cost nothing more. Until they are, or the yarn is weighed, the high estimate covers every stitch left to knit without it. Yarn that's thrown away, or wrongly added as a new ball, shows only at the next weighing.
-- **Should the yarn that comes back from unraveling be limited?** We accept any amount up to what was added, since a tighter limit would rest on an estimate and refuse some honest weighings. So after unraveling one row, a new 50 g ball that's weighed under the old one's name takes the yarn used from 48 g to 0, against the spirit of rule 2. The yarn left is still right, and nothing is learned from it. But someone who joined partway is refused if they unravel more than they've knitted since.
+- **Should the yarn that comes back from unraveling be limited?** We accept any amount up to what was added, since a tighter limit would rest on an estimate and refuse some honest weighings. So after unraveling one row, a new 50 g ball that's weighed under the old one's name takes the yarn used from 48 g to 0, which is an exception to rule 2. The yarn left is still right, and nothing is learned from it. But someone who joined partway is refused if they unravel more than they've knitted since.
 - **Should weighings of rows that were later unraveled still count?** They do, since most rows are knitted again at the same gauge. Someone who unraveled 60 rows and began again 28% looser was told, 20 rows in, that 179 g was enough for 184 g.
 - **Is yarn that goes with no new stitches a row that wasn't posted yet, or waste?** We take it as the row, because that errs on the high side. After a 15 g swatch, a lone knitter's first forecast was 315 g for what takes 180 g. Unraveled yarn that's weighed and then thrown away does the same.
 - **Should a late joiner have to say so?** We go by the order of their reports. One who adds balls before posting rows, and doesn't weigh until they've knitted on, looks like someone with very light yarn. With no pool to correct that, 50 g was called enough for 90 g. One who never weighs is forecast for the whole garment.
