@@ -1,15 +1,8 @@
 # Notes
 
 ## Open questions
-- **Is unraveled yarn used again?** The spec doesn't say. We take it that it is, so rows that are knitted again cost nothing more. Until they are, or the yarn is weighed, the high estimate covers every stitch left to knit without it. Yarn that's thrown away, or wrongly added as a new ball, shows only at the next weighing.
 - **Should the yarn that comes back from unraveling be limited?** We accept any amount up to what was added, since a tighter limit would rest on an estimate and refuse some honest weighings. So after unraveling one row, a new 50 g ball that's weighed under the old one's name takes the yarn used from 48 g to 0, which is an exception to rule 2. The yarn left is still right, and nothing is learned from it. But someone who joined partway is refused if they unravel more than they've knitted since.
 - **Should weighings of rows that were later unraveled still count?** They do, since most rows are knitted again at the same gauge. Someone who unraveled 60 rows and began again 28% looser was told, 20 rows in, that 179 g was enough for 184 g.
-- **Is yarn that goes with no new stitches a row that wasn't posted yet, or waste?** We take it as the row, because that errs on the high side. After a 15 g swatch, a lone knitter's first forecast was 315 g for what takes 180 g. Unraveled yarn that's weighed and then thrown away does the same.
-- **Should a late joiner have to say so?** We go by the order of their reports. One who adds balls before posting rows, and doesn't weigh until they've knitted on, looks like someone with very light yarn. With no pool to correct that, 50 g was called enough for 90 g. One who never weighs is forecast for the whole garment.
-- **Does tightness belong to a knitter or to one garment?** We learn it for each project, since needles and yarn change between garments.
-- **How high is the high estimate?** We aim for about one shortage in a hundred among those who have just that much. README.md says when that can't be relied on.
-- **Should a forecast allow for a gauge that changes later?** We allow for only a few percent, since more would make more forecasts `uncertain`.
-- **Who may join?** Anyone who can reach the server, and every member's weighings are pooled. One member's ten false projects outweighed six honest ones, and had 150 g called enough for 200 g. Three accounts can take all of a pattern's 500 places, and one can fill 650 MB of memory with patterns. Invitations would stop all of those.
 
 ## Rules that must always hold
 1. My progress is exactly the stitches in the rows still standing. What I unravel and knit again counts once.
@@ -18,14 +11,20 @@
 4. Nobody else can see or change my project. Others get only pooled estimates.
 5. The pattern that I'm knitting never changes or disappears under me.
 6. What the service has acknowledged isn't lost, and a retry with the same idempotency key isn't counted twice.
+7. Where there's an invitation code, nobody joins without it.
 
 ## Other rules
 - Names of sizes, sections, colors and balls have to match exactly, including their case.
 - Posting the same row again changes nothing. An earlier row is refused, and has to be posted as unraveling. So a mistyped row that's taken back counts as unraveled, and raises the high estimate until the next weighing.
 - A weighing that shows more yarn than before is refused, unless some section has fewer stitches of that color than at the previous one. It can never show more than was added. Only the color's total counts, so yarn may move between balls.
+- Unraveled yarn is taken to be knitted again, so those rows cost nothing more. Until they are, or the yarn is weighed, the high estimate covers every stitch left to knit without it. Yarn that's thrown away, or wrongly added as a new ball, shows only at the next weighing.
+- Yarn that goes with no new stitches is taken as rows that weren't posted yet. So a swatch raises the forecast, as does unraveled yarn that's weighed and then thrown away.
+- A late joiner is known by the order of their reports: rows before the first ball, or a first weighing that shows next to no use. One who never weighs is forecast for the whole garment.
 - If a color's first weighings show under 3 g of use in all, learning starts at the last of them, as for someone who joins partway.
 - Any other weighing that shows under 3 g of use, or no new stitches, is learned from together with the next one.
 - Nothing is learned between two weighings if a section has fewer stitches at the second, or if more was unraveled in between than a tenth of the new stitches.
+- Tightness belongs to a project, since needles and yarn change between garments.
+- The high estimate aims at one shortage in a hundred among those who have just that much, and allows a few percent for a changing gauge.
 - A weighing that disagrees with the pool counts for less, but a knitter's high estimate always keeps up with their own weighings: overall, in each color, and in each of its sections.
 - In a row with several colors, each is first taken to be carried behind the others' stitches, at 0.3 of a stitch. The pattern's weighings correct that. Until they do, a small intarsia motif is overestimated, perhaps several times.
 - A high estimate for any stitches is at least 1.4 g over the expected one, to allow for the scale.
