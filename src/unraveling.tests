@@ -1,0 +1,170 @@
+// What unraveling does to a forecast, to the pool and to the next weighing. The knitter has one
+// ball, for a body of 100 rows of 200 stitches and a sleeve of 100 rows of 100.
+import server/scenarios { Reply, TestClient }
+import ./scenes { Knitter, sign_up, start_project, with_server }
+import ./stash { Grams }
+
+const pattern_json = `{"title":"Usva","colors":["grey"],"sizes":[{"name":"M","sections":[`
+  + `{"name":"body","rows":[{"repeat":100,"stitches":{"grey":200}}]},`
+  + `{"name":"sleeve","rows":[{"repeat":100,"stitches":{"grey":100}}]}]}]}`
+
+fn publish(designer: TestClient) -> Text { designer.post("/patterns", pattern_json).text_at("id") }
+
+fn alone() -> Knitter {
+  aino = sign_up("aino")
+  start_project(aino, publish(aino))
+}
+
+// Four other projects have been finished, at 0.01 g a stitch.
+fn in_a_pool() -> Knitter {
+  (aino, eero) = (alone(), sign_up("eero"))
+  for _ in 0..4 {
+    other = start_project(eero, aino.pattern_id())
+    other.add(400)
+    for row in 20..=100 by 20 { other.weigh_at(row, Grams(400 - 2 * row)) }
+    _ = other.reach("sleeve", 100)
+    other.weigh_ball(100)
+  }
+
+  aino
+}
+
+fn Knitter.pattern_id(self) -> Text { @project().text_at("pattern_id") }
+fn Knitter.amounts(self) -> Reply { @client.get("/patterns/{@pattern_id()}/amounts") }
+fn Knitter.verdict(self) -> Text { @forecast().text_at("verdict") }
+
+// `figure` is "low", "expected" or "high".
+fn Knitter.need(self, figure: Str) -> F64 {
+  @forecast().json_at("colors.0.needed_grams.{figure}").to_float() else panic("it's a number")
+}
+
+fn Knitter.needs_about(self, grams: F64) -> Bool { (@need("expected") - grams).abs() < 1.0 }
+
+fn Knitter.add(self, grams: Grams) { expect @add_ball("grey", "a", grams).status() == 200 }
+fn Knitter.weigh_ball(self, grams: Grams) { expect @weigh("grey", [("a", grams)]).status() == 200 }
+fn Knitter.knit_to(self, row: Int) { expect @reach("body", row).status() == 200 }
+fn Knitter.take_back(self, rows: Int) { expect @unravel("body", rows).status() == 200 }
+
+fn Knitter.weigh_at(self, row: Int, grams: Grams) {
+  @knit_to(row)
+  @weigh_ball(grams)
+}
+
+test "a weighing at a mistyped row stops counting once the row is put right" with scenarios {
+  with_server(() => {
+    aino = alone()
+    aino.add(290)
+    aino.weigh_at(80, 230)
+    aino.take_back(50)
+    expect aino.verdict() == "unknown"
+    aino.weigh_ball(230)
+    expect aino.verdict() == "unknown"
+
+    aino.weigh_at(40, 210)
+    expect aino.verdict() == "short" and aino.needs_about(220.0)
+  })
+}
+
+test "someone who starts over looser is forecast at their new gauge" with scenarios {
+  has_pool = each(false, true)
+  with_server(() => {
+    aino = if has_pool { in_a_pool() } else { alone() }
+    aino.add(375)
+    for row in 20..=60 by 20 { aino.weigh_at(row, Grams(375 - 2 * row)) }
+    aino.take_back(60)
+    aino.weigh_ball(375)
+    aino.weigh_at(20, 323)
+    expect aino.need("high") >= 338.0
+    if not has_pool { expect aino.verdict() == "short" and aino.needs_about(338.0) }
+  })
+}
+
+test "past a fifth, a stretch leaves the forecast at once, and the pool at the next weighing"
+    with scenarios {
+  with_server(() => {
+    aino = alone()
+    aino.add(330)
+    aino.weigh_at(50, 230)
+    aino.take_back(10)
+    aino.weigh_ball(250)
+    expect aino.needs_about(220.0)
+
+    before = aino.amounts()
+    aino.take_back(1)
+    expect aino.verdict() == "unknown"
+    expect aino.amounts().body == before.body and before.int_at("rates.0.measurements") == 1
+
+    aino.weigh_ball(252)
+    expect aino.amounts().int_at("rates.0.measurements") == 0
+  })
+}
+
+test "knitting the rows again doesn't bring a stretch back" with scenarios {
+  with_server(() => {
+    aino = alone()
+    aino.add(330)
+    aino.weigh_at(50, 230)
+    aino.take_back(11)
+    aino.knit_to(50)
+    expect aino.verdict() == "unknown"
+    aino.weigh_ball(230)
+    expect aino.verdict() == "unknown" and aino.amounts().int_at("projects") == 0
+  })
+}
+
+test "a row that's unraveled again and again is only one of a stretch's rows" with scenarios {
+  with_server(() => {
+    aino = alone()
+    aino.add(330)
+    aino.weigh_at(50, 230)
+    for _ in 0..3 {
+      aino.take_back(10)
+      aino.knit_to(50)
+    }
+
+    expect aino.needs_about(200.0)
+  })
+}
+
+test "an unraveled stretch leaves its knitter's other forecasts at once, and nobody else's"
+    with scenarios {
+  with_server(() => {
+    aino = alone()
+    aino.add(290)
+    aino.weigh_at(80, 230)
+    second = start_project(aino.client, aino.pattern_id())
+    second.add(290)
+    eero = start_project(sign_up("eero"), aino.pattern_id())
+    before = eero.forecast()
+
+    aino.take_back(50)
+    expect second.verdict() == "unknown"
+    expect eero.forecast().body == before.body
+    aino.weigh_ball(230)
+    expect eero.verdict() == "unknown"
+  })
+}
+
+test "the high estimate keeps up with a heavy stretch that no longer counts" with scenarios {
+  with_server(() => {
+    aino = in_a_pool()
+    aino.add(440)
+    aino.weigh_at(20, 380)
+    aino.take_back(5)
+    aino.weigh_ball(395)
+    expect aino.need("high") >= 405.0 and aino.verdict() == "uncertain"
+  })
+}
+
+test "rows that were unraveled before a stretch began aren't held against it" with scenarios {
+  with_server(() => {
+    aino = alone()
+    aino.add(330)
+    aino.knit_to(30)
+    aino.take_back(30)
+    aino.weigh_ball(330)
+    aino.weigh_at(10, 310)
+    aino.weigh_at(20, 290)
+    expect aino.amounts().int_at("rates.0.measurements") == 2 and aino.needs_about(260.0)
+  })
+}
