@@ -25,11 +25,15 @@ fn count_stitches(section: Int, color: Int, rows: Int) -> Int {
   List.filled_by(rows, i => stitches_in_row(section, color, i + 1)).sum()
 }
 
+// Each section's standing rows. A row gets a new number each time that it's knitted.
+type Rows = List<List<Int>>
+
 // A weighing, in whole grams.
 // `is_early` is whether it was made before the first ball was added.
 data Entry {
   balls: Map<Text, Int>,
   used: Int,
+  rows: Rows,
   stitches: List<Int>,
   unraveled: Int,
   is_early: Bool = false,
@@ -50,27 +54,36 @@ fn Yarn.balls(self) -> Map<Text, Int> { Map.of(@added.keys(), ball => (ball, @gr
 fn Yarn.left(self) -> Int { @balls().values().sum() }
 
 // Each of these methods returns "ok", or the code of the refusal that's due.
-data Notebook { rows: List<Int> = [0, 0, 0], yarns: List<Yarn> = [Yarn {}, Yarn {}] }
+data Notebook {
+  rows: Rows = [[], [], []],
+  rows_knitted: Int = 0,
+  yarns: List<Yarn> = [Yarn {}, Yarn {}],
+}
 
 fn Notebook.stitches(self, color: Int) -> List<Int> {
-  List.filled_by(3, section => count_stitches(section, color, @rows[section]))
+  List.filled_by(3, section => count_stitches(section, color, @rows[section].size))
 }
 
 fn Notebook.reach(edit self, section: Int, row: Int) -> Text {
   if row > row_counts[section] { return "past_last_row" }
-  if row < @rows[section] { return "behind_progress" }
-  @rows[section] = row
+  if row < @rows[section].size { return "behind_progress" }
+  while @rows[section].size < row {
+    @rows_knitted += 1
+    @rows[section].push(@rows_knitted)
+  }
+
   "ok"
 }
 
 fn Notebook.unravel(edit self, section: Int, rows: Int) -> Text {
-  if rows > @rows[section] { return "too_few_rows" }
+  standing = @rows[section].size
+  if rows > standing { return "too_few_rows" }
   for color, edit yarn in @yarns {
-    yarn.unraveled += count_stitches(section, color, @rows[section])
-      - count_stitches(section, color, @rows[section] - rows)
+    yarn.unraveled += count_stitches(section, color, standing)
+      - count_stitches(section, color, standing - rows)
   }
 
-  @rows[section] -= rows
+  @rows[section].truncate(standing - rows)
   "ok"
 }
 
@@ -94,7 +107,7 @@ fn Yarn.remove(edit self, ball: Str) -> Text {
   "ok"
 }
 
-fn Yarn.weigh(edit self, listed: Map<Text, Int>, stitches: List<Int>) -> Text {
+fn Yarn.weigh(edit self, listed: Map<Text, Int>, rows: Rows, stitches: List<Int>) -> Text {
   if listed.any((ball, _) => not @added.has(ball)) { return "unknown_ball" }
   if @balls().any((ball, grams) => grams > 0 and not listed.has(ball)) { return "missing_ball" }
   total = listed.values().sum()
@@ -107,6 +120,7 @@ fn Yarn.weigh(edit self, listed: Map<Text, Int>, stitches: List<Int>) -> Text {
   @entries.push(Entry {
     balls,
     used: @added.values().sum() - total,
+    rows,
     stitches,
     unraveled: @unraveled,
   })
@@ -118,25 +132,53 @@ fn Yarn.undo(edit self) -> Text {
   if @entries.pop() is none { "no_weighing" } else { "ok" }
 }
 
-// How many pairs of weighings can be learned from, for one section.
-fn Yarn.count_measurements(self, section: Int) -> Int {
-  cast_on = Entry { balls: Map(), used: 0, stitches: [0, 0, 0], unraveled: 0 }
+const cast_on = Entry {
+  balls: Map(),
+  used: 0,
+  rows: [[], [], []],
+  stitches: [0, 0, 0],
+  unraveled: 0,
+}
+
+// The pairs of weighings that have measured something.
+fn Yarn.stretches(self) -> List<(Entry, Entry)> {
   var entries = if @is_late { @entries.filter(it => not it.is_early) } else { [cast_on] + @entries }
   while entries.size > 1 and entries[0].used < 3 and entries[1].used < 3 { _ = entries.remove(0) }
 
-  var count = 0, first = 0
+  var stretches = List<(Entry, Entry)>(), first = 0
   for last in 1..entries.size {
     (from, before, to) = (entries[first], entries[last - 1], entries[last])
     is_doubtful = to.unraveled - from.unraveled > (to.stitches.sum() - from.stitches.sum()) / 10
     if is_doubtful or [0, 1, 2].any(i => to.stitches[i] < before.stitches[i]) {
       first = last
     } else if to.used - from.used >= 3 and to.stitches != from.stitches {
-      if to.stitches[section] > from.stitches[section] { count += 1 }
+      stretches.push((from, to))
       first = last
     }
   }
 
-  count
+  stretches
+}
+
+// Those that count while `standing` are the rows.
+fn Notebook.counting(self, color: Int, standing: Rows) -> List<(Entry, Entry)> {
+  @yarns[color].stretches().filter(((from, to)) => {
+    var stitches = 0, gone = 0
+    for section, rows in to.rows {
+      for at in from.rows[section].size..rows.size {
+        stitches += stitches_in_row(section, color, at + 1)
+        if not standing[section].has(rows[at]) { gone += stitches_in_row(section, color, at + 1) }
+      }
+    }
+
+    gone <= stitches / 5
+  })
+}
+
+// The pool knows the rows as they were at the color's latest weighing.
+fn Notebook.count_pooled(self, section: Int, color: Int) -> Int {
+  latest = @yarns[color].entries.last() else return 0
+  @counting(color, latest.rows).count(((from, to)) => to.stitches[section] > from.stitches[section])
 }
 
 fn outcome(reply: Reply) -> Text {
@@ -156,40 +198,42 @@ fn draw_readings(edit rng: Rng, yarn: Yarn) -> Map<Text, Int> {
   listed
 }
 
-fn take_step(edit rng: Rng, knitter: Knitter, edit notebook: Notebook) {
+type Step = reach | unravel | add_ball | remove_ball | weigh | undo | lose_power
+
+fn take_step(edit rng: Rng, step: Step, knitter: Knitter, edit notebook: Notebook) {
   (section, color, ball) = (rng.below(3), rng.below(2), ball_names[rng.below(3)])
   (path, stitches) = (knitter.path, notebook.stitches(color))
-  (reply, due) = match rng.below(20) {
-    0..=4 => {
-      near = max(notebook.rows[section] + rng.between(-2, 15), 0)
+  (reply, due) = match step {
+    :reach => {
+      near = max(notebook.rows[section].size + rng.between(-2, 15), 0)
       row = if rng.chance(0.2) { row_counts[section] } else { near }
       (knitter.reach(sections[section], row), notebook.reach(section, row))
     }
-    5..=6 => {
+    :unravel => {
       rows = rng.below(12)
       (knitter.unravel(sections[section], rows), notebook.unravel(section, rows))
     }
-    7..=9 => {
+    :add_ball => {
       grams = [0, 10, 50, 500][rng.below(4)]
       (
         knitter.add_ball(colors[color], ball, whole(grams)),
         notebook.yarns[color].add(ball, grams, stitches),
       )
     }
-    10..=11 => {
+    :remove_ball => {
       sent = knitter.client.delete("{path}/balls?color={colors[color]}&name={ball}")
       (sent, notebook.yarns[color].remove(ball))
     }
-    12..=16 => {
+    :weigh => {
       listed = draw_readings(edit rng, notebook.yarns[color])
       sent = knitter.weigh(colors[color], listed.map((name, grams) => (name, whole(grams))))
-      (sent, notebook.yarns[color].weigh(listed, stitches))
+      (sent, notebook.yarns[color].weigh(listed, notebook.rows, stitches))
     }
-    17..=18 => {
+    :undo => {
       sent = knitter.client.delete("{path}/weighings/latest?color={colors[color]}")
       (sent, notebook.yarns[color].undo())
     }
-    else => {
+    :lose_power => {
       power_loss()
       start([])
       return
@@ -204,7 +248,7 @@ fn expect_project(shown: Reply, notebook: Notebook) {
   (grey, white) = (notebook.stitches(0), notebook.stitches(1))
   expect shown.int_at("stitches") == grey.sum() + white.sum()
   for i, rows in notebook.rows {
-    expect shown.int_at("sections.{i}.rows") == rows
+    expect shown.int_at("sections.{i}.rows") == rows.size
     expect shown.int_at("sections.{i}.stitches") == grey[i] + white[i]
   }
 
@@ -227,6 +271,7 @@ fn due_verdict(shown: Reply, color: Int, stitches_left: Int, left: Int) -> Text 
 
 fn expect_forecast(shown: Reply, notebook: Notebook) {
   expect shown.int_at("colors.size") == 2
+  has_measured = [0, 1].any(color => not notebook.counting(color, notebook.rows).is_empty())
   var verdicts = List<Text>()
   for i, yarn in notebook.yarns {
     stitches_left = [30_000, 2_000][i] - notebook.stitches(i).sum()
@@ -234,6 +279,7 @@ fn expect_forecast(shown: Reply, notebook: Notebook) {
     expect shown.text_at("colors.{i}.color") == colors[i]
     expect shown.int_at("colors.{i}.stitches_left") == stitches_left
     expect shown.json_at("colors.{i}.left_grams") == "{yarn.left()}.00"
+    expect (shown.json_at("colors.{i}.needed_grams") != "null") == has_measured
     expect shown.text_at("colors.{i}.verdict") == verdicts[i]
   }
 
@@ -243,22 +289,48 @@ fn expect_forecast(shown: Reply, notebook: Notebook) {
 
 fn expect_amounts(shown: Reply, notebook: Notebook) {
   for i, (section, color) in [(0, 0), (1, 0), (2, 0), (2, 1)] {
-    expect shown.int_at("rates.{i}.measurements")
-      == notebook.yarns[color].count_measurements(section)
+    expect shown.int_at("rates.{i}.measurements") == notebook.count_pooled(section, color)
+  }
+}
+
+// Each of `odds` is a step, and how often it's drawn beside the others.
+fn follow_history(seed: u64, aino: Knitter, take notebook: Notebook, odds: [(Step, Size)]) {
+  amounts_path = "/patterns/{aino.project().text_at("pattern_id")}/amounts"
+  steps = odds.flat_map(((step, count)) => List.filled(count, step))
+  var rng = random.new(seed)
+  for _ in 0..60 {
+    step = steps[rng.below(steps.size)]
+    take_step(edit rng, step, aino, edit notebook)
+    expect_project(aino.project(), notebook)
+    expect_forecast(aino.forecast(), notebook)
+    expect_amounts(aino.client.get(amounts_path), notebook)
   }
 }
 
 test "a project, its forecast and what's learned from it agree with a notebook" (seed: u64)
     with scenarios {
+  odds: List<(Step, Size)> = [
+    (:reach, 5),
+    (:unravel, 2),
+    (:add_ball, 3),
+    (:remove_ball, 2),
+    (:weigh, 5),
+    (:undo, 2),
+    (:lose_power, 1),
+  ]
+  with_server(() => follow_history(seed, new_knitter("aino"), Notebook {}, odds))
+}
+
+test "so do those of someone who has their yarn from the start, and often unravels" (seed: u64)
+    with scenarios {
   with_server(() => {
     aino = new_knitter("aino")
-    amounts_path = "/patterns/{aino.project().text_at("pattern_id")}/amounts"
-    var rng = random.new(seed), notebook = Notebook {}
-    for _ in 0..60 {
-      take_step(edit rng, aino, edit notebook)
-      expect_project(aino.project(), notebook)
-      expect_forecast(aino.forecast(), notebook)
-      expect_amounts(aino.client.get(amounts_path), notebook)
+    var notebook = Notebook {}
+    for i, color in colors {
+      _ = aino.add_ball(color, "a", 500)
+      _ = notebook.yarns[i].add("a", 500, [])
     }
+
+    follow_history(seed, aino, notebook, [(:reach, 4), (:unravel, 4), (:weigh, 6), (:undo, 1)])
   })
 }

@@ -168,3 +168,42 @@ test "rows that were unraveled before a stretch began aren't held against it" wi
     expect aino.amounts().int_at("rates.0.measurements") == 2 and aino.needs_about(260.0)
   })
 }
+
+type Rows = Int where 3 <= it <= 30
+
+// The grams that a row of the body takes. In the pool it's 2.
+type RowGrams = Int where 1 <= it <= 4
+
+// Knits from a ball of 900 g, and weighs it after each of `steps`.
+fn Knitter.knit_evenly(self, steps: [Rows], row_grams: Int) {
+  var row = 0
+  for rows in steps {
+    row += rows
+    @weigh_at(row, Grams(900 - row * row_grams))
+  }
+}
+
+test "a false start leaves the expected need as it would have been, and never lowers the high one" (
+  false_start: [Rows; 3],
+  grams_before: RowGrams,
+  steps: [Rows; 2],
+  grams_after: RowGrams,
+  has_pool: Bool,
+) with scenarios {
+  with_server(() => {
+    steady = if has_pool { in_a_pool() } else { alone() }
+    aino = start_project(steady.client, steady.pattern_id())
+    steady.add(900)
+    steady.knit_evenly(steps, grams_after)
+    (expected, high) = (steady.need("expected"), steady.need("high"))
+    _ = steady.client.delete(steady.path)
+
+    aino.add(900)
+    aino.knit_evenly(false_start, grams_before)
+    aino.take_back(false_start.sum())
+    aino.weigh_ball(900)
+    aino.knit_evenly(steps, grams_after)
+    expect aino.need("expected") == expected and aino.need("high") >= high
+    expect aino.need("high") >= F64((150 - steps.sum()) * max(grams_before, grams_after))
+  })
+}
