@@ -2,7 +2,6 @@
 
 ## Open questions
 - **Should the yarn that comes back from unraveling be limited?** We accept any amount up to what was added, since a tighter limit would rest on an estimate and refuse some honest weighings. So after unraveling one row, a new 50 g ball that's weighed under the old one's name takes the yarn used from 48 g to 0, which is an exception to rule 2. The yarn left is still right, and nothing is learned from it. But someone who joined partway is refused if they unravel more than they've knitted since.
-- **Should weighings of rows that were later unraveled still count?** They do, since most rows are knitted again at the same gauge. Someone who unraveled 60 rows and began again 28% looser was told, 20 rows in, that 179 g was enough for 184 g.
 
 ## Rules that must always hold
 1. My progress is exactly the stitches in the rows still standing. What I unravel and knit again counts once.
@@ -12,6 +11,7 @@
 5. The pattern that I'm knitting never changes or disappears under me.
 6. What the service has acknowledged isn't lost, and a retry with the same idempotency key isn't counted twice.
 7. Where there's an invitation code, nobody joins without it.
+8. I'm never told `enough` on the strength of a stretch that no longer counts.
 
 ## Other rules
 - Names of sizes, sections, colors and balls have to match exactly, including their case.
@@ -23,6 +23,10 @@
 - If a color's first weighings show under 3 g of use in all, learning starts at the last of them, as for someone who joins partway.
 - Any other weighing that shows under 3 g of use, or no new stitches, is learned from together with the next one.
 - Nothing is learned between two weighings if a section has fewer stitches at the second, or if more was unraveled in between than a tenth of the new stitches.
+- A stretch, which is the knitting that was measured between two weighings, stops counting once more than a fifth of its stitches have been unraveled, in one go or in several, even if they're knitted again. A stitch that's unraveled twice is still one of them.
+- Such a stretch leaves its knitter's forecasts at once, including those of their other projects. It leaves the pool at the project's next weighing of that color, and goes back if that weighing is undone. If nothing else has been measured, the verdict is `unknown`.
+- A stretch that no longer counts can only raise its project's high estimate. That covers the rest of its color at its pace, and for other colors it's averaged with the knitter's other weighings.
+- Unraveling that was reported to a build without the rule of a fifth is known only from the rows that stood at each weighing, and at the upgrade.
 - Tightness belongs to a project, since needles and yarn change between garments.
 - The high estimate aims at one shortage in a hundred among those who have just that much, and allows a few percent for a changing gauge.
 - A weighing that disagrees with the pool counts for less, but a knitter's high estimate always keeps up with their own weighings: overall, in each color, and in each of its sections.

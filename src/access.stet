@@ -40,23 +40,32 @@ pub fn find_project(state: State, viewer: Viewer, id: Str) -> Project {
   error.found(read_project(viewer, stored))
 }
 
-// The measurements of each of a pattern's projects, apart from the one whose id is `except`. This
-// is all that's ever read from other members' projects.
+// The measurements of each of a pattern's projects. This is all that's ever read from other
+// members' projects. For a forecast, the project whose key is `forecast_for` is left out, and its
+// knitter's others are taken as they stand now.
 pub fn measure_pool(
   state: State,
   pattern_id: Str,
   pattern: Pattern,
   parts: Parts,
-  except: Str? = none,
+  forecast_for: (Text, Text)? = none,
 ) -> List<List<Measurement>> {
   var pool = List<List<Measurement>>()
   for row in state.projects.all_with_key(it => it.pattern, pattern_id) {
     (knitter, id) = row.key()
-    if except == id { continue }
+    is_own = forecast_for?.0 == knitter
+    if is_own and forecast_for?.1 == id { continue }
     stored = row.value()
     project =
       stored.read(private_rows.read_as(knitter)) else panic("a project is under its knitter")
-    pool.push(parts.measure(project, project.garment_in(pattern)))
+    garment = project.garment_in(pattern)
+    pool.push(
+      if is_own {
+        parts.measure_own(project, garment).counting
+      } else {
+        parts.measure(project, garment)
+      }
+    )
   }
 
   pool

@@ -20,11 +20,12 @@ pub fn add_routes(edit router: http.Router<Text>) {
 
 fn show_forecast(caller: SignedIn<Text>, request: Request, id: Str) -> Forecast {
   database.read(request, state => {
-    project = access.find_project(state, access.viewer_for(caller), id)
+    viewer = access.viewer_for(caller)
+    project = access.find_project(state, viewer, id)
     pattern = state.pattern_of(project)
     (garment, parts) = (project.garment_in(pattern), Parts(pattern))
-    others = access.measure_pool(state, project.pattern_id, pattern, parts, except: id)
-    Forecast(project, garment, parts, learn(parts, others, parts.measure(project, garment)))
+    others = access.measure_pool(state, project.pattern_id, pattern, parts, viewer.key(id))
+    Forecast(project, garment, parts, learn(parts, others, parts.measure_own(project, garment)))
   })
 }
 

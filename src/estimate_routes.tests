@@ -77,7 +77,8 @@ test "after the hem, a loose knitter is short of what does for a tight one" with
   })
 }
 
-test "a forecast is the same after knitting rows again, and after a power loss" with scenarios {
+test "a forecast is the same after knitting a few rows again, and after a power loss"
+    with scenarios {
   with_server(() => {
     (_, eero) = leader_and_follower()
     _ = eero.add_ball("grey", "a", 350)
@@ -86,8 +87,8 @@ test "a forecast is the same after knitting rows again, and after a power loss" 
     before = eero.forecast()
     expect before.int_at("colors.0.stitches_left") == 19_000
 
-    _ = eero.unravel("body", 30)
-    expect eero.forecast().int_at("colors.0.stitches_left") == 25_600
+    _ = eero.unravel("body", 10)
+    expect eero.forecast().int_at("colors.0.stitches_left") == 21_200
     _ = eero.reach("body", 50)
     power_loss()
     start([])

@@ -56,7 +56,7 @@ test "knitting since the weighing still needs its yarn, and unraveled yarn isn't
         if row < standing {
           project.unravel(garment, body, standing - row)
         } else {
-          project.reach(body, row)
+          project.reach(garment, body, row)
         }
 
         rows.push(row)

@@ -80,7 +80,7 @@ fn Group.forecast(self, edit rng: Rng, color: Str, rows: Int) -> Outcome? {
   others = @measure(edit rng, fabric, parts)
   var knitter = Knitter(edit rng, fabric, @habits)
   knitter.knit(edit rng, rows)
-  model = learn(parts, others, parts.measure(knitter.project, knitter.garment))
+  model = learn(parts, others, parts.measure_own(knitter.project, knitter.garment))
   colors = Forecast(knitter.project, knitter.garment, parts, model).colors
   surplus = try colors.first_where(it => it.color == color)?.surplus_grams
   (in_hand, need) = (knitter.true_grams_in_hand(color), knitter.true_grams_left_to_knit(color))

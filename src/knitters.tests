@@ -151,7 +151,7 @@ fn Knitter.report_rows(edit self) {
   for section in @garment.sections {
     (rows, reported) = (min(rows_left, section.row_count()), @project.progress.rows_in(section))
     if rows < reported { @project.unravel(@garment, section, reported - rows) }
-    if rows > reported { @project.reach(section, rows) }
+    if rows > reported { @project.reach(@garment, section, rows) }
     rows_left -= rows
   }
 }

@@ -29,7 +29,7 @@ data Reached is Json { section: Text, row: Size }
 fn reach(caller: SignedIn<Text>, request: Request, id: Str, report: Reached) -> Response {
   change_project(caller, request, id, (project, garment) => {
     section = find_section(garment, report.section)
-    project.reach(section, report.row) catch e { fail progress_refusal(e) }
+    project.reach(garment, section, report.row) catch e { fail progress_refusal(e) }
   })
 }
 

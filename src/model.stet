@@ -3,7 +3,7 @@
 import ./belief { Belief, Term }
 import ./pattern { Part }
 import ./prior { FirstGuess, Unknowns }
-import ./work { Measurement, Parts, Share }
+import ./work { Measurement, OwnMeasurements, Parts, Share }
 
 // How far a weighing is off, as a standard deviation: from the scale, and from uneven knitting.
 const scale_error_grams = 0.6
@@ -24,15 +24,18 @@ pub type Model {
   unknowns: Unknowns,
   belief: Belief,
   own: List<Measurement>,
+  // Their measurements that no longer count, from the heaviest pace down. Nothing is learned from
+  // these, and they can only raise the high estimate.
+  undone: List<Measurement> = [],
 }
 
-// Each item of `others` is one project's measurements. If `own` is empty, the model is for a
-// knitter of unknown tightness. Returns none if nothing has been measured at all.
-pub fn learn(parts: Parts, others: [List<Measurement>], own: [Measurement]) -> Model? {
-  guess = try FirstGuess.of(parts, others, own)
+// Each item of `others` is one project's measurements. If none of `own` counts, the model is for a
+// knitter of unknown tightness. Returns none if there's no measurement at all that counts.
+pub fn learn(parts: Parts, others: [List<Measurement>], own: OwnMeasurements) -> Model? {
+  guess = try FirstGuess.of(parts, others, own.counting)
   prior = guess.belief(parts)
   unknowns = Unknowns { part_count: parts.list.size }
-  var model = Model { parts: parts.list, guess, unknowns, belief: prior, own }
+  var model = Model { parts: parts.list, guess, unknowns, belief: prior, own: own.counting }
 
   // The most ordinary evidence goes first, so that a mistake meets a belief that can discount it.
   var order = List<(F64, Int)>()
@@ -45,7 +48,8 @@ pub fn learn(parts: Parts, others: [List<Measurement>], own: [Measurement]) -> M
     model.belief.renew_from(unknowns.quirk(0), prior)
   }
 
-  model.study(own)
+  model.study(own.counting)
+  model.undone = own.undone.sorted_by(it => -model.pace_of(it))
   model
 }
 
@@ -68,6 +72,7 @@ fn Model.grams_of(self, share: Share) -> F64 {
   @typical_grams_of(share) * personal.exp()
 }
 
+fn Model.typical_grams(self, work: [Share]) -> F64 { work.sum(share => @typical_grams_of(share)) }
 fn Model.expected_grams(self, work: [Share]) -> F64 { work.sum(share => @grams_of(share)) }
 
 // How the logarithm of the work's weight moves with each unknown.
@@ -109,17 +114,38 @@ pub fn Model.estimate(self, work: [Share]) -> Range {
 fn Model.grams_at_own_pace(self, work: [Share]) -> F64 {
   overall = max(@pace_in(_ => true), @pace_in(part => work.any(it => it.part == part)))
   work.sum(share => {
-    in_color = @pace_in(part => @parts[part].color == @parts[share.part].color)
+    color = @parts[share.part].color
+    in_color = max(@pace_in(part => @parts[part].color == color), @heaviest_undone_pace(color))
     in_part = @pace_in(part => part == share.part)
     max(@grams_of(share), @typical_grams_of(share) * max(overall, max(in_color, in_part)))
   })
 }
 
 // How many times a typical knitter's yarn this one has taken in some parts, or 0 if they haven't
-// weighed those.
+// weighed those. An undone measurement is taken in only if it raises that.
 fn Model.pace_in(self, includes: fn(Int) -> Bool) -> F64 {
-  measurements = @own.filter(it => it.work.any(share => includes(share.part)))
-  if measurements.is_empty() { return 0.0 }
-  typical = measurements.sum(it => it.work.sum(share => @typical_grams_of(share)))
-  measurements.sum(it => it.grams) / typical
+  var grams = 0.0, typical = 0.0
+  for measurement in @own {
+    if not measurement.work.any(share => includes(share.part)) { continue }
+    grams += measurement.grams
+    typical += @typical_grams(measurement.work)
+  }
+
+  for measurement in @undone {
+    if not measurement.work.any(share => includes(share.part)) { continue }
+    if @pace_of(measurement) * typical < grams { break }
+    grams += measurement.grams
+    typical += @typical_grams(measurement.work)
+  }
+
+  if typical == 0.0 { 0.0 } else { grams / typical }
+}
+
+fn Model.heaviest_undone_pace(self, color: Str) -> F64 {
+  heaviest = @undone.first_where(it => it.work.any(share => @parts[share.part].color == color))
+  @pace_of(heaviest else return 0.0)
+}
+
+fn Model.pace_of(self, measurement: Measurement) -> F64 {
+  measurement.grams / @typical_grams(measurement.work)
 }

@@ -36,11 +36,15 @@ pub fn cast_on(pattern_id: Str, pattern: Pattern, size: Str) -> Project? {
   Project { pattern_id, size, progress: Progress(), stashes }
 }
 
-pub fn Project.reach(edit self, section: Section, row: Size) {
+pub fn Project.reach(edit self, garment: Garment, section: Section, row: Size) {
   claim if succeeds { @progress.rows_in(section) == row } else { identical(self, old self) }
   claim agree_apart_from(section, @progress, old @progress)
 
+  before = copy @progress
   @progress.reach(section, row)
+  for color, edit stash in @stashes {
+    stash.note_knitting(before.stitches_by_section(garment, color))
+  }
 }
 
 // This is the only way to take rows back, so the yarn's records hear of every unraveling.

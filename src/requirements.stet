@@ -3,7 +3,7 @@ import json { Json }
 import ./forecast { Amounts, round_outward }
 import ./model { Model, learn }
 import ./pattern { Garment, Pattern }
-import ./work { Measurement, Parts, Share }
+import ./work { Measurement, OwnMeasurements, Parts, Share }
 
 // `projects` counts those that have measured something.
 pub data Requirements { projects: Int, sizes: List<SizeNeeds>, rates: List<PartRate> }
@@ -18,7 +18,7 @@ pub type Rate = Decimal(6)
 pub data PartRate { section: Text, color: Text, grams_per_stitch: Rate?, measurements: Int }
 
 pub fn Requirements.new(pattern: Pattern, parts: Parts, pool: [List<Measurement>]) -> Requirements {
-  model = learn(parts, pool, own: [])
+  model = learn(parts, pool, OwnMeasurements {})
   counts = count_by_part(parts, pool)
   Requirements {
     projects: pool.count(project => not project.is_empty()),

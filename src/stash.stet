@@ -31,12 +31,13 @@ spec fn supplied_by(balls: Map<Text, Ball>) -> Grams {
 }
 
 // The yarn used since casting on, and the stitches of this color then standing in each section.
-// `unraveled` and `furthest` are as the stash had them.
+// `unraveled`, `furthest` and `fewest` are as the stash had them.
 pub data Weighing {
   used: UsedGrams,
   stitches: List<Int>,
   unraveled: Int = 0,
   furthest: List<Int> = [],
+  fewest: List<Int> = [],
 }
 
 // Whether some section now has fewer stitches than it had at this weighing.
@@ -64,6 +65,9 @@ pub type Stash {
   // The most stitches that stood in each section as rows were unraveled, since the latest weighing.
   // It's empty if none were.
   pub readonly furthest: List<Int> = [],
+  // The fewest that stood in each section as weighed rows were knitted again, since the latest
+  // weighing. It's empty if none were.
+  pub readonly fewest: List<Int> = [],
 }
   claim @early_weighings <= @weighings.size
   claim every _, ball in @balls { ball.readings.size <= @weighings.size }
@@ -146,6 +150,26 @@ pub fn Stash.note_unraveling(edit self, before: [Int], after: [Int]) {
   @furthest = further_of(@furthest, before)
 }
 
+// Notes the stitches that stand before more rows are knitted, since those could hide that weighed
+// rows have been unraveled.
+pub fn Stash.note_knitting(edit self, standing: [Int]) {
+  claim identical(self, Stash { ..old self, fewest: @fewest })
+  claim stays_within(@fewest, old @fewest)
+  claim every weighing in @weighings {
+    not weighing.is_unraveled_in(standing) or stays_within(@fewest, standing)
+  }
+
+  if @weighings.any(it => it.is_unraveled_in(standing)) { @fewest = fewer_of(@fewest, standing) }
+}
+
+pub spec fn stays_within(fewest: [Int], stitches: [Int]) -> Bool {
+  stitches.size <= fewest.size and every i, count in stitches { fewest[i] <= count }
+}
+
+pub fn fewer_of(a: [Int], b: [Int]) -> List<Int> {
+  List.filled_by(max(a.size, b.size), i => min(a.get(i) else b[i], b.get(i) else a[i]))
+}
+
 pub spec fn covers(furthest: [Int], stitches: [Int]) -> Bool {
   stitches.size <= furthest.size and every i, count in stitches { count <= furthest[i] }
 }
@@ -160,8 +184,15 @@ pub fn Stash.weigh(edit self, readings: Map<Text, BallGrams>, stitches: [Int]) {
   claim if succeeds { @left() == readings.values().sum() } else { identical(self, old self) }
   claim if succeeds {
     @weighings
-      == old @weighings
-        + [Weighing { used: @used(), stitches, unraveled: @unraveled, furthest: old @furthest }]
+      == old @weighings + [
+        Weighing {
+          used: @used(),
+          stitches,
+          unraveled: @unraveled,
+          furthest: old @furthest,
+          fewest: old @fewest,
+        },
+      ]
   }
 
   claim every name, ball in @balls { fails or ball.grams() == (readings.get(name) else 0) }
@@ -188,8 +219,16 @@ pub fn Stash.weigh(edit self, readings: Map<Text, BallGrams>, stitches: [Int]) {
   if left > most { fail StashError.heavier_than_before }
 
   used = @supplied() - left
-  @weighings.push(Weighing { used, stitches, unraveled: @unraveled, furthest: @furthest })
+  @weighings.push(Weighing {
+    used,
+    stitches,
+    unraveled: @unraveled,
+    furthest: @furthest,
+    fewest: @fewest,
+  })
+
   @furthest = []
+  @fewest = []
   record_readings(edit @balls, readings)
 }
 
@@ -240,11 +279,14 @@ pub fn Stash.undo_weighing(edit self) {
   claim @supplied() == (old self).supplied()
 
   // No unraveling is forgotten, whether it came before the weighing or after.
-  claim covers(@furthest, old @furthest)
-  claim if (old @weighings).last() is some(latest) { covers(@furthest, latest.furthest) }
+  claim covers(@furthest, old @furthest) and stays_within(@fewest, old @fewest)
+  claim if (old @weighings).last() is some(latest) {
+    covers(@furthest, latest.furthest) and stays_within(@fewest, latest.fewest)
+  }
 
   undone = @weighings.pop() else fail StashError.no_weighing
   @furthest = further_of(@furthest, undone.furthest)
+  @fewest = fewer_of(@fewest, undone.fewest)
   @early_weighings = min(@early_weighings, @weighings.size)
   for _, edit ball in @balls { _ = ball.readings.pop() }
 }

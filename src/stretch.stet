@@ -1,5 +1,5 @@
 // Turns weighings into what can be learned from: so many stitches took so many grams.
-import ./stash { Grams, Stash, Weighing }
+import ./stash { Grams, Stash, Weighing, fewer_of }
 
 // Less than this is lost in a kitchen scale's rounding.
 const least_grams: Grams = 3
@@ -7,6 +7,9 @@ const least_grams: Grams = 3
 // Unraveled yarn may have been thrown away, so a stretch needs this many stitches for each one
 // that was unraveled during it.
 const stitches_per_unraveled = 10
+
+// A stretch counts for as long as it has this many stitches for each one that has gone from it.
+const stitches_per_gone = 5
 
 // The knitting of one color between two weighings, which are numbered from 1, with 0 for casting
 // on. `stitches` is for each section.
@@ -79,7 +82,7 @@ spec fn leaves_no_gap(stretches: [Stretch], stash: Stash, last_number: Int) -> B
 // A weighing that shows too little yarn or no new stitches is passed over, and its grams go into
 // the next stretch. One that follows more than a little unraveling starts afresh, since there's no
 // telling how much of that yarn came back.
-pub fn find_stretches(stash: Stash) -> List<Stretch> {
+fn find_stretches(stash: Stash) -> List<Stretch> {
   require stash.weighings.all(it => it.stitches.size == stash.weighings[0].stitches.size)
 
   // Nothing is ever learned from negative use.
@@ -139,4 +142,37 @@ pub fn find_stretches(stash: Stash) -> List<Stretch> {
   }
 
   stretches
+}
+
+// `undone` are those that no longer count, because too much of them has been unraveled.
+pub data Stretches { counting: List<Stretch>, undone: List<Stretch> }
+
+// `since` has the fewest stitches that have stood in each section since the latest weighing. If
+// it's empty, unraveling is only known as far as that weighing.
+pub fn sort_stretches(stash: Stash, since: [Int]) -> Stretches {
+  fewest = find_fewest(stash, since)
+  var sorted = Stretches { counting: [], undone: [] }
+  for stretch in take find_stretches(stash) {
+    (weighed, kept) = (stash.weighings[stretch.to - 1].stitches, fewest[stretch.to - 1])
+    gone =
+      List.filled_by(stretch.stitches.size, i => min(stretch.stitches[i], weighed[i] - kept[i]))
+    if gone.sum() * stitches_per_gone > stretch.stitches.sum() {
+      sorted.undone.push(stretch)
+    } else {
+      sorted.counting.push(stretch)
+    }
+  }
+
+  sorted
+}
+
+// For each weighing, the fewest stitches that have stood in each section from then on.
+fn find_fewest(stash: Stash, since: [Int]) -> List<List<Int>> {
+  var fewest = List.filled(stash.weighings.size, List<Int>()), later = copy since
+  for at, weighing in reverse stash.weighings {
+    fewest[at] = fewer_of(weighing.stitches, later)
+    later = fewer_of(fewest[at], weighing.fewest)
+  }
+
+  fewest
 }

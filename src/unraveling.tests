@@ -1,6 +1,6 @@
 // What unraveling does to a forecast, to the pool and to the next weighing. The knitter has one
 // ball, for a body of 100 rows of 200 stitches and a sleeve of 100 rows of 100.
-import server/scenarios { Reply, TestClient }
+import server/scenarios { Reply, TestClient, power_loss, start }
 import ./scenes { Knitter, sign_up, start_project, with_server }
 import ./stash { Grams }
 
@@ -106,9 +106,15 @@ test "knitting the rows again doesn't bring a stretch back" with scenarios {
     aino.weigh_at(50, 230)
     aino.take_back(11)
     aino.knit_to(50)
+    power_loss()
+    start([])
     expect aino.verdict() == "unknown"
     aino.weigh_ball(230)
     expect aino.verdict() == "unknown" and aino.amounts().int_at("projects") == 0
+
+    // Undoing the weighing takes the pool back to what it knew, but not the knitter's forecast.
+    _ = aino.client.delete("{aino.path}/weighings/latest?color=grey")
+    expect aino.verdict() == "unknown" and aino.amounts().int_at("projects") == 1
   })
 }
 

@@ -1,9 +1,9 @@
 // Puts knitting in terms that are the same for every size of a pattern, so that it can be pooled.
 import ./pattern { Garment, Part, Pattern }
 import ./project { Project }
-import ./stash { Stash }
+import ./stash { Stash, fewer_of }
 import ./strands { Strands, average_extra }
-import ./stretch { find_stretches }
+import ./stretch { Stretch, sort_stretches }
 
 // Some knitting of one color, as stitches in each part. `part` is a position in `Parts.list`.
 // `strand_extra` is 0 for stitches that are like the part's average over all sizes.
@@ -12,6 +12,9 @@ pub type Work = List<Share>
 
 // What some work weighed. It doesn't say whose it was.
 pub data Measurement { work: Work, grams: F64 }
+
+// A project's measurements as its own knitter has them. The `undone` ones no longer count.
+pub data OwnMeasurements { counting: List<Measurement> = [], undone: List<Measurement> = [] }
 
 // A part's strands, by the size's name. All sizes share one rate, so they're set against one
 // average.
@@ -96,6 +99,7 @@ pub fn Parts.work(self, garment: Garment, color: Str, stitches: [Int], ends: [In
   work
 }
 
+// What a project gives the pool, which hears of a color's unraveling only at its next weighing.
 pub fn Parts.measure(self, project: Project, garment: Garment) -> List<Measurement> {
   var measurements = List<Measurement>()
   for color, stash in project.stashes { measurements.append(@measure_color(garment, color, stash)) }
@@ -104,13 +108,37 @@ pub fn Parts.measure(self, project: Project, garment: Garment) -> List<Measureme
 }
 
 fn Parts.measure_color(self, garment: Garment, color: Str, stash: Stash) -> List<Measurement> {
-  find_stretches(stash).map(stretch => Measurement {
+  @measure_stretches(garment, color, stash, sort_stretches(stash, since: []).counting)
+}
+
+// The same for the project's own knitter, whose unraveling tells at once.
+pub fn Parts.measure_own(self, project: Project, garment: Garment) -> OwnMeasurements {
+  var own = OwnMeasurements {}
+  for color, stash in project.stashes {
+    standing = project.progress.stitches_by_section(garment, color)
+    stretches = sort_stretches(stash, since: fewer_of(stash.fewest, standing))
+    own.counting.append(@measure_stretches(garment, color, stash, stretches.counting))
+    own.undone.append(@measure_stretches(garment, color, stash, stretches.undone))
+  }
+
+  own
+}
+
+fn Parts.measure_stretches(
+  self,
+  garment: Garment,
+  color: Str,
+  stash: Stash,
+  stretches: [Stretch],
+) -> List<Measurement> {
+  stretches.map(stretch => Measurement {
     work: @work(garment, color, stretch.stitches, ends: stash.weighings[stretch.to - 1].stitches),
     grams: F64(stretch.grams.units) / 100.0,
   })
 }
 
-// What's pooled from a color depends on the yarn used, and not on the balls' names or what's left.
+// What's pooled from a color depends on its weighings, and not on the balls' names, what's left or
+// what has been unraveled since.
 pub proof fn balls_are_not_pooled(parts: Parts, garment: Garment, color: Str, a: Stash, b: Stash) {
   require identical(a.weighings, b.weighings), a.began_late == b.began_late
   require a.early_weighings == b.early_weighings

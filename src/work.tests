@@ -48,7 +48,7 @@ test "whatever is unraveled, no measurement is over a tenth heavier than its sti
     standing = project.progress.rows_in(body)
     match step {
       :knit(rows) => {
-        project.reach(body, min(standing + rows, 100))
+        project.reach(garment, body, min(standing + rows, 100))
         rows_taken += min(rows, 100 - standing)
       }
       :unravel(rows, is_wound_back) => {
@@ -73,7 +73,7 @@ test "unraveling a row or two doesn't stop a weighing from being learned from" {
   (garment, body) = (pattern.sizes[0], pattern.sizes[0].sections[1])
   var project = cast_on("kuura", pattern, "M") else panic("that's one of its sizes")
   project.change_stash("grey", grey => grey.add_ball("a", 100, has_begun: false))
-  project.reach(body, 22)
+  project.reach(garment, body, 22)
   project.unravel(garment, body, 2)
   project.change_stash("grey", grey => grey.weigh(Map.of_pairs([("a", 56)]), [0, 4_400, 0]))
   expect Parts(pattern).measure(project, garment).map(it => it.grams) == [44.0]
