@@ -1,7 +1,7 @@
 // What unraveling does to a forecast, to the pool and to the next weighing. The knitter has one
 // ball, for a body of 100 rows of 200 stitches and a sleeve of 100 rows of 100.
 import server/scenarios { Reply, TestClient, power_loss, start }
-import ./scenes { Knitter, sign_up, start_project, with_server }
+import ./scenes { Knitter, refusal, sign_up, start_project, with_server }
 import ./stash { Grams }
 
 const pattern_json = `{"title":"Usva","colors":["grey"],"sizes":[{"name":"M","sections":[`
@@ -172,6 +172,51 @@ test "rows that were unraveled before a stretch began aren't held against it" wi
     aino.weigh_at(10, 310)
     aino.weigh_at(20, 290)
     expect aino.amounts().int_at("rates.0.measurements") == 2 and aino.needs_about(260.0)
+  })
+}
+
+fn Knitter.used(self) -> Text { @project().json_at("yarn.0.used_grams") }
+
+test "after one row is unraveled, a new ball doesn't pass for its yarn" with scenarios {
+  with_server(() => {
+    aino = alone()
+    aino.add(50)
+    aino.weigh_at(24, 2)
+    aino.take_back(1)
+    for grams in [Grams(50), 9.01] {
+      expect refusal(aino.weigh("grey", [("a", grams)])) == "409 heavier_than_before"
+      expect aino.used() == "48.00"
+    }
+
+    aino.weigh_ball(9)
+    expect aino.used() == "41.00"
+  })
+}
+
+test "a late joiner's unraveled yarn can come back, at the pace since they joined" with scenarios {
+  with_server(() => {
+    aino = alone()
+    aino.knit_to(50)
+    aino.add(200)
+    aino.weigh_ball(200)
+    aino.weigh_at(60, 180)
+    aino.take_back(5)
+    aino.weigh_ball(190)
+    expect aino.used() == "10.00"
+  })
+}
+
+test "without a pace, 3 g can come back, and the rest can be added as a new ball" with scenarios {
+  with_server(() => {
+    aino = alone()
+    aino.add(100)
+    aino.weigh_ball(80)
+    aino.weigh_at(10, 80)
+    aino.take_back(5)
+    expect refusal(aino.weigh("grey", [("a", 83.01)])) == "409 heavier_than_before"
+    aino.weigh_ball(83)
+    expect aino.add_ball("grey", "b", 7).json_at("yarn.0.left_grams") == "90.00"
+    expect aino.used() == "17.00"
   })
 }
 
