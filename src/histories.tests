@@ -39,6 +39,14 @@ data Entry {
   is_early: Bool = false,
 }
 
+const cast_on = Entry {
+  balls: Map(),
+  used: 0,
+  rows: [[], [], []],
+  stitches: [0, 0, 0],
+  unraveled: 0,
+}
+
 data Yarn {
   added: Map<Text, Int> = Map(),
   entries: List<Entry> = [],
@@ -107,12 +115,23 @@ fn Yarn.remove(edit self, ball: Str) -> Text {
   "ok"
 }
 
+fn Yarn.most_gain(self, stitches: [Int]) -> F64 {
+  var pace = 0.0, last = cast_on
+  for entry in @entries {
+    knitted = [0, 1, 2].sum(i => max(entry.stitches[i] - last.stitches[i], 0))
+    if knitted > 0 { pace = max(pace, F64(entry.used - last.used) / F64(knitted)) }
+    last = entry
+  }
+
+  gone = [0, 1, 2].sum(i => max(last.stitches[i] - stitches[i], 0))
+  if gone == 0 { 0.0 } else { 3.0 + 2.0 * F64(gone) * pace }
+}
+
 fn Yarn.weigh(edit self, listed: Map<Text, Int>, rows: Rows, stitches: List<Int>) -> Text {
   if listed.any((ball, _) => not @added.has(ball)) { return "unknown_ball" }
   if @balls().any((ball, grams) => grams > 0 and not listed.has(ball)) { return "missing_ball" }
   total = listed.values().sum()
-  has_shrunk = @entries.last() is some(last) and [0, 1, 2].any(i => stitches[i] < last.stitches[i])
-  if total > @added.values().sum() or (total > @left() and not has_shrunk) {
+  if total > @added.values().sum() or F64(total - @left()) > @most_gain(stitches) + 1e-9 {
     return "heavier_than_before"
   }
 
@@ -130,14 +149,6 @@ fn Yarn.weigh(edit self, listed: Map<Text, Int>, rows: Rows, stitches: List<Int>
 
 fn Yarn.undo(edit self) -> Text {
   if @entries.pop() is none { "no_weighing" } else { "ok" }
-}
-
-const cast_on = Entry {
-  balls: Map(),
-  used: 0,
-  rows: [[], [], []],
-  stitches: [0, 0, 0],
-  unraveled: 0,
 }
 
 // The pairs of weighings that have measured something.
@@ -192,6 +203,7 @@ fn draw_readings(edit rng: Rng, yarn: Yarn) -> Map<Text, Int> {
   var listed = yarn.balls()
   for _, edit grams in listed { grams = max(grams - rng.between(-4, 12), 0) }
 
+  if rng.chance(0.2) and listed.has("a") { listed["a"] += rng.below(30) }
   if rng.chance(0.5) { listed.retain((ball, _) => yarn.grams_in(ball) > 0) }
   if rng.chance(0.1) { _ = listed.swap_remove("a") }
   if rng.chance(0.1) { listed["c"] = 1 }

@@ -197,16 +197,23 @@ pub fn Stash.weigh(edit self, readings: Map<Text, BallGrams>, stitches: [Int]) {
 
   claim every name, ball in @balls { fails or ball.grams() == (readings.get(name) else 0) }
 
-  // A weighing is accepted if it lists the right balls and shows no more yarn than before.
+  // A weighing is accepted if it lists the right balls, and shows no more yarn than before or only
+  // what may have come back.
   claim if (every name, _ in readings { (old @balls).has(name) })
       and (every name, ball in old @balls { ball.grams() == 0 or readings.has(name) })
-      and readings.values().sum() <= (old self).left() {
+      and (readings.values().sum() <= (old self).left()
+        or (readings.values().sum() <= (old self).supplied()
+          and is_returnable(
+            old @weighings,
+            readings.values().sum() - (old self).left(),
+            stitches,
+          ))) {
     succeeds
   }
 
-  // Use goes down only if rows have been unraveled.
+  // Use goes down only if rows have been unraveled, and only by what they could have given back.
   claim @used() >= (old self).used()
-    or ((old @weighings).last() is some(previous) and previous.is_unraveled_in(stitches))
+    or is_returnable(old @weighings, (old self).used() - @used(), stitches)
 
   if readings.any((name, _) => not @balls.has(name)) { fail StashError.unknown_ball }
   if @balls.any((name, ball) => ball.grams() > 0 and not readings.has(name)) {
@@ -230,6 +237,27 @@ pub fn Stash.weigh(edit self, readings: Map<Text, BallGrams>, stitches: [Int]) {
   @furthest = []
   @fewest = []
   record_readings(edit @balls, readings)
+}
+
+// Whether some stitches have gone since the latest weighing, and `gain` is at most 3 g plus twice
+// what they'd weigh at the pace that led up to one of the weighings.
+spec fn is_returnable(weighings: [Weighing], gain: Grams, stitches: [Int]) -> Bool {
+  latest = weighings.last() else return false
+  gone = stitches_beyond(latest.stitches, stitches)
+  gone > 0
+    and (gain <= 3 or any at in 0..weighings.size {
+      grams = weighings[at].used.units - if at == 0 { 0 } else { weighings[at - 1].used.units }
+      knitted = stitches_beyond(
+        weighings[at].stitches,
+        if at == 0 { [] } else { weighings[at - 1].stitches },
+      )
+      knitted > 0 and (gain.units - 300) * knitted <= 2 * gone * grams
+    })
+}
+
+// The stitches that `a` has and `b` lacks, section by section.
+spec fn stitches_beyond(a: [Int], b: [Int]) -> Int {
+  range_list(0, a.size).sum(i => max(a[i] - (b.get(i) else 0), 0))
 }
 
 fn record_readings(edit balls: Map<Text, Ball>, readings: Map<Text, BallGrams>) {

@@ -85,3 +85,33 @@ test "the totals always agree with the balls" (steps: List<Step>) {
     expect stash.used() == balls.sum(ball => ball.starting_grams - ball.grams())
   }
 }
+
+type Rows = Int where 1 <= it <= 20
+
+// A row has 100 stitches, and takes this many grams.
+type RowGrams = Int where 1 <= it <= 5
+
+// The knitter weighs after each of `stretches`, unravels, and may knit a sleeve without weighing.
+test "what unraveled rows took can come back, and much more than that can't" (
+  stretches: [(Rows, RowGrams); 3],
+  unraveled: Rows,
+  sleeve_stitches: u16,
+) {
+  var stash = Stash(), rows = List<Int>()
+  stash.add_ball("a", 1_000, has_begun: false)
+  stash.weigh(Map.of_pairs([("a", 500)]), [0, 0])  // So there's room for any gain.
+  for (count, grams) in stretches {
+    rows.grow_by(count, grams)
+    stash.weigh(Map.of_pairs([("a", Grams(500 - rows.sum()))]), [100 * rows.size, 0])
+  }
+
+  heaviest = rows.max() else panic("there's a row")
+  gone = rows.split_off(max(rows.size - unraveled, 0))
+  (left, stitches) = (stash.left(), [100 * rows.size, Int(sleeve_stitches)])
+  most = left + Grams(3 + 2 * gone.size * heaviest)
+  expect stash.weigh(Map.of_pairs([("a", most + 0.01)]), stitches) fails :heavier_than_before
+  for grams in [left + Grams(gone.sum()), most] {
+    stash.weigh(Map.of_pairs([("a", grams)]), stitches)
+    stash.undo_weighing()
+  }
+}
