@@ -1,7 +1,7 @@
 # Notes
 
 ## Open questions
-- **Should the yarn that comes back from unraveling be limited?** We accept any amount up to what was added, since a tighter limit would rest on an estimate and refuse some honest weighings. So after unraveling one row, a new 50 g ball that's weighed under the old one's name takes the yarn used from 48 g to 0, which is an exception to rule 2. The yarn left is still right, and nothing is learned from it. But someone who joined partway is refused if they unravel more than they've knitted since.
+None.
 
 ## Rules that must always hold
 1. My progress is exactly the stitches in the rows still standing. What I unravel and knit again counts once.
@@ -17,6 +17,8 @@
 - Names of sizes, sections, colors and balls have to match exactly, including their case.
 - Posting the same row again changes nothing. An earlier row is refused, and has to be posted as unraveling. So a mistyped row that's taken back counts as unraveled, and raises the high estimate until the next weighing.
 - A weighing that shows more yarn than before is refused, unless some section has fewer stitches of that color than at the previous one. It can never show more than was added. Only the color's total counts, so yarn may move between balls.
+- The gain may be 3 g, plus twice what the stitches that have gone since the previous weighing would weigh at the knitter's heaviest pace. A pace is the grams used per new stitch of that color, from casting on to the first weighing or from one to the next, whether or not that's learned from. Without one, the limit is 3 g.
+- For that limit, stitches that have gone and new ones are counted section by section. So knitting a sleeve doesn't make up for unraveling the body.
 - Unraveled yarn is taken to be knitted again, so those rows cost nothing more. Until they are, or the yarn is weighed, the high estimate covers every stitch left to knit without it. Yarn that's thrown away, or wrongly added as a new ball, shows only at the next weighing.
 - Yarn that goes with no new stitches is taken as rows that weren't posted yet. So a swatch raises the forecast, as does unraveled yarn that's weighed and then thrown away.
 - A late joiner is known by the order of their reports: rows before the first ball, or a first weighing that shows next to no use. One who never weighs is forecast for the whole garment.

@@ -8,6 +8,11 @@ pub type Grams = Decimal(2)
 pub type BallGrams = Grams where 0 <= it <= 10_000
 pub type UsedGrams = Grams where it >= 0
 
+// A weighing after unraveling may gain this much for the scale, and this many times what the
+// unraveled stitches would weigh. Any more is likelier to be a new ball.
+const scale_allowance: Grams = 3
+const pace_allowance = 2
+
 // A ball has one reading for each weighing since it was added.
 pub data Ball { starting_grams: BallGrams, readings: List<BallGrams> }
 
@@ -221,9 +226,10 @@ pub fn Stash.weigh(edit self, readings: Map<Text, BallGrams>, stitches: [Int]) {
   }
 
   left: Grams = readings.values().sum()
-  may_gain = @weighings.last() is some(latest) and latest.is_unraveled_in(stitches)
-  most = if may_gain { @supplied() } else { @left() }
-  if left > most { fail StashError.heavier_than_before }
+  gain = left - @left()
+  if left > @supplied() or (gain > 0 and not may_gain(@weighings, gain, stitches)) {
+    fail StashError.heavier_than_before
+  }
 
   used = @supplied() - left
   @weighings.push(Weighing {
@@ -237,6 +243,35 @@ pub fn Stash.weigh(edit self, readings: Map<Text, BallGrams>, stitches: [Int]) {
   @furthest = []
   @fewest = []
   record_readings(edit @balls, readings)
+}
+
+fn may_gain(weighings: [Weighing], gain: Grams, stitches: [Int]) -> Bool {
+  claim result == is_returnable(weighings, gain, stitches)
+
+  latest = weighings.last() else return false
+  gone = count_beyond(latest.stitches, stitches)
+  if gone == 0 { return false }
+  excess = gain - scale_allowance
+  if excess <= 0 { return true }
+
+  // The heaviest pace is enough if any is. It's multiplied out, so that nothing is rounded.
+  cast_on = Weighing { used: 0, stitches: [] }
+  for at, weighing in weighings {
+    previous = weighings.get(at - 1) else cast_on
+    grams = weighing.used - previous.used
+    knitted = count_beyond(weighing.stitches, previous.stitches)
+    if knitted > 0 and i128(excess.units) * knitted <= pace_allowance * i128(gone) * grams.units {
+      return true
+    }
+  }
+
+  false
+}
+
+fn count_beyond(a: [Int], b: [Int]) -> Int {
+  claim result == stitches_beyond(a, b)
+
+  List.filled_by(a.size, i => max(a[i] - (b.get(i) else 0), 0)).sum()
 }
 
 // Whether some stitches have gone since the latest weighing, and `gain` is at most 3 g plus twice

@@ -28,7 +28,7 @@ test "nothing is learned across unraveling, whether or not the yarn came back" {
 }
 
 test "nothing is learned across unraveling that stops short of where the stretch began" {
-  expect stretches_of([(90, 1000, 0), (88, 1200, 0), (97, 1100, 0), (80, 2800, 0)])
+  expect stretches_of([(90, 1000, 0), (88, 1200, 0), (89, 1100, 0), (72, 2800, 0)])
     == "10.00 for [1000, 0]; 17.00 for [1700, 0]"
 }
 
