@@ -83,6 +83,8 @@ test "nobody else can tell what Aino's balls are called, or how much yarn she ha
         _ = aino.add_ball("white", "handspun", 80)
         _ = aino.weigh("white", [("handspun", 80)])
         _ = knit_hem(aino, "silk", 900, body_rows: 60)
+        _ = aino.unravel("hem", 15)
+        _ = aino.reach("hem", 10)
         aino.unravel("body", 30)
       },
       () => knit_hem(aino, "leftovers", 10, body_rows: 0),

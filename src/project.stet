@@ -40,6 +40,12 @@ pub fn Project.reach(edit self, garment: Garment, section: Section, row: Size) {
   claim if succeeds { @progress.rows_in(section) == row } else { identical(self, old self) }
   claim agree_apart_from(section, @progress, old @progress)
 
+  // Knitting rows again doesn't hide that they were unraveled.
+  claim every color, stash in @stashes {
+    standing = (old @progress).stitches_by_section(garment, color)
+    fails or stash.remembers(standing)
+  }
+
   before = copy @progress
   @progress.reach(section, row)
   for color, edit stash in @stashes {

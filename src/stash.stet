@@ -158,16 +158,20 @@ pub fn Stash.note_unraveling(edit self, before: [Int], after: [Int]) {
 // Notes the stitches that stand before more rows are knitted, since those could hide that weighed
 // rows have been unraveled.
 pub fn Stash.note_knitting(edit self, standing: [Int]) {
+  require @weighings.all(it => it.stitches.size == standing.size)
   claim identical(self, Stash { ..old self, fewest: @fewest })
-  claim stays_within(@fewest, old @fewest)
-  claim every weighing in @weighings {
-    not weighing.is_unraveled_in(standing) or stays_within(@fewest, standing)
-  }
+  claim stays_within(@fewest, old @fewest) and @remembers(standing)
 
   if @weighings.any(it => it.is_unraveled_in(standing)) { @fewest = fewer_of(@fewest, standing) }
 }
 
-pub spec fn stays_within(fewest: [Int], stitches: [Int]) -> Bool {
+// Whether `fewest` shows that no more than these stitches stood, if any weighing had more.
+pub spec fn Stash.remembers(self, standing: [Int]) -> Bool {
+  stays_within(@fewest, standing)
+    or every weighing in @weighings { covers(standing, weighing.stitches) }
+}
+
+spec fn stays_within(fewest: [Int], stitches: [Int]) -> Bool {
   stitches.size <= fewest.size and every i, count in stitches { fewest[i] <= count }
 }
 

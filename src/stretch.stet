@@ -144,18 +144,53 @@ fn find_stretches(stash: Stash) -> List<Stretch> {
   stretches
 }
 
+// The fewest stitches that have stood in a section from a weighing on.
+spec fn fewest_from(stash: Stash, since: [Int], number: Int, section: Int) -> Int {
+  decreases max(stash.weighings.size - number, 0)
+
+  weighed = stitches_at(stash, number, section)
+  next = stash.weighings.get(number) else return min(weighed, since.get(section) else weighed)
+  between = next.fewest.get(section) else weighed
+  min(weighed, min(between, fewest_from(stash, since, number + 1, section)))
+}
+
+spec fn are_fewest(fewest: [Int], stash: Stash, since: [Int], number: Int) -> Bool {
+  fewest.size >= section_count(stash)
+    and every i in 0..section_count(stash) { fewest[i] == fewest_from(stash, since, number, i) }
+}
+
+// How many of a stretch's stitches have been unraveled since it was measured.
+spec fn stitches_gone(stretch: Stretch, stash: Stash, since: [Int]) -> Int {
+  range_list(0, stretch.stitches.size).sum(i => {
+    kept = max(fewest_from(stash, since, stretch.to, i), stitches_at(stash, stretch.from, i))
+    stitches_at(stash, stretch.to, i) - kept
+  })
+}
+
+spec fn is_undone(stretch: Stretch, stash: Stash, since: [Int]) -> Bool {
+  5 * stitches_gone(stretch, stash, since) > stretch.stitches.sum()
+}
+
 // `undone` are those that no longer count, because too much of them has been unraveled.
 pub data Stretches { counting: List<Stretch>, undone: List<Stretch> }
 
 // `since` has the fewest stitches that have stood in each section since the latest weighing. If
 // it's empty, unraveling is only known as far as that weighing.
 pub fn sort_stretches(stash: Stash, since: [Int]) -> Stretches {
+  claim result.undone == find_stretches(stash).filter(it => is_undone(it, stash, since))
+  claim result.counting == find_stretches(stash).filter(it => not is_undone(it, stash, since))
+
   fewest = find_fewest(stash, since)
+  stretches = find_stretches(stash)
   var sorted = Stretches { counting: [], undone: [] }
-  for stretch in take find_stretches(stash) {
+  for at, stretch in stretches {
+    invariant sorted.undone == stretches[..at].filter(it => is_undone(it, stash, since))
+    invariant sorted.counting == stretches[..at].filter(it => not is_undone(it, stash, since))
+
     (weighed, kept) = (stash.weighings[stretch.to - 1].stitches, fewest[stretch.to - 1])
     gone =
       List.filled_by(stretch.stitches.size, i => min(stretch.stitches[i], weighed[i] - kept[i]))
+    prove gone.sum() == stitches_gone(stretch, stash, since)
     if gone.sum() * stitches_per_gone > stretch.stitches.sum() {
       sorted.undone.push(stretch)
     } else {
@@ -168,8 +203,19 @@ pub fn sort_stretches(stash: Stash, since: [Int]) -> Stretches {
 
 // For each weighing, the fewest stitches that have stood in each section from then on.
 fn find_fewest(stash: Stash, since: [Int]) -> List<List<Int>> {
+  require stash.weighings.all(it => it.stitches.size == stash.weighings[0].stitches.size)
+  claim result.size == stash.weighings.size
+  claim every at, fewest in result { are_fewest(fewest, stash, since, at + 1) }
+
   var fewest = List.filled(stash.weighings.size, List<Int>()), later = copy since
   for at, weighing in reverse stash.weighings {
+    invariant fewest.size == stash.weighings.size
+    invariant every done in at..fewest.size { are_fewest(fewest[done], stash, since, done + 1) }
+    invariant at == 0 or every i in 0..section_count(stash) {
+      weighed = stitches_at(stash, at, i)
+      min(weighed, later.get(i) else weighed) == fewest_from(stash, since, at, i)
+    }
+
     fewest[at] = fewer_of(weighing.stitches, later)
     later = fewer_of(fewest[at], weighing.fewest)
   }
