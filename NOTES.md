@@ -22,9 +22,9 @@ None.
 - Unraveled yarn is taken to be knitted again, so those rows cost nothing more. Until they are, or the yarn is weighed, the high estimate covers every stitch left to knit without it. Yarn that's thrown away, or wrongly added as a new ball, shows only at the next weighing.
 - Yarn that goes with no new stitches is taken as rows that weren't posted yet. So a swatch raises the forecast, as does unraveled yarn that's weighed and then thrown away.
 - A late joiner is known by the order of their reports: rows before the first ball, or a first weighing that shows next to no use. One who never weighs is forecast for the whole garment.
-- If a color's first weighings show under 3 g of use in all, learning starts at the last of them, as for someone who joins partway.
+- If a color's first weighings show under 3 g of use in all, learning starts at the last of them, as for someone who joins partway. If rows came before the first ball, it starts no sooner than the first weighing after that ball was added.
 - Any other weighing that shows under 3 g of use, or no new stitches, is learned from together with the next one.
-- Nothing is learned between two weighings if a section has fewer stitches at the second, or if more was unraveled in between than a tenth of the new stitches.
+- Nothing is learned between two weighings if a section has fewer stitches at the second, or if more was unraveled in between than a tenth of the new stitches. Knitting that was waiting to be learned from with that weighing goes with it, and learning starts again from there.
 - A stretch, which is the knitting that was measured between two weighings, stops counting once more than a fifth of its stitches have been unraveled, in one go or in several, even if they're knitted again. A stitch that's unraveled twice is still one of them.
 - Such a stretch leaves its knitter's forecasts at once, including those of their other projects. It leaves the pool at the project's next weighing of that color, and goes back if that weighing is undone. If nothing else has been measured, the verdict is `unknown`.
 - A stretch that no longer counts can only raise its project's high estimate. That covers the rest of its color at its pace, and for other colors it's averaged with the knitter's other weighings.

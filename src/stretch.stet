@@ -39,11 +39,6 @@ spec fn is_intact_at(stash: Stash, number: Int) -> Bool {
   }
 }
 
-// Whether nothing at all was unraveled up to this weighing.
-spec fn is_untouched_at(stash: Stash, number: Int) -> Bool {
-  is_intact_at(stash, number) and unraveled_at(stash, number) == 0
-}
-
 // Where learning starts.
 spec fn first_number(stash: Stash) -> Int {
   first_use = stash.weighings.find_where(it => it.used >= 3) else stash.weighings.size
@@ -74,9 +69,33 @@ spec fn is_too_little(stash: Stash, from: Int, to: Int) -> Bool {
   }
 }
 
-spec fn leaves_no_gap(stretches: [Stretch], stash: Stash, last_number: Int) -> Bool {
-  (every i, stretch in stretches { stretch.from == end_of(stretches, i, stash) })
-    and is_too_little(stash, end_of(stretches, stretches.size, stash), last_number)
+// Whether a section had shrunk at the later weighing, or more was unraveled between the two than a
+// tenth of the new stitches.
+spec fn is_spoiled(stash: Stash, from: Int, to: Int) -> Bool {
+  knitted = range_list(0, section_count(stash))
+    .sum(i => stitches_at(stash, to, i) - stitches_at(stash, from, i))
+  not is_intact_at(stash, to)
+    or 10 * (unraveled_at(stash, to) - unraveled_at(stash, from)) > knitted
+}
+
+// Whether each weighing after `from`, up to `to`, was only waiting to be learned from with the
+// next.
+spec fn is_waiting(stash: Stash, from: Int, to: Int) -> Bool {
+  every number in from + 1..=to {
+    is_too_little(stash, from, number) and not is_spoiled(stash, from, number)
+  }
+}
+
+// Whether all the knitting between two weighings was spoiled by unraveling, each piece of it before
+// there was enough to learn from.
+spec fn is_all_spoiled(stash: Stash, from: Int, to: Int) -> Bool {
+  decreases max(to - from, 0)
+
+  from == to or any start in from..to {
+    is_all_spoiled(stash, from, start)
+      and is_waiting(stash, start, to - 1)
+      and is_spoiled(stash, start, to)
+  }
 }
 
 // A weighing that shows too little yarn or no new stitches is passed over, and its grams go into
@@ -99,9 +118,15 @@ fn find_stretches(stash: Stash) -> List<Stretch> {
     every earlier in 0..later { result[earlier].to <= result[later].from }
   }
 
-  // Without unraveling, they leave out only an end that's too little to learn from.
-  claim if every number in 1..=stash.weighings.size { is_untouched_at(stash, number) } {
-    leaves_no_gap(result, stash, stash.weighings.size)
+  // From where learning starts, they leave out only what unraveling spoiled, and an end that's too
+  // little to learn from.
+  claim every i, stretch in result {
+    is_all_spoiled(stash, end_of(result, i, stash), stretch.from)
+  }
+
+  claim any start in 0..=stash.weighings.size {
+    is_all_spoiled(stash, end_of(result, result.size, stash), start)
+      and is_waiting(stash, start, stash.weighings.size)
   }
 
   first = stash.weighings.first() else return []
@@ -122,9 +147,12 @@ fn find_stretches(stash: Stash) -> List<Stretch> {
       stitches_at(stash, from, i) <= stitches_at(stash, at, i)
     }
 
-    invariant if every number in 1..=at { is_untouched_at(stash, number) } {
-      from == end_of(stretches, stretches.size, stash) and leaves_no_gap(stretches, stash, at)
+    invariant every i, stretch in stretches {
+      is_all_spoiled(stash, end_of(stretches, i, stash), stretch.from)
     }
+
+    invariant is_all_spoiled(stash, end_of(stretches, stretches.size, stash), from)
+    invariant is_waiting(stash, from, at)
 
     (weighing, to) = (stash.weighings[at], at + 1)
     previous = stash.weighings.get(at - 1) else cast_on
