@@ -1,8 +1,10 @@
 // Signing up, logging in and leaving.
+import settings
 import server/account
 import server/http { Anyone, NoLimit, Request, Response, SignedIn }
 import server/members
 import server/verbs { Verbs }
+import ./invitation { Invitation }
 import ./state { database, State }
 
 pub fn add_routes(edit router: http.Router<Text>) {
@@ -20,6 +22,8 @@ pub fn add_routes(edit router: http.Router<Text>) {
 
 // server/members limits these two itself. Give any other route that lets anyone write a rate limit.
 fn join(_: Anyone<NoLimit>, request: Request) -> Response {
+  // This comes first, or a 409 would tell a stranger that the name is taken.
+  settings.Given<Invitation>.get().check(request)
   members.sign_up_by_name(request, database)
 }
 

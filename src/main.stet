@@ -4,6 +4,7 @@
 import cores
 import settings
 import system
+import server/account
 import server/auth
 import server/config
 import server/http
@@ -13,6 +14,7 @@ import server/saved_state
 import ./access
 import ./accounts
 import ./estimate_routes
+import ./invitation { Invitation }
 import ./knitting_routes
 import ./pattern_routes
 import ./project_routes
@@ -24,6 +26,10 @@ claim never uses private_rows.read_as except [
   access.writer_for,
   access.measure_pool,
 ]
+
+// Nobody is signed up before their request has passed the check of its invitation.
+claim before members.sign_up_by_name(joining, _) { Invitation.check(_, joining) returned _ }
+claim never uses account.sign_up_with_rules except [members.sign_up_by_name]
 
 fn add_routes(edit router: http.Router<Text>) {
   accounts.add_routes(edit router)
@@ -38,11 +44,13 @@ fn sign_in(request: http.SignInRequest) -> auth.SignIn<Text> {
   members.identify_caller(request, database.members())
 }
 
-// HOSTS lists the names that the server answers to, and DATA is the folder for its data.
+// HOSTS lists the names that the server answers to, DATA is the folder for its data, and INVITATION
+// is the code that it takes to join.
 pub fn main() {
   system.private_file_modes()  // so that this machine's other users can't read what it saves
   host = settings.host("HOST") else "127.0.0.1"
   port = settings.port("PORT") else 8080
+  invitation = Invitation.from_settings()
 
   http_config = http.Config {
     max_body: 65_536,
@@ -51,7 +59,7 @@ pub fn main() {
 
   // Check the settings first, since opening the data may upgrade it, and that can't be undone.
   http_config.validate(host)
-  with saved_state.Store = database.open() {
+  with saved_state.Store = database.open(), settings.Given = settings.give(invitation) {
     // Up to four cores serve requests. They share what's provided above, and each has its own
     // copy of anything that's created inside this call.
     cores.each(config.core_count(port), _ => {
