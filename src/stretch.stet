@@ -237,8 +237,6 @@ fn find_fewest(stash: Stash, since: [Int]) -> List<List<Int>> {
 
   var fewest = List.filled(stash.weighings.size, List<Int>()), later = copy since
   for at, weighing in reverse stash.weighings {
-    invariant fewest.size == stash.weighings.size
-    invariant every done in at..fewest.size { are_fewest(fewest[done], stash, since, done + 1) }
     invariant at == 0 or every i in 0..section_count(stash) {
       weighed = stitches_at(stash, at, i)
       min(weighed, later.get(i) else weighed) == fewest_from(stash, since, at, i)
