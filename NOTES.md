@@ -1,7 +1,9 @@
 # Notes
 
 ## Open questions
-None.
+- **Should someone else's unraveled stretch leave my forecast sooner?** It stays in the pool until they next weigh that color, so that their unraveling is private, and for good if they never do. Until then I can be told `enough` on its strength. So rule 8 holds at once for my own stretches, and from that weighing for others'.
+- **Should the high estimate ever let go of a heavy stretch that no longer counts?** It never does, so someone who starts over tighter, or unravels after a misread weighing, may stay `uncertain` with yarn to spare.
+- **Should wrong invitation codes be limited?** Every one gets 403, however many are tried, so a short code can be guessed.
 
 ## Rules that must always hold
 1. My progress is exactly the stitches in the rows still standing. What I unravel and knit again counts once.
@@ -28,7 +30,7 @@ None.
 - A stretch, which is the knitting that was measured between two weighings, stops counting once more than a fifth of its stitches have been unraveled, in one go or in several, even if they're knitted again. A stitch that's unraveled twice is still one of them.
 - Such a stretch leaves its knitter's forecasts at once, including those of their other projects. It leaves the pool at the project's next weighing of that color, and goes back if that weighing is undone. If nothing else has been measured, the verdict is `unknown`.
 - A stretch that no longer counts can only raise its project's high estimate. That covers the rest of its color at its pace, and for other colors it's averaged with the knitter's other weighings.
-- Unraveling that was reported to a build without the rule of a fifth is known only from the rows that stood at each weighing, and at the upgrade.
+- Unraveling that was reported to a build without the rule of a fifth is known only from the rows that stood at each weighing, and at the upgrade. If those rows had been knitted again by then, their stretch still counts.
 - Tightness belongs to a project, since needles and yarn change between garments.
 - The high estimate aims at one shortage in a hundred among those who have just that much, and allows a few percent for a changing gauge.
 - A weighing that disagrees with the pool counts for less, but a knitter's high estimate always keeps up with their own weighings: overall, in each color, and in each of its sections.
