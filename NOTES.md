@@ -29,7 +29,7 @@
 - Nothing is learned between two weighings if a section has fewer stitches at the second, or if more was unraveled in between than a tenth of the new stitches. Knitting that was waiting to be learned from with that weighing goes with it, and learning starts again from there.
 - A stretch, which is the knitting that was measured between two weighings, stops counting once more than a fifth of its stitches have been unraveled, in one go or in several, even if they're knitted again. A stitch that's unraveled twice is still one of them.
 - Such a stretch leaves its knitter's forecasts at once, including those of their other projects. It leaves the pool at the project's next weighing of that color, and goes back if that weighing is undone. If nothing else has been measured, the verdict is `unknown`.
-- A stretch that no longer counts can only raise its project's high estimate. That covers the rest of its color at its pace, and for other colors it's averaged with the knitter's other weighings.
+- A stretch that no longer counts can only raise its project's high estimate. That covers the rest of its color at its pace, in proportion to each section's rate, and for other colors it's averaged with the knitter's other weighings.
 - Unraveling that was reported to a build without the rule of a fifth is known only from the rows that stood at each weighing, and at the upgrade. If those rows had been knitted again by then, their stretch still counts.
 - Tightness belongs to a project, since needles and yarn change between garments.
 - The high estimate aims at one shortage in a hundred among those who have just that much, and allows a few percent for a changing gauge.

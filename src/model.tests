@@ -175,7 +175,9 @@ test "an undone measurement only ever raises the high estimate, to its own pace 
   expect after.low == before.low and after.expected == before.expected
   expect after.high >= before.high - 1e-9
   if model.parts[part].color == model.parts[last.0].color {
-    expect after.high >= 10.0 * F64(last.1)
+    // Another section has its own rate, so the pace there is in proportion.
+    typical = [part, last.0].map(it => model.typical_grams_of(Share { part: it, stitches: 1 }))
+    expect after.high >= 10.0 * F64(last.1) * typical[0] / typical[1]
   }
 }
 
