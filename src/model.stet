@@ -26,7 +26,7 @@ pub type Model {
   own: List<Measurement>,
   // Their measurements that no longer count, from the heaviest pace down. Nothing is learned from
   // these, and they can only raise the high estimate.
-  undone: List<Measurement> = [],
+  retired: List<Measurement> = [],
 }
 
 // Each item of `others` is one project's measurements. If none of `own` counts, the model is for a
@@ -49,7 +49,7 @@ pub fn learn(parts: Parts, others: [List<Measurement>], own: OwnMeasurements) ->
   }
 
   model.study(own.counting)
-  model.undone = own.undone.sorted_by(it => -model.pace_of(it))
+  model.retired = own.retired.sorted_by(it => -model.pace_of(it))
   model
 }
 
@@ -115,14 +115,14 @@ fn Model.grams_at_own_pace(self, work: [Share]) -> F64 {
   overall = max(@pace_in(_ => true), @pace_in(part => work.any(it => it.part == part)))
   work.sum(share => {
     color = @parts[share.part].color
-    in_color = max(@pace_in(part => @parts[part].color == color), @heaviest_undone_pace(color))
+    in_color = max(@pace_in(part => @parts[part].color == color), @heaviest_retired_pace(color))
     in_part = @pace_in(part => part == share.part)
     max(@grams_of(share), @typical_grams_of(share) * max(overall, max(in_color, in_part)))
   })
 }
 
 // How many times a typical knitter's yarn this one has taken in some parts, or 0 if they haven't
-// weighed those. An undone measurement is taken in only if it raises that.
+// weighed those. A retired measurement is taken in only if it raises that.
 fn Model.pace_in(self, includes: fn(Int) -> Bool) -> F64 {
   var grams = 0.0, typical = 0.0
   for measurement in @own {
@@ -131,7 +131,7 @@ fn Model.pace_in(self, includes: fn(Int) -> Bool) -> F64 {
     typical += @typical_grams(measurement.work)
   }
 
-  for measurement in @undone {
+  for measurement in @retired {
     if not measurement.work.any(share => includes(share.part)) { continue }
     if @pace_of(measurement) * typical < grams { break }
     grams += measurement.grams
@@ -141,8 +141,8 @@ fn Model.pace_in(self, includes: fn(Int) -> Bool) -> F64 {
   if typical == 0.0 { 0.0 } else { grams / typical }
 }
 
-fn Model.heaviest_undone_pace(self, color: Str) -> F64 {
-  heaviest = @undone.first_where(it => it.work.any(share => @parts[share.part].color == color))
+fn Model.heaviest_retired_pace(self, color: Str) -> F64 {
+  heaviest = @retired.first_where(it => it.work.any(share => @parts[share.part].color == color))
   @pace_of(heaviest else return 0.0)
 }
 

@@ -195,32 +195,32 @@ spec fn stitches_gone(stretch: Stretch, stash: Stash, since: [Int]) -> Int {
   })
 }
 
-spec fn is_undone(stretch: Stretch, stash: Stash, since: [Int]) -> Bool {
+spec fn is_retired(stretch: Stretch, stash: Stash, since: [Int]) -> Bool {
   5 * stitches_gone(stretch, stash, since) > stretch.stitches.sum()
 }
 
-// `undone` are those that no longer count, because too much of them has been unraveled.
-pub data Stretches { counting: List<Stretch>, undone: List<Stretch> }
+// `retired` are those that no longer count, because too much of them has been unraveled.
+pub data Stretches { counting: List<Stretch>, retired: List<Stretch> }
 
 // `since` has the fewest stitches that have stood in each section since the latest weighing. If
 // it's empty, unraveling is only known as far as that weighing.
 pub fn sort_stretches(stash: Stash, since: [Int]) -> Stretches {
-  claim result.undone == find_stretches(stash).filter(it => is_undone(it, stash, since))
-  claim result.counting == find_stretches(stash).filter(it => not is_undone(it, stash, since))
+  claim result.retired == find_stretches(stash).filter(it => is_retired(it, stash, since))
+  claim result.counting == find_stretches(stash).filter(it => not is_retired(it, stash, since))
 
   fewest = find_fewest(stash, since)
   stretches = find_stretches(stash)
-  var sorted = Stretches { counting: [], undone: [] }
+  var sorted = Stretches { counting: [], retired: [] }
   for at, stretch in stretches {
-    invariant sorted.undone == stretches[..at].filter(it => is_undone(it, stash, since))
-    invariant sorted.counting == stretches[..at].filter(it => not is_undone(it, stash, since))
+    invariant sorted.retired == stretches[..at].filter(it => is_retired(it, stash, since))
+    invariant sorted.counting == stretches[..at].filter(it => not is_retired(it, stash, since))
 
     (weighed, kept) = (stash.weighings[stretch.to - 1].stitches, fewest[stretch.to - 1])
     gone =
       List.filled_by(stretch.stitches.size, i => min(stretch.stitches[i], weighed[i] - kept[i]))
     prove gone.sum() == stitches_gone(stretch, stash, since)
     if gone.sum() * stitches_per_gone > stretch.stitches.sum() {
-      sorted.undone.push(stretch)
+      sorted.retired.push(stretch)
     } else {
       sorted.counting.push(stretch)
     }

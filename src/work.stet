@@ -13,8 +13,8 @@ pub type Work = List<Share>
 // What some work weighed. It doesn't say whose it was.
 pub data Measurement { work: Work, grams: F64 }
 
-// A project's measurements as its own knitter has them. The `undone` ones no longer count.
-pub data OwnMeasurements { counting: List<Measurement> = [], undone: List<Measurement> = [] }
+// A project's measurements as its own knitter has them. The `retired` ones no longer count.
+pub data OwnMeasurements { counting: List<Measurement> = [], retired: List<Measurement> = [] }
 
 // A part's strands, by the size's name. All sizes share one rate, so they're set against one
 // average.
@@ -118,7 +118,7 @@ pub fn Parts.measure_own(self, project: Project, garment: Garment) -> OwnMeasure
     standing = project.progress.stitches_by_section(garment, color)
     stretches = sort_stretches(stash, since: fewer_of(stash.fewest, standing))
     own.counting.append(@measure_stretches(garment, color, stash, stretches.counting))
-    own.undone.append(@measure_stretches(garment, color, stash, stretches.undone))
+    own.retired.append(@measure_stretches(garment, color, stash, stretches.retired))
   }
 
   own
