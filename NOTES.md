@@ -1,19 +1,20 @@
 # Notes
 
 ## Open questions
-- **Should someone else's unraveled stretch leave my forecast sooner?** It stays in the pool until they next weigh that color, so that their unraveling is private, and for good if they never do. Until then I can be told `enough` on its strength. So rule 8 holds at once for my own stretches, and from that weighing for others'.
-- **Should the high estimate ever let go of a heavy stretch that no longer counts?** It never does, so someone who starts over tighter, or unravels after a misread weighing, may stay `uncertain` with yarn to spare.
-- **Should wrong invitation codes be limited?** Every one gets 403, however many are tried, so a short code can be guessed.
+- **What if the balls to buy would take my count past 1,000?** `balls_to_buy` gives the true number, but that count is refused, so rule 9 can't be acted on there. It takes a need of over 1,000 balls, as with a label of 1 g.
 
 ## Rules that must always hold
 1. My progress is exactly the stitches in the rows still standing. What I unravel and knit again counts once.
 2. Starting a new ball never looks like negative use.
-3. I'm told that there's enough only when the high estimate fits in the yarn that I have.
-4. Nobody else can see or change my project. Others get only pooled estimates.
+3. I'm told that there's enough only when the high estimate fits in the yarn that I have, with unopened balls at their label's weight.
+4. Nobody else can see or change my project. Others get only pooled estimates, and are never shown my labels or counts.
 5. The pattern that I'm knitting never changes or disappears under me.
 6. What the service has acknowledged isn't lost, and a retry with the same idempotency key isn't counted twice.
 7. Where there's an invitation code, nobody joins without it.
-8. I'm never told `enough` on the strength of a stretch that no longer counts.
+8. I'm never told `enough` on the strength of a stretch that no longer counts. That holds at once for my own stretches, and for someone else's from their next weighing of that color.
+9. Adding the `high` number of balls to buy to my unopened ones makes an unfinished color `enough`, and adding fewer doesn't.
+10. Opening a ball, or changing a count or a label, never changes my yarn used.
+11. A count of unopened balls never changes anyone's estimated need.
 
 ## Other rules
 - Names of sizes, sections, colors and balls have to match exactly, including their case.
@@ -29,12 +30,18 @@
 - Nothing is learned between two weighings if a section has fewer stitches at the second, or if more was unraveled in between than a tenth of the new stitches. Knitting that was waiting to be learned from with that weighing goes with it, and learning starts again from there.
 - A stretch, which is the knitting that was measured between two weighings, stops counting once more than a fifth of its stitches have been unraveled, in one go or in several, even if they're knitted again. A stitch that's unraveled twice is still one of them.
 - Such a stretch leaves its knitter's forecasts at once, including those of their other projects. It leaves the pool at the project's next weighing of that color, and goes back if that weighing is undone. If nothing else has been measured, the verdict is `unknown`.
+- So that unraveling is private, such a stretch stays in the pool for good if its knitter never weighs that color again. Until they do, others can be told `enough` on its strength.
 - A stretch that no longer counts can only raise its project's high estimate. That covers the rest of its color at its pace, in proportion to each section's rate, and for other colors it's averaged with the knitter's other weighings.
+- The high estimate never lets go of such a stretch. So someone who starts over tighter, or unravels after a misread weighing, may stay `uncertain` with yarn to spare.
 - Unraveling that was reported to a build without the rule of a fifth is known only from the rows that stood at each weighing, and at the upgrade. If those rows had been knitted again by then, their stretch still counts.
 - Tightness belongs to a project, since needles and yarn change between garments.
 - The high estimate aims at one shortage in a hundred among those who have just that much, and allows a few percent for a changing gauge.
 - A weighing that disagrees with the pool counts for less, but a knitter's high estimate always keeps up with their own weighings: overall, in each color, and in each of its sections.
 - In a row with several colors, each is first taken to be carried behind the others' stitches, at 0.3 of a stitch. The pattern's weighings correct that. Until they do, a small intarsia motif is overestimated, perhaps several times.
 - A high estimate for any stitches is at least 1.4 g over the expected one, to allow for the scale.
+- A pattern whose `labels` are empty or null has none.
+- A project's label can be replaced, but not taken away. In a pattern with labels, a new one changes the pool at once, without waiting for a weighing.
+- Opening a ball with none unopened gets `none_unopened`, even if its name is taken too, or the color has no label.
+- Every wrong invitation code gets 403, however many are tried, so a short code can be guessed.
 - When a member leaves, their projects are deleted and leave the pool. Their patterns go too, except those that others are knitting, which then stay for good.
-- Pooled estimates name nobody, but while a pattern has one measured project they reflect just that one. Others can also tell that a pattern is being knitted, and which sections have been weighed.
+- Pooled estimates name nobody, but while a pattern has one measured project they reflect just that one, and move with its labels. Others can also tell that a pattern is being knitted, and which sections have been weighed.
