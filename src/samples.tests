@@ -1,4 +1,4 @@
-// A pattern that several files' tests share.
+// Patterns that several files' tests share.
 import json
 import ./pattern { Pattern, RowCount, Run, StitchCount }
 
@@ -14,6 +14,11 @@ pub const sweater_json = `{"title":"Kuura","colors":["grey","white"],"sizes":[`
   + `{"name":"body","rows":[{"repeat":110,"stitches":{"grey":240}}]},`
   + `{"name":"yoke","rows":[{"repeat":20,"stitches":{"grey":180,"white":120}},`
   + `{"repeat":10,"stitches":{"grey":120}}]}]}]}`
+
+// A body of 100 rows of 200 stitches, and a sleeve of 100 rows of 100.
+pub const usva_json = `{"title":"Usva","colors":["grey"],"sizes":[{"name":"M","sections":[`
+  + `{"name":"body","rows":[{"repeat":100,"stitches":{"grey":200}}]},`
+  + `{"name":"sleeve","rows":[{"repeat":100,"stitches":{"grey":100}}]}]}]}`
 
 pub fn sweater() -> Pattern {
   json.try_decode<Pattern>(sweater_json) else panic("it's a pattern")

@@ -41,6 +41,19 @@ pub fn new_knitter(name: Str) -> Knitter {
 
 pub fn Knitter.project(self) -> Reply { @client.get(@path) }
 pub fn Knitter.forecast(self) -> Reply { @client.get("{@path}/forecast") }
+pub fn Knitter.pattern_id(self) -> Text { @project().text_at("pattern_id") }
+pub fn Knitter.amounts(self) -> Reply { @client.get("/patterns/{@pattern_id()}/amounts") }
+pub fn Knitter.verdict(self) -> Text { @forecast().text_at("verdict") }
+
+// These three are about the first color.
+pub fn Knitter.used(self) -> Text { @project().json_at("yarn.0.used_grams") }
+
+// `figure` is "low", "expected" or "high".
+pub fn Knitter.need(self, figure: Str) -> F64 {
+  @forecast().json_at("colors.0.needed_grams.{figure}").to_float() else panic("it's a number")
+}
+
+pub fn Knitter.needs_about(self, grams: F64) -> Bool { (@need("expected") - grams).abs() < 1.0 }
 
 pub fn Knitter.reach(self, section: Str, row: Int) -> Reply {
   @client.post("{@path}/reached", json.object().put("section", section).put("row", row).finish())

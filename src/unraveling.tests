@@ -1,14 +1,11 @@
 // What unraveling does to a forecast, to the pool and to the next weighing. The knitter has one
 // ball, for a body of 100 rows of 200 stitches and a sleeve of 100 rows of 100.
-import server/scenarios { Reply, TestClient, power_loss, start }
+import server/scenarios { TestClient, power_loss, start }
+import ./samples { usva_json }
 import ./scenes { Knitter, refusal, sign_up, start_project, with_server }
 import ./stash { Grams }
 
-const pattern_json = `{"title":"Usva","colors":["grey"],"sizes":[{"name":"M","sections":[`
-  + `{"name":"body","rows":[{"repeat":100,"stitches":{"grey":200}}]},`
-  + `{"name":"sleeve","rows":[{"repeat":100,"stitches":{"grey":100}}]}]}]}`
-
-fn publish(designer: TestClient) -> Text { designer.post("/patterns", pattern_json).text_at("id") }
+fn publish(designer: TestClient) -> Text { designer.post("/patterns", usva_json).text_at("id") }
 
 fn alone() -> Knitter {
   aino = sign_up("aino")
@@ -28,17 +25,6 @@ fn in_a_pool() -> Knitter {
 
   aino
 }
-
-fn Knitter.pattern_id(self) -> Text { @project().text_at("pattern_id") }
-fn Knitter.amounts(self) -> Reply { @client.get("/patterns/{@pattern_id()}/amounts") }
-fn Knitter.verdict(self) -> Text { @forecast().text_at("verdict") }
-
-// `figure` is "low", "expected" or "high".
-fn Knitter.need(self, figure: Str) -> F64 {
-  @forecast().json_at("colors.0.needed_grams.{figure}").to_float() else panic("it's a number")
-}
-
-fn Knitter.needs_about(self, grams: F64) -> Bool { (@need("expected") - grams).abs() < 1.0 }
 
 fn Knitter.add(self, grams: Grams) { expect @add_ball("grey", "a", grams).status() == 200 }
 fn Knitter.weigh_ball(self, grams: Grams) { expect @weigh("grey", [("a", grams)]).status() == 200 }
@@ -174,8 +160,6 @@ test "rows that were unraveled before a stretch began aren't held against it" wi
     expect aino.amounts().int_at("rates.0.measurements") == 2 and aino.needs_about(260.0)
   })
 }
-
-fn Knitter.used(self) -> Text { @project().json_at("yarn.0.used_grams") }
 
 test "after one row is unraveled, a new ball doesn't pass for its yarn" with scenarios {
   with_server(() => {
