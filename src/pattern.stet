@@ -1,5 +1,6 @@
 // A pattern, as its designer enters it: the stitches of each color, in each row of each size.
 import json { Json }
+import ./label { Label }
 
 // The time that learning takes grows with the square of this.
 const max_parts = 100
@@ -25,7 +26,9 @@ pub data Garment { name: Name, sections: Sections }
 
 pub type Colors = List<Name> where 1 <= it.size <= 20
 pub type Sizes = List<Garment> where 1 <= it.size <= 30
-pub data Pattern { title: Title, colors: Colors, sizes: Sizes }
+
+// `labels` are by color, for the yarn that the pattern was written for.
+pub data Pattern { title: Title, colors: Colors, sizes: Sizes, labels: Map<Text, Label>? = none }
 pub Pattern is Json
 
 // One color in one section. Each part has its own grams per stitch.
@@ -38,6 +41,9 @@ pub fn Section.row_count(self) -> Int { @rows.sum(run => run.repeat) }
 pub fn Section.stitches_of(self, color: Str) -> Int {
   @rows.sum(run => run.repeat * run.stitches_of(color))
 }
+
+pub fn Pattern.has_labels(self) -> Bool { @labels is some(labels) and not labels.is_empty() }
+pub fn Pattern.label_of(self, color: Str) -> Label? { @labels?.get(color) }
 
 // The parts that have stitches in any size.
 pub fn Pattern.parts(self) -> List<Part> {
@@ -53,12 +59,19 @@ pub fn Pattern.parts(self) -> List<Part> {
   parts.keys()
 }
 
-pub type Flaw = repeated_color | repeated_size | repeated_section | unlisted_color | too_many_parts
+pub type Flaw =
+  | repeated_color
+  | repeated_size
+  | repeated_section
+  | unlisted_color
+  | mismatched_labels
+  | too_many_parts
 
 // Why this pattern can't be published, if there's a reason.
 pub fn Pattern.find_flaw(self) -> Flaw? {
   if has_repeats(@colors) { return :repeated_color }
   if has_repeats(@sizes.map(garment => garment.name)) { return :repeated_size }
+  if @has_labels() and not @labels_just_its_colors() { return :mismatched_labels }
   for garment in @sizes {
     if has_repeats(garment.sections.map(section => section.name)) { return :repeated_section }
     for section in garment.sections {
@@ -71,6 +84,10 @@ pub fn Pattern.find_flaw(self) -> Flaw? {
 
 fn Pattern.lists_colors_of(self, run: Run) -> Bool {
   run.stitches.all((color, _) => @colors.any(listed => listed == color))
+}
+
+fn Pattern.labels_just_its_colors(self) -> Bool {
+  @labels?.size == @colors.size and @colors.all(color => @label_of(color) is not none)
 }
 
 fn has_repeats(names: [Name]) -> Bool { Set.of(names).size < names.size }

@@ -52,6 +52,8 @@ fn refusal_for(flaw: Flaw) -> error.Error {
     :repeated_size => "Two sizes have the same name."
     :repeated_section => "Two sections of one size have the same name."
     :unlisted_color => "A row has a color that isn't among the pattern's colors."
+    :mismatched_labels =>
+      "Give a label for each of the pattern's colors and no other, or none at all."
     :too_many_parts => "A pattern can have at most 100 pairs of a section and a color."
   }
 

@@ -1,6 +1,6 @@
 import json
 import server/scenarios { anonymous }
-import ./samples { sweater, sweater_json }
+import ./samples { sweater, sweater_json, sweater_labels, with_labels }
 import ./scenes { publish_sweater, refusal, sign_up, with_server }
 
 test "a member can publish a pattern, unless it's flawed" with scenarios {
@@ -36,5 +36,33 @@ test "only its designer can withdraw a pattern" with scenarios {
     expect refusal(eero.delete(path)) == "403 not_designer"
     expect aino.delete(path).status() == 204
     expect eero.get(path).status() == 404
+  })
+}
+
+test "a pattern's labels are shown with it, if it has any" with scenarios {
+  with_server(() => {
+    (aino, eero) = (sign_up("aino"), sign_up("eero"))
+    id = aino.post("/patterns", with_labels(sweater_json, sweater_labels)).text_at("id")
+    expect eero.get("/patterns/{id}").json_at("labels") == sweater_labels
+    expect not eero.get("/patterns/{publish_sweater(aino)}").contains("labels")
+  })
+}
+
+test "a pattern has a label for each of its colors and no other, or none at all" with scenarios {
+  with_server(() => {
+    aino = sign_up("aino")
+    for colors in ["grey", "grey red", "grey White", "grey white red"] {
+      labels = colors.words().map(color => json.quote(color) + `:{"grams":50,"meters":100}`)
+      pattern = with_labels(sweater_json, "\{{labels.join(",")}}")
+      expect refusal(aino.post("/patterns", pattern)) == "400 mismatched_labels"
+    }
+
+    for labels in [sweater_labels.replace("80", "0"), sweater_labels.replace("25.00", "0.99")] {
+      expect aino.post("/patterns", with_labels(sweater_json, labels)).status() == 400
+    }
+
+    for labels in [`{}`, "null"] {
+      expect aino.post("/patterns", with_labels(sweater_json, labels)).status() == 201
+    }
   })
 }

@@ -20,6 +20,14 @@ pub const usva_json = `{"title":"Usva","colors":["grey"],"sizes":[{"name":"M","s
   + `{"name":"body","rows":[{"repeat":100,"stitches":{"grey":200}}]},`
   + `{"name":"sleeve","rows":[{"repeat":100,"stitches":{"grey":100}}]}]}]}`
 
+// Adds labels to a pattern. Both are JSON.
+pub fn with_labels(pattern: Str, labels: Str) -> Text {
+  pattern.replace(`"sizes":`, "\"labels\":{labels},\"sizes\":")
+}
+
+pub const sweater_labels =
+  `{"grey":{"grams":50.00,"meters":100},"white":{"grams":25.00,"meters":80}}`
+
 pub fn sweater() -> Pattern {
   json.try_decode<Pattern>(sweater_json) else panic("it's a pattern")
 }
