@@ -71,8 +71,8 @@ pub fn Forecast.new(project: Project, garment: Garment, parts: Parts, model: Mod
     describes(result.colors[i], garment, project.progress, entry.key, entry.value)
   }
 
-  // Nobody hears `enough` unless their balls weigh at least the model's high estimate for all that
-  // they may have to knit from them.
+  // Nobody hears `enough` unless their yarn comes to at least the model's high estimate for all
+  // that they may have to knit from it.
   claim every i, entry in project.stashes.entry_list() {
     if result.colors[i].verdict is :enough {
       remaining = find_remaining(garment, project.progress, entry.key, entry.value)
@@ -94,7 +94,7 @@ pub fn Forecast.new(project: Project, garment: Garment, parts: Parts, model: Mod
       none
     }
 
-    ColorForecast(color, remaining.sum(section => section.now), stash.left(), needed)
+    ColorForecast(color, remaining.sum(section => section.now), stash.left_with_unopened(), needed)
   })
 
   Forecast {
@@ -117,7 +117,7 @@ spec fn describes(
   stash: Stash,
 ) -> Bool {
   shown.color == color
-    and shown.left_grams == stash.balls.values().sum(ball => ball.grams())
+    and shown.left_grams.units == stash.hundredths_in_hand()
     and shown.stitches_left == garment.sections.sum(it => progress.stitches_not_standing(it, color))
 }
 

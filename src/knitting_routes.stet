@@ -5,11 +5,12 @@ import server/http { Request, Response, SignedIn }
 import server/private_rows { Private }
 import server/verbs { Verbs }
 import ./access
+import ./label { Label, LabelGrams, LabelMeters }
 import ./pattern { Garment, Name, Section }
 import ./progress { ProgressError }
 import ./project { Project, UnknownColor }
 import ./project_view { ProjectView }
-import ./stash { BallGrams, Stash, StashError }
+import ./stash { BallCount, BallGrams, Stash, StashError }
 import ./state { database }
 
 const max_balls_per_color = 100
@@ -18,6 +19,8 @@ const max_weighings_per_project = 500
 pub fn add_routes(edit router: http.Router<Text>) {
   router.write("POST /projects/:id/reached", reach)
   router.write("POST /projects/:id/unraveled", unravel)
+  router.write("POST /projects/:id/label", set_label)
+  router.write("POST /projects/:id/unopened", set_unopened)
   router.write("POST /projects/:id/balls", add_ball)
   router.write("DELETE /projects/:id/balls", remove_ball)
   router.write("POST /projects/:id/weighings", weigh)
@@ -42,13 +45,34 @@ fn unravel(caller: SignedIn<Text>, request: Request, id: Str, report: Unraveled)
   })
 }
 
-data NewBall is Json { color: Text, name: Name, grams: BallGrams }
+data NewLabel is Json { color: Text, grams: LabelGrams, meters: LabelMeters }
+
+fn set_label(caller: SignedIn<Text>, request: Request, id: Str, new: NewLabel) -> Response {
+  label = Label { grams: new.grams, meters: new.meters }
+  change_project(caller, request, id, (project, _) => {
+    change_stash(edit project, new.color, stash => stash.set_label(label))
+  })
+}
+
+data Unopened is Json { color: Text, count: BallCount }
+
+fn set_unopened(caller: SignedIn<Text>, request: Request, id: Str, report: Unopened) -> Response {
+  change_project(caller, request, id, (project, _) => {
+    change_stash(edit project, report.color, stash => stash.set_unopened(report.count))
+  })
+}
+
+data NewBall is Json { color: Text, name: Name, grams: BallGrams, opened: Bool = false }
 
 fn add_ball(caller: SignedIn<Text>, request: Request, id: Str, ball: NewBall) -> Response {
   change_project(caller, request, id, (project, garment) => {
     has_begun = project.progress.stitches_by_section(garment, ball.color).sum() > 0
     change_stash(edit project, ball.color, stash => {
-      stash.add_ball(ball.name, ball.grams, has_begun)
+      if ball.opened {
+        stash.open_ball(ball.name, ball.grams, has_begun)
+      } else {
+        stash.add_ball(ball.name, ball.grams, has_begun)
+      }
     })
 
     if project.stashes.any((_, stash) => stash.balls.size > max_balls_per_color) {
@@ -135,6 +159,8 @@ fn stash_refusal(cause: StashError) -> error.Error {
     :missing_ball => "List every ball of this color that had yarn left, with 0 for an empty one."
     :heavier_than_before => "That's more yarn than you had. Add a new ball at its full weight first, or undo a mistyped weighing."
     :no_weighing => "This color hasn't been weighed."
+    :no_label => "This color has no label. Give it one first."
+    :none_unopened => "This color has no unopened balls."
   }
 
   error.conflict(reason, code: "{cause}")

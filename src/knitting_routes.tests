@@ -107,7 +107,8 @@ test "starting a new ball never looks like negative use" with scenarios {
     expect aino.add_ball("grey", "second", 50).json_at("yarn.0.used_grams") == "40.50"
     expect refusal(aino.weigh("grey", [("second", 38)])) == "409 missing_ball"
     expect aino.weigh("grey", [("first", 0), ("second", 38)]).json_at("yarn.0")
-      == `{"color":"grey","used_grams":62.00,"left_grams":38.00,"balls":{"first":0.00,"second":38.00}}`
+      == `{"color":"grey","used_grams":62.00,"left_grams":38.00,`
+        + `"balls":{"first":0.00,"second":38.00},"unopened":0,"label":null}`
 
     _ = aino.unravel("body", 5)
     expect aino.weigh("grey", [("second", 49)]).json_at("yarn.0.used_grams") == "51.00"

@@ -4,7 +4,8 @@ import server/request_search
 import server/scenarios { Reply, anonymous, day, wait }
 import server/two_worlds
 import ./scenes {
-  Knitter, log_in, new_knitter, publish_sweater, sign_up, start_project, with_server,
+  Knitter, log_in, new_knitter, publish_labeled_sweater, publish_sweater, sign_up, start_project,
+  with_server,
 }
 import ./stash { Grams }
 
@@ -20,6 +21,11 @@ fn set_up_customer(name: Str) -> Customer {
   _ = owner.delete("{knitter.path}/weighings/latest?color=grey")
   _ = knitter.add_ball("white", name, 50)
   _ = owner.delete("{knitter.path}/balls?color=white&name={name}")
+
+  substituting = start_project(owner, publish_labeled_sweater(owner))
+  _ = substituting.set_label("grey", 50, 70)
+  _ = substituting.set_unopened("grey", 5)
+  _ = substituting.open_ball("grey", name, 52)
   Customer { people: [owner], leavers: [(spare, spare.new_request("POST", "/logout", ""))] }
 }
 

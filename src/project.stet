@@ -29,9 +29,15 @@ pub fn cast_on(pattern_id: Str, pattern: Pattern, size: Str) -> Project? {
     }
   }
 
+  claim if result is some(project) {
+    every color, stash in project.stashes {
+      stash.label == pattern.label_of(color) and stash.unopened == 0
+    }
+  }
+
   if not pattern.sizes.any(garment => garment.name == size) { return none }
   var stashes = Map<Text, Stash>()
-  for color in pattern.colors { stashes[color] = Stash() }
+  for color in pattern.colors { stashes[color] = Stash(pattern.label_of(color)) }
 
   Project { pattern_id, size, progress: Progress(), stashes }
 }

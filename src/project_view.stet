@@ -1,5 +1,6 @@
 // A project as its knitter is shown it.
 import json { Json }
+import ./label { Label }
 import ./pattern { Garment, Section }
 import ./project { Project }
 import ./stash { Grams, Stash }
@@ -15,7 +16,17 @@ pub data ProjectView is Json {
 }
 
 pub data SectionView { name: Text, rows: Int, total_rows: Int, stitches: Int, total_stitches: Int }
-pub data StashView { color: Text, used_grams: Grams, left_grams: Grams, balls: Map<Text, Grams> }
+
+pub data StashView {
+  color: Text,
+  used_grams: Grams,
+  left_grams: Grams,
+  balls: Map<Text, Grams>,
+  unopened: Int,
+  label: Label?,
+}
+
+pub StashView is Json { writes_null = true }
 
 pub fn ProjectView.new(id: Str, project: Project, garment: Garment) -> ProjectView {
   // The progress that's shown is the stitches of every color in the rows still standing.
@@ -54,5 +65,12 @@ fn view_section(project: Project, section: Section) -> SectionView {
 // `balls` has the form that a weighing takes, so a client can edit it and send it back.
 fn view_stash(color: Str, stash: Stash) -> StashView {
   balls = Map.of(stash.balls.entry_list(), entry => (entry.key, Grams(entry.value.grams())))
-  StashView { color, used_grams: stash.used(), left_grams: stash.left(), balls }
+  StashView {
+    color,
+    used_grams: stash.used(),
+    left_grams: stash.left_with_unopened(),
+    balls,
+    unopened: stash.unopened,
+    label: stash.label,
+  }
 }

@@ -2,7 +2,7 @@
 import json
 import server/scenarios { Reply, TestClient, anonymous, as_user }
 import ./main
-import ./samples { sweater_json }
+import ./samples { sweater_json, sweater_labels, with_labels }
 import ./stash { Grams }
 
 pub fn with_server(scenario: fn()) { scenarios.run(main.main, scenario) }
@@ -20,6 +20,10 @@ pub fn refusal(reply: Reply) -> Text { "{reply.status()} {reply.text_at("error")
 // Returns the pattern's id.
 pub fn publish_sweater(designer: TestClient) -> Text {
   designer.post("/patterns", sweater_json).text_at("id")
+}
+
+pub fn publish_labeled_sweater(designer: TestClient) -> Text {
+  designer.post("/patterns", with_labels(sweater_json, sweater_labels)).text_at("id")
 }
 
 pub fn post_project(client: TestClient, pattern_id: Str, size: Str) -> Reply {
@@ -68,6 +72,20 @@ data NewBall is json.Json { color: Text, name: Text, grams: Grams }
 
 pub fn Knitter.add_ball(self, color: Str, name: Str, grams: Grams) -> Reply {
   @client.post("{@path}/balls", json.encode(NewBall { color, name, grams }))
+}
+
+pub fn Knitter.open_ball(self, color: Str, name: Str, grams: Grams) -> Reply {
+  body = json.object().put("color", color).put("name", name).put("grams", grams).put("opened", true)
+  @client.post("{@path}/balls", body.finish())
+}
+
+pub fn Knitter.set_label(self, color: Str, grams: Grams, meters: Int) -> Reply {
+  body = json.object().put("color", color).put("grams", grams).put("meters", meters)
+  @client.post("{@path}/label", body.finish())
+}
+
+pub fn Knitter.set_unopened(self, color: Str, count: Int) -> Reply {
+  @client.post("{@path}/unopened", json.object().put("color", color).put("count", count).finish())
 }
 
 data NewWeighing is json.Json { color: Text, balls: Map<Text, Grams> }

@@ -1,12 +1,15 @@
 // A project's yarn of one color: its balls, and what they weighed as the work went on.
 //
 // Use is what the balls weighed when they were added, less what they weigh now. A new ball adds the
-// same to both, so it can't look like negative use.
+// same to both, so it can't look like negative use. Unopened balls are only counted, and have no
+// part in use or in weighings.
 import server/store
+import ./label { Label }
 
 pub type Grams = Decimal(2)
 pub type BallGrams = Grams where 0 <= it <= 10_000
 pub type UsedGrams = Grams where it >= 0
+pub type BallCount = Int where 0 <= it <= 1_000
 
 // A weighing after unraveling may gain this much for the scale, and this many times what the
 // unraveled stitches would weigh. Any more is likelier to be a new ball.
@@ -73,7 +76,12 @@ pub type Stash {
   // The fewest that stood in each section as weighed rows were knitted again, since the latest
   // weighing. It's empty if none were.
   pub readonly fewest: List<Int> = [],
+  // The pattern's, until the knitter gives their own.
+  pub readonly label: Label? = none,
+  // These aren't among `balls`.
+  pub readonly unopened: BallCount = 0,
 }
+  claim @unopened == 0 or @label is not none
   claim @early_weighings <= @weighings.size
   claim every _, ball in @balls { ball.readings.size <= @weighings.size }
   // Every weighing agrees with the balls, since undoing can make any of them the latest.
@@ -90,8 +98,12 @@ pub type StashError =
   | missing_ball
   | heavier_than_before
   | no_weighing
+  | no_label
+  | none_unopened
 
-pub fn Stash.new() -> Stash { Stash { balls: Map(), weighings: [], began_late: false } }
+pub fn Stash.new(label: Label? = none) -> Stash {
+  Stash { balls: Map(), weighings: [], began_late: false, label }
+}
 
 fn Stash.supplied(self) -> Grams { @balls.values().sum(ball => ball.starting_grams) }
 
@@ -110,12 +122,57 @@ pub fn Stash.left(self) -> Grams {
   @supplied() - @used()
 }
 
+// The same with the unopened balls, which is what the knitter has to finish with.
+pub fn Stash.left_with_unopened(self) -> Grams {
+  claim result.units == @hundredths_in_hand()
+
+  if @label is some(label) { @left() + label.grams * @unopened } else { @left() }
+}
+
+// What the opened balls weigh, plus what the label says that the others do.
+pub spec fn Stash.hundredths_in_hand(self) -> Int {
+  @balls.values().sum(ball => ball.grams()).units + @unopened * (@label?.grams.units else 0)
+}
+
+pub fn Stash.set_label(edit self, label: Label) {
+  claim identical(self, Stash { ..old self, label })
+  claim @used() == (old self).used()
+
+  @label = label
+}
+
+pub fn Stash.set_unopened(edit self, count: BallCount) {
+  claim succeeds == (old @label is not none)
+  claim identical(self, if succeeds { Stash { ..old self, unopened: count } } else { old self })
+  claim @used() == (old self).used()
+
+  if @label is none { fail StashError.no_label }
+  @unopened = count
+}
+
+// Adds a ball that was among the unopened ones. `grams` is what the scale shows, whatever the label
+// says.
+pub fn Stash.open_ball(edit self, name: Str, grams: BallGrams, has_begun: Bool) {
+  claim succeeds == (old @unopened > 0 and not (old @balls).has(name))
+  claim @used() == (old self).used() and @weighings == old @weighings and @label == old @label
+  claim if succeeds {
+    @unopened == old @unopened - 1 and @left() == (old self).left() + grams
+  } else {
+    identical(self, old self)
+  }
+
+  if @unopened == 0 { fail StashError.none_unopened }
+  @add_ball(name, grams, has_begun)
+  @unopened -= 1
+}
+
 // `grams` is what the ball weighed before any of it was knitted. `has_begun` is whether any
 // stitches of this color are standing.
 pub fn Stash.add_ball(edit self, name: Str, grams: BallGrams, has_begun: Bool) {
   claim succeeds == not (old @balls).has(name)
   claim @used() == (old self).used() and @weighings == old @weighings
   claim if succeeds { @left() == (old self).left() + grams } else { identical(self, old self) }
+  claim @unopened == old @unopened and @label == old @label
 
   if @balls.has(name) { fail StashError.ball_exists }
   if @balls.is_empty() {
@@ -131,6 +188,7 @@ pub fn Stash.remove_ball(edit self, name: Str) {
   claim succeeds
     == ((old @balls).get(name) is some(ball) and ball.readings.all(it => it == ball.starting_grams))
   claim @used() == (old self).used() and @weighings == old @weighings
+  claim @unopened == old @unopened and @label == old @label
   claim every other: Text {
     other == name or @balls.get(other) == (old @balls).get(other)
   }
@@ -205,6 +263,7 @@ pub fn Stash.weigh(edit self, readings: Map<Text, BallGrams>, stitches: [Int]) {
   }
 
   claim every name, ball in @balls { fails or ball.grams() == (readings.get(name) else 0) }
+  claim @unopened == old @unopened and @label == old @label
 
   // A weighing is accepted if it lists the right balls, and shows no more yarn than before or only
   // what may have come back.
@@ -344,6 +403,7 @@ pub fn Stash.undo_weighing(edit self) {
   }
 
   claim @supplied() == (old self).supplied()
+  claim @unopened == old @unopened and @label == old @label
 
   // No unraveling is forgotten, whether it came before the weighing or after.
   claim covers(@furthest, old @furthest) and stays_within(@fewest, old @fewest)

@@ -1,0 +1,171 @@
+// Yarn as it's sold, through the routes. The pattern has a body of 100 rows of 200 stitches and a
+// sleeve of 100 rows of 100, in a grey that's labeled 50 g and 100 m.
+import tasks
+import server/scenarios { Reply, stored_rows }
+import ./samples { usva_json, with_labels }
+import ./scenes { Knitter, refusal, sign_up, start_project, with_server }
+
+const labeled_usva = with_labels(usva_json, `{"grey":{"grams":50,"meters":100}}`)
+
+fn alone(pattern: Str = labeled_usva) -> Knitter {
+  aino = sign_up("aino")
+  start_project(aino, aino.post("/patterns", pattern).text_at("id"))
+}
+
+// Reaches a row of the body, and weighs ball "a".
+fn Knitter.weigh_at(self, row: Int, grams: Grams) -> Reply {
+  expect @reach("body", row).status() == 200
+  weighed = @weigh("grey", [("a", grams)])
+  expect weighed.status() == 200
+  weighed
+}
+
+fn yarn_in(project: Reply) -> Text {
+  (left, used) = (project.json_at("yarn.0.left_grams"), project.json_at("yarn.0.used_grams"))
+  "{project.int_at("yarn.0.unopened")} unopened, {left} left, {used} used"
+}
+
+// Buys five balls, and knits ten rows from the first.
+fn ten_rows_in() -> Knitter {
+  aino = alone()
+  expect yarn_in(aino.set_unopened("grey", 5)) == "5 unopened, 250.00 left, 0.00 used"
+  expect aino.verdict() == "unknown"
+  expect yarn_in(aino.open_ball("grey", "a", 52)) == "4 unopened, 252.00 left, 0.00 used"
+  expect yarn_in(aino.weigh_at(10, 32)) == "4 unopened, 232.00 left, 20.00 used"
+  aino
+}
+
+test "unopened balls count in the verdict, without being weighed" with scenarios {
+  with_server(() => {
+    aino = ten_rows_in()
+    expect aino.needs_about(280.0) and (aino.need("high") - 355.0).abs() < 1.0
+    expect aino.verdict() == "short"
+    _ = aino.set_unopened("grey", 6)
+    expect aino.verdict() == "uncertain"
+    _ = aino.set_unopened("grey", 7)
+    expect aino.verdict() == "enough"
+  })
+}
+
+test "undoing a weighing or removing a ball leaves the count alone" with scenarios {
+  with_server(() => {
+    aino = ten_rows_in()
+    expect yarn_in(aino.open_ball("grey", "b", 48)) == "3 unopened, 230.00 left, 20.00 used"
+    expect yarn_in(aino.client.delete("{aino.path}/weighings/latest?color=grey"))
+      == "3 unopened, 250.00 left, 0.00 used"
+    expect yarn_in(aino.client.delete("{aino.path}/balls?color=grey&name=b"))
+      == "3 unopened, 202.00 left, 0.00 used"
+  })
+}
+
+test "unopened balls weigh what the latest label says" with scenarios {
+  with_server(() => {
+    aino = ten_rows_in()
+    expect aino.project().json_at("yarn.0.label") == `{"grams":50.00,"meters":100}`
+    relabeled = aino.set_label("grey", 28.35, 70)
+    expect relabeled.json_at("yarn.0.label") == `{"grams":28.35,"meters":70}`
+    expect yarn_in(relabeled) == "4 unopened, 145.40 left, 20.00 used"
+  })
+}
+
+test "without a label, there are no unopened balls" with scenarios {
+  with_server(() => {
+    aino = alone(usva_json)
+    for count in [0, 5] {
+      expect refusal(aino.set_unopened("grey", count)) == "409 no_label"
+    }
+
+    expect refusal(aino.open_ball("grey", "a", 50)) == "409 none_unopened"
+    _ = aino.set_label("grey", 50, 70)
+    expect yarn_in(aino.set_unopened("grey", 5)) == "5 unopened, 250.00 left, 0.00 used"
+  })
+}
+
+test "a ball is opened once, and a refusal opens none" with scenarios {
+  with_server(() => {
+    aino = alone()
+    _ = aino.set_unopened("grey", 2)
+    retrying = Knitter { ..aino, client: aino.client.with_header("idempotency-key", "once") }
+    reply = simulate(() => retrying.open_ball("grey", "a", 50))
+    if reply.end is :status(200) { expect aino.project().int_at("yarn.0.unopened") == 1 }
+
+    expect retrying.open_ball("grey", "a", 50).status() == 200
+    expect refusal(aino.open_ball("grey", "a", 50)) == "409 ball_exists"
+    expect aino.project().int_at("yarn.0.unopened") == 1
+    expect aino.open_ball("grey", "b", 49).int_at("yarn.0.unopened") == 0
+    expect refusal(aino.open_ball("grey", "c", 50)) == "409 none_unopened"
+    expect aino.project().json_at("yarn.0.balls") == `{"a":50.00,"b":49.00}`
+  })
+}
+
+test "a ball that's one too many stays unopened" with scenarios {
+  with_server(() => {
+    aino = alone()
+    _ = aino.set_unopened("grey", 1_000)
+    for i in 0..100 { expect aino.open_ball("grey", "{i}", 50).status() == 200 }
+
+    expect refusal(aino.open_ball("grey", "last", 50)) == "409 too_many_balls"
+    expect aino.project().int_at("yarn.0.unopened") == 900
+  })
+}
+
+test "when three requests open the last two balls together, one is refused" with scenarios {
+  with_server(() => {
+    aino = alone()
+    _ = aino.set_unopened("grey", 2)
+    statuses = simulate(only: [], () => {
+      tasks.map_index(3, i => aino.open_ball("grey", "{i}", 51).status())
+    })
+
+    expect statuses.sorted() == [200, 200, 409]
+    expect yarn_in(aino.project()) == "0 unopened, 102.00 left, 0.00 used"
+  })
+}
+
+test "a count or a label that's out of range is refused, and changes nothing" with scenarios {
+  with_server(() => {
+    aino = ten_rows_in()
+    before = stored_rows()
+    for count in [-1, 1_001] { expect aino.set_unopened("grey", count).status() == 400 }
+    for meters in [0, 100_001] { expect aino.set_label("grey", 50, meters).status() == 400 }
+    for grams in [Grams(0.99), 10_000.01] {
+      expect aino.set_label("grey", grams, 9).status() == 400
+    }
+
+    for fields in [`"grams":50,"meters":1.5`, `"grams":50.001,"meters":9`, `"grams":50`] {
+      expect aino.client.post("{aino.path}/label", "\{\"color\":\"grey\",{fields}}").status() == 400
+    }
+
+    expect refusal(aino.set_label("red", 50, 100)) == "400 unknown_color"
+    expect refusal(aino.set_unopened("red", 1)) == "400 unknown_color"
+    expect stored_rows() == before
+
+    expect aino.set_label("grey", 1, 100_000).status() == 200
+    expect aino.set_label("grey", 10_000, 1).status() == 200
+    expect yarn_in(aino.set_unopened("grey", 1_000))
+      == "1000 unopened, 10000032.00 left, 20.00 used"
+  })
+}
+
+test "unopened balls don't hide a late joiner" with scenarios {
+  with_server(() => {
+    aino = alone()
+    _ = aino.set_unopened("grey", 3)
+    _ = aino.reach("body", 50)
+    _ = aino.add_ball("grey", "a", 30)
+    expect yarn_in(aino.weigh_at(60, 10)) == "3 unopened, 160.00 left, 20.00 used"
+    expect aino.verdict() == "unknown"
+  })
+}
+
+test "unopened balls don't add to what a weighing may gain" with scenarios {
+  with_server(() => {
+    aino = ten_rows_in()
+    expect refusal(aino.weigh("grey", [("a", 32.01)])) == "409 heavier_than_before"
+    _ = aino.unravel("body", 1)
+    expect refusal(aino.weigh("grey", [("a", 39.01)])) == "409 heavier_than_before"
+    _ = aino.unravel("body", 9)
+    expect refusal(aino.weigh("grey", [("a", 52.01)])) == "409 heavier_than_before"
+    expect yarn_in(aino.weigh("grey", [("a", 52)])) == "4 unopened, 252.00 left, 0.00 used"
+  })
+}
