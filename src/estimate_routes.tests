@@ -1,13 +1,11 @@
 import json
-import server/scenarios { Reply, TestClient, power_loss, start }
+import server/scenarios { TestClient, power_loss, start }
 import ./pattern { Garment, Pattern, Section, StitchCount }
 import ./samples { run }
-import ./scenes { Knitter, new_knitter, publish_sweater, sign_up, start_project, with_server }
-import ./stash { Grams }
-
-fn number_at(reply: Reply, path: Str) -> F64 {
-  reply.json_at(path).to_float() else panic("it's a number")
+import ./scenes {
+  Knitter, new_knitter, number_at, publish_sweater, sign_up, start_project, with_server,
 }
+import ./stash { Grams }
 
 fn Knitter.verdicts(self) -> Text {
   reply = @forecast()

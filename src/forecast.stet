@@ -7,6 +7,7 @@ import ./progress { Progress }
 import ./project { Project }
 import ./stash { Grams, Stash }
 import ./work { Parts, Share, Work }
+import ./label { Label }
 
 pub data Amounts { low: Grams, expected: Grams, high: Grams }
 
@@ -76,7 +77,7 @@ pub fn Forecast.new(project: Project, garment: Garment, parts: Parts, model: Mod
   claim every i, entry in project.stashes.entry_list() {
     if result.colors[i].verdict is :enough {
       remaining = find_remaining(garment, project.progress, entry.key, entry.value)
-      work = work_if_lost(parts, garment, entry.key, remaining)
+      work = work_if_lost(parts, garment, entry.key, entry.value.label, remaining)
       model is some(learned)
         and round_outward(learned.estimate(work)) is some(need)
         and need.high <= result.colors[i].left_grams
@@ -87,8 +88,8 @@ pub fn Forecast.new(project: Project, garment: Garment, parts: Parts, model: Mod
     remaining = find_remaining(garment, project.progress, color, stash)
     needed = if model is some(learned) {
       combine(
-        if_reused: learned.estimate(work_if_reused(parts, garment, color, remaining)),
-        if_lost: learned.estimate(work_if_lost(parts, garment, color, remaining)),
+        if_reused: learned.estimate(work_if_reused(parts, garment, color, stash.label, remaining)),
+        if_lost: learned.estimate(work_if_lost(parts, garment, color, stash.label, remaining)),
       )
     } else {
       none
@@ -192,12 +193,24 @@ fn find_remaining(
 
 // What was weighed has to cover all that was then left to knit, including what has been knitted
 // since.
-fn work_if_reused(parts: Parts, garment: Garment, color: Str, remaining: [Remaining]) -> Work {
-  parts.work(garment, color, remaining.map(it => it.when_weighed))
+fn work_if_reused(
+  parts: Parts,
+  garment: Garment,
+  color: Str,
+  label: Label?,
+  remaining: [Remaining],
+) -> Work {
+  parts.work(garment, color, label, remaining.map(it => it.when_weighed))
 }
 
 // If no yarn comes back from rows that have been unraveled since, it has to cover those too.
-fn work_if_lost(parts: Parts, garment: Garment, color: Str, remaining: [Remaining]) -> Work {
+fn work_if_lost(
+  parts: Parts,
+  garment: Garment,
+  color: Str,
+  label: Label?,
+  remaining: [Remaining],
+) -> Work {
   claim result.sum(share => share.stitches)
     == range_list(0, garment.sections.size).sum(i => remaining[i].when_weighed + remaining[i].loose)
   claim every i, section in garment.sections {
@@ -206,9 +219,18 @@ fn work_if_lost(parts: Parts, garment: Garment, color: Str, remaining: [Remainin
       and has_share(result, parts, part, remaining[i].loose)
   }
 
-  loose =
-    parts.work(garment, color, remaining.map(it => it.loose), remaining.map(it => it.furthest))
-  work_if_reused(parts, garment, color, remaining) + loose
+  claim every share in result {
+    identical(share.grams_per_meter, parts.grams_per_meter(label))
+  }
+
+  loose = parts.work(
+    garment,
+    color,
+    label,
+    remaining.map(it => it.loose),
+    remaining.map(it => it.furthest),
+  )
+  work_if_reused(parts, garment, color, label, remaining) + loose
 }
 
 spec fn has_share(work: [Share], parts: Parts, part: Part, stitches: Int) -> Bool {

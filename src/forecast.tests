@@ -30,8 +30,8 @@ fn rows_to_cover(project: Project, pattern: Pattern) -> (Int, Int) {
   (garment, parts) = (project.garment_in(pattern), Parts(pattern))
   remaining = find_remaining(garment, project.progress, "grey", project.stashes["grey"])
   (
-    body_rows_in(work_if_reused(parts, garment, "grey", remaining)),
-    body_rows_in(work_if_lost(parts, garment, "grey", remaining)),
+    body_rows_in(work_if_reused(parts, garment, "grey", none, remaining)),
+    body_rows_in(work_if_lost(parts, garment, "grey", none, remaining)),
   )
 }
 

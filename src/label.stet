@@ -5,3 +5,5 @@ pub type LabelGrams = Grams where 1 <= it <= 10_000
 pub type LabelMeters = Int where 1 <= it <= 100_000
 
 pub data Label { grams: LabelGrams, meters: LabelMeters }
+
+pub fn Label.grams_per_meter(self) -> F64 { F64(@grams.units) / F64(100 * @meters) }

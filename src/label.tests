@@ -3,13 +3,27 @@
 import tasks
 import server/scenarios { Reply, stored_rows }
 import ./samples { usva_json, with_labels }
-import ./scenes { Knitter, refusal, sign_up, start_project, with_server }
+import ./scenes { Knitter, number_at, refusal, sign_up, start_project, with_server }
 
 const labeled_usva = with_labels(usva_json, `{"grey":{"grams":50,"meters":100}}`)
 
 fn alone(pattern: Str = labeled_usva) -> Knitter {
   aino = sign_up("aino")
   start_project(aino, aino.post("/patterns", pattern).text_at("id"))
+}
+
+// Four others have finished in the pattern's yarn, at 0.011 g a stitch.
+fn in_a_pool(pattern: Str = labeled_usva) -> Knitter {
+  aino = alone(pattern)
+  for name in ["eero", "liisa", "matti", "saara"] {
+    other = start_project(sign_up(name), aino.pattern_id())
+    _ = other.add_ball("grey", "a", 400)
+    for i in 1..=4 { _ = other.weigh_at(25 * i, Grams(400 - 55 * i)) }
+    _ = other.reach("sleeve", 100)
+    _ = other.weigh_at(100, 70)
+  }
+
+  aino
 }
 
 // Reaches a row of the body, and weighs ball "a".
@@ -19,6 +33,8 @@ fn Knitter.weigh_at(self, row: Int, grams: Grams) -> Reply {
   expect weighed.status() == 200
   weighed
 }
+
+fn Knitter.undo_weighing(self) -> Reply { @client.delete("{@path}/weighings/latest?color=grey") }
 
 fn yarn_in(project: Reply) -> Text {
   (left, used) = (project.json_at("yarn.0.left_grams"), project.json_at("yarn.0.used_grams"))
@@ -51,8 +67,7 @@ test "undoing a weighing or removing a ball leaves the count alone" with scenari
   with_server(() => {
     aino = ten_rows_in()
     expect yarn_in(aino.open_ball("grey", "b", 48)) == "3 unopened, 230.00 left, 20.00 used"
-    expect yarn_in(aino.client.delete("{aino.path}/weighings/latest?color=grey"))
-      == "3 unopened, 250.00 left, 0.00 used"
+    expect yarn_in(aino.undo_weighing()) == "3 unopened, 250.00 left, 0.00 used"
     expect yarn_in(aino.client.delete("{aino.path}/balls?color=grey&name=b"))
       == "3 unopened, 202.00 left, 0.00 used"
   })
@@ -167,5 +182,110 @@ test "unopened balls don't add to what a weighing may gain" with scenarios {
     _ = aino.unravel("body", 9)
     expect refusal(aino.weigh("grey", [("a", 52.01)])) == "409 heavier_than_before"
     expect yarn_in(aino.weigh("grey", [("a", 52)])) == "4 unopened, 252.00 left, 0.00 used"
+  })
+}
+
+fn is_about(reply: Reply, path: Str, due: F64) -> Bool {
+  (number_at(reply, path) / due - 1.0).abs() < 0.005
+}
+
+test "a substitute is forecast by its length" with scenarios {
+  with_server(() => {
+    aino = in_a_pool()
+    _ = aino.set_unopened("grey", 9)
+    expect aino.needs_about(330.0) and aino.verdict() == "enough"
+    _ = aino.set_label("grey", 50, 70)
+    expect aino.needs_about(471.0) and aino.verdict() == "short"
+    _ = aino.set_label("grey", 100, 400)
+    expect aino.needs_about(165.0) and aino.forecast().json_at("colors.0.left_grams") == "900.00"
+  })
+}
+
+test "a substitute's weighings give the designer amounts in the pattern's yarn" with scenarios {
+  has_pool = each(false, true)
+  with_server(() => {
+    aino = if has_pool { in_a_pool() } else { alone() }
+    _ = aino.set_label("grey", 50, 50)
+    _ = aino.add_ball("grey", "a", 200)
+    _ = aino.weigh_at(20, 112)
+    expect aino.needs_about(572.0) and aino.forecast().json_at("yarn_factor") == "1.00"
+    expect is_about(aino.amounts(), "sizes.0.grams.grey.expected", 330.0)
+    expect is_about(aino.amounts(), "rates.0.grams_per_stitch", 0.011)
+    if has_pool { return }
+
+    // The latest label applies to what was weighed before it.
+    _ = aino.set_label("grey", 50, 100)
+    expect aino.used() == "88.00" and aino.needs_about(572.0)
+    expect is_about(aino.amounts(), "sizes.0.grams.grey.expected", 660.0)
+  })
+}
+
+test "a stitch takes the same length in another color" with scenarios {
+  two_colors =
+    usva_json.replace(`["grey"]`, `["grey","white"]`).replace(`"grey":100`, `"white":100`)
+  labels = `{"grey":{"grams":50,"meters":100},"white":{"grams":50,"meters":200}}`
+  with_server(() => {
+    aino = alone(with_labels(two_colors, labels))
+    _ = aino.add_ball("grey", "a", 100)
+    _ = aino.weigh_at(20, 60)
+    expect is_about(aino.forecast(), "colors.1.needed_grams.expected", 50.0)
+    expect is_about(aino.amounts(), "sizes.0.grams.white.expected", 50.0)
+    expect is_about(aino.amounts(), "rates.1.grams_per_stitch", 0.005)
+  })
+}
+
+test "in a pattern without labels, nothing is converted" with scenarios {
+  pattern = each(usva_json, with_labels(usva_json, `{}`))
+  with_server(() => {
+    aino = in_a_pool(pattern)
+    _ = aino.set_label("grey", 50, 70)
+    _ = aino.set_unopened("grey", 5)
+    expect aino.needs_about(330.0)
+
+    _ = aino.open_ball("grey", "a", 50)
+    _ = aino.weigh_at(10, 20)
+    before = aino.amounts()
+    _ = aino.set_label("grey", 50, 400)
+    expect aino.amounts().body == before.body
+  })
+}
+
+test "in any yarn, the scale is allowed for in grams as weighed" (label: Label) with scenarios {
+  with_server(() => {
+    aino = alone()
+    _ = aino.add_ball("grey", "a", 50)
+    _ = aino.weigh_at(1, 47.01)
+    _ = aino.set_label("grey", label.grams, label.meters)
+    expect aino.verdict() == "unknown"
+    _ = aino.undo_weighing()
+    _ = aino.weigh_at(1, 47)
+    high = aino.need("high")
+    _ = aino.set_label("grey", 50, 100)
+    expect (aino.need("high") - high).abs() < 0.011
+
+    // The last row takes next to nothing, so its margin is nearly all for the scale.
+    _ = aino.set_label("grey", label.grams, label.meters)
+    _ = aino.undo_weighing()
+    _ = aino.reach("sleeve", 99)
+    _ = aino.weigh_at(100, 20)
+    expect 1.39 < aino.need("high") - aino.need("expected") < 1.42
+  })
+}
+
+test "in any yarn, the high estimate keeps up with the knitter's pace, even once it's unraveled" (
+  label: Label,
+  is_unraveled: Bool,
+) with scenarios {
+  with_server(() => {
+    aino = in_a_pool()
+    _ = aino.add_ball("grey", "a", 100)
+    _ = aino.weigh_at(20, 40)
+    if is_unraveled {
+      _ = aino.unravel("body", 20)
+      _ = aino.weigh_at(0, 100)
+    }
+
+    _ = aino.set_label("grey", label.grams, label.meters)
+    expect aino.need("high") >= if is_unraveled { 450.0 } else { 390.0 }
   })
 }

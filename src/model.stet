@@ -1,4 +1,5 @@
-// Learns each part's grams per stitch from all projects together, and one knitter's tightness.
+// Learns each part's meters per stitch from all projects together, and one knitter's tightness.
+// Measurements and estimates are in grams of their own yarn, since that's what a scale is off by.
 // prior.stet describes the unknowns.
 import ./belief { Belief, Term }
 import ./pattern { Part }
@@ -64,7 +65,7 @@ fn Model.study(edit self, project: [Measurement]) {
 fn Model.typical_grams_of(self, share: Share) -> F64 {
   learned = @belief.means[@unknowns.rate(share.part)]
     + @belief.means[@unknowns.strands()] * share.strand_extra
-  F64(share.stitches) * (@guess.log_rates[share.part] + share.strand_extra + learned).exp()
+  share.grams_at(@guess.log_rates[share.part] + share.strand_extra + learned)
 }
 
 fn Model.grams_of(self, share: Share) -> F64 {

@@ -1,6 +1,6 @@
 // What's assumed about knitting before the weighings are studied.
 //
-// The logarithm of a knitter's grams per stitch in a part is a first guess plus three unknowns: how
+// The logarithm of a knitter's yarn per stitch in a part is a first guess plus three unknowns: how
 // the part differs from that guess for everyone, the knitter's tightness, and the knitter's own
 // quirk in that part. A spread is a standard deviation of such a logarithm, so 0.1 is about 10%.
 // One more unknown says how far the guess in strands.stet is off for the pattern.
@@ -70,9 +70,8 @@ pub fn FirstGuess.of(parts: Parts, others: [List<Measurement>], own: [Measuremen
 
 // The logarithm of how many times more the work weighed than was guessed.
 pub fn FirstGuess.error(self, measurement: Measurement) -> F64 {
-  guessed = measurement.work.sum(
-    share => F64(share.stitches) * (@log_rates[share.part] + share.strand_extra).exp()
-  )
+  guessed =
+    measurement.work.sum(share => share.grams_at(@log_rates[share.part] + share.strand_extra))
   (measurement.grams / guessed).ln()
 }
 

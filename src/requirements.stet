@@ -1,4 +1,5 @@
 // What a designer learns: the yarn for every size, and the grams per stitch that it comes from.
+// It's all in the pattern's own yarn.
 import json { Json }
 import ./forecast { Amounts, round_outward }
 import ./model { Model, learn }
@@ -26,7 +27,7 @@ pub fn Requirements.new(pattern: Pattern, parts: Parts, pool: [List<Measurement>
     rates: List.filled_by(parts.list.size, part => PartRate {
       section: parts.list[part].section,
       color: parts.list[part].color,
-      grams_per_stitch: estimate_rate(part, model),
+      grams_per_stitch: estimate_rate(pattern, parts, part, model),
       measurements: counts[part],
     }),
   }
@@ -35,15 +36,18 @@ pub fn Requirements.new(pattern: Pattern, parts: Parts, pool: [List<Measurement>
 fn estimate_size(pattern: Pattern, garment: Garment, parts: Parts, model: Model?) -> SizeNeeds {
   var grams = Map<Text, Amounts?>()
   for color in pattern.colors {
-    work = parts.work(garment, color, garment.sections.map(section => section.stitches_of(color)))
+    stitches = garment.sections.map(section => section.stitches_of(color))
+    work = parts.work(garment, color, pattern.label_of(color), stitches)
     grams[color] = if model is some(learned) { round_outward(learned.estimate(work)) } else { none }
   }
 
   SizeNeeds { size: garment.name, grams }
 }
 
-fn estimate_rate(part: Int, model: Model?) -> Rate? {
-  Rate.from_float((try model).estimate([Share { part, stitches: 1 }]).expected, :half_even)
+fn estimate_rate(pattern: Pattern, parts: Parts, part: Int, model: Model?) -> Rate? {
+  grams_per_meter = parts.grams_per_meter(pattern.label_of(parts.list[part].color))
+  stitch = Share { part, stitches: 1, grams_per_meter }
+  Rate.from_float((try model).estimate([stitch]).expected, :half_even)
 }
 
 fn count_by_part(parts: Parts, pool: [List<Measurement>]) -> List<Int> {

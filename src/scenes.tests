@@ -17,6 +17,10 @@ pub fn log_in(name: Str) -> TestClient { enter("/login", name) }
 // The status and the code of an error.
 pub fn refusal(reply: Reply) -> Text { "{reply.status()} {reply.text_at("error")}" }
 
+pub fn number_at(reply: Reply, path: Str) -> F64 {
+  reply.json_at(path).to_float() else panic("it's a number")
+}
+
 // Returns the pattern's id.
 pub fn publish_sweater(designer: TestClient) -> Text {
   designer.post("/patterns", sweater_json).text_at("id")
@@ -54,7 +58,7 @@ pub fn Knitter.used(self) -> Text { @project().json_at("yarn.0.used_grams") }
 
 // `figure` is "low", "expected" or "high".
 pub fn Knitter.need(self, figure: Str) -> F64 {
-  @forecast().json_at("colors.0.needed_grams.{figure}").to_float() else panic("it's a number")
+  number_at(@forecast(), "colors.0.needed_grams.{figure}")
 }
 
 pub fn Knitter.needs_about(self, grams: F64) -> Bool { (@need("expected") - grams).abs() < 1.0 }

@@ -1,4 +1,5 @@
-// Puts knitting in terms that are the same for every size of a pattern, so that it can be pooled.
+// Puts knitting in terms that are the same for every size and yarn, so that it can be pooled.
+import ./label { Label }
 import ./pattern { Garment, Part, Pattern }
 import ./project { Project }
 import ./stash { Stash, fewer_of }
@@ -7,10 +8,15 @@ import ./stretch { Stretch, sort_stretches }
 
 // Some knitting of one color, as stitches in each part. `part` is a position in `Parts.list`.
 // `strand_extra` is 0 for stitches that are like the part's average over all sizes.
-pub data Share { part: Int, stitches: Int, strand_extra: F64 = 0.0 }
+pub data Share { part: Int, stitches: Int, strand_extra: F64 = 0.0, grams_per_meter: F64 = 1.0 }
 pub type Work = List<Share>
 
-// What some work weighed. It doesn't say whose it was.
+// What these stitches weigh in their own yarn, given the logarithm of the meters that each takes.
+pub fn Share.grams_at(self, log_rate: F64) -> F64 {
+  F64(@stitches) * log_rate.exp() * @grams_per_meter
+}
+
+// What some work weighed on the scale. It doesn't say whose it was.
 pub data Measurement { work: Work, grams: F64 }
 
 // A project's measurements as its own knitter has them. The `retired` ones no longer count.
@@ -26,6 +32,7 @@ pub type Parts {
   numbers: Map<Part, Int>,
   // The parts that share a row with another color.
   colorwork: Map<Part, Colorwork>,
+  has_labels: Bool,
 }
   claim every part, number in @numbers { @list.get(number) == part }
 
@@ -35,7 +42,7 @@ pub fn Parts.new(pattern: Pattern) -> Parts {
   for number, part in list { numbers[part] = number }
 
   colorwork = Map.of(find_colorwork(pattern).keys(), part => (part, Colorwork(pattern, part)))
-  Parts { list, numbers, colorwork }
+  Parts { list, numbers, colorwork, has_labels: pattern.has_labels() }
 }
 
 fn find_colorwork(pattern: Pattern) -> Set<Part> {
@@ -67,9 +74,22 @@ pub fn Parts.is_colorwork(self, part: Part) -> Bool { @colorwork.has(part) }
 // What strands are guessed to add to a part, on average. It's none unless the part is colorwork.
 pub fn Parts.average_extra(self, part: Part) -> F64? { @colorwork.get(part)?.average_extra }
 
+// In a pattern without labels every yarn is taken to weigh 1 g a meter, so nothing is converted.
+pub fn Parts.grams_per_meter(self, label: Label?) -> F64 {
+  if not @has_labels { return 1.0 }
+  (label else panic("a project starts with its pattern's labels")).grams_per_meter()
+}
+
 // `stitches` is for each of the garment's sections. They're the last ones there, unless `ends` says
 // how many were standing after them.
-pub fn Parts.work(self, garment: Garment, color: Str, stitches: [Int], ends: [Int] = []) -> Work {
+pub fn Parts.work(
+  self,
+  garment: Garment,
+  color: Str,
+  label: Label?,
+  stitches: [Int],
+  ends: [Int] = [],
+) -> Work {
   // Every stitch is there once, under its own section and color.
   claim result.sum(share => share.stitches)
     == range_list(0, garment.sections.size).sum(i => stitches[i])
@@ -82,6 +102,9 @@ pub fn Parts.work(self, garment: Garment, color: Str, stitches: [Int], ends: [In
     }
   }
 
+  claim every share in result { identical(share.grams_per_meter, @grams_per_meter(label)) }
+
+  grams_per_meter = @grams_per_meter(label)
   var work = List<Share>()
   for i, section in garment.sections {
     if stitches[i] == 0 { continue }
@@ -93,7 +116,7 @@ pub fn Parts.work(self, garment: Garment, color: Str, stitches: [Int], ends: [In
       0.0
     }
 
-    work.push(Share { part: number, stitches: stitches[i], strand_extra })
+    work.push(Share { part: number, stitches: stitches[i], strand_extra, grams_per_meter })
   }
 
   work
@@ -132,15 +155,21 @@ fn Parts.measure_stretches(
   stretches: [Stretch],
 ) -> List<Measurement> {
   stretches.map(stretch => Measurement {
-    work: @work(garment, color, stretch.stitches, ends: stash.weighings[stretch.to - 1].stitches),
+    work: @work(
+      garment,
+      color,
+      stash.label,
+      stretch.stitches,
+      ends: stash.weighings[stretch.to - 1].stitches,
+    ),
     grams: F64(stretch.grams.units) / 100.0,
   })
 }
 
-// What's pooled from a color depends on its weighings, and not on the balls' names, what's left or
-// what has been unraveled since.
+// What's pooled from a color depends on its weighings and label, and not on the balls' names,
+// what's left, how many are unopened or what has been unraveled since.
 pub proof fn balls_are_not_pooled(parts: Parts, garment: Garment, color: Str, a: Stash, b: Stash) {
   require identical(a.weighings, b.weighings), a.began_late == b.began_late
-  require a.early_weighings == b.early_weighings
+  require a.early_weighings == b.early_weighings, a.label == b.label
   claim identical(parts.measure_color(garment, color, a), parts.measure_color(garment, color, b))
 }
