@@ -1,7 +1,8 @@
 // Tries the forecasts on simulated groups, whose true use of yarn is known.
 import random { Rng }
 import ./forecast { Forecast }
-import ./knitters { Fabric, Habits, Knitter, Rates, vary }
+import ./knitters { Fabric, Habits, Knitter, Lot, Rates, vary }
+import ./label { Label }
 import ./model { learn }
 import ./pattern { Runs }
 import ./requirements { Requirements }
@@ -50,14 +51,22 @@ data Group {
   habits: Habits = Habits {},
   yoke: Yoke? = none,
   carried_cost: F64 = 0.3,
+  has_labels: Bool = false,
 }
 
 fn Group.draw_fabric(self, edit rng: Rng) -> Fabric {
-  if @yoke is some(yoke) {
+  var fabric = if @yoke is some(yoke) {
     stranded_fabric(edit rng, yoke, @carried_cost)
   } else {
     even_fabric(edit rng)
   }
+
+  if @has_labels {
+    (grey, white) = (Label { grams: 50, meters: 100 }, Label { grams: 50, meters: 140 })
+    fabric.pattern.labels = Map.of_pairs([("grey", grey), ("white", white)])
+  }
+
+  fabric
 }
 
 fn Group.measure(self, edit rng: Rng, fabric: Fabric, parts: Parts) -> List<List<Measurement>> {
@@ -245,4 +254,42 @@ test "the high estimate allows for later rows that are 3% heavier, but not 10%" 
     short = score(rng => group.forecast(edit rng, "grey", rows)).percent_short
     expect if is_covered { short <= 2.0 } else { 5.0 < short < 45.0 }
   }
+}
+
+test "at most 2% run out with other yarns, and balls up to 4% either side of their label" {
+  groups: List<List<Int>> = [[], [150], strung_out]
+  habits = Habits { ..each(Habits {}, untidy[4]), lot: each(Lot.mixed, Lot.matched) }
+  group = Group { others_rows: groups[each(0..3)], habits, has_labels: true }
+  (color, rows) = (each("grey", "white"), each(20, 50, 130))
+  expect score(rng => group.forecast(edit rng, color, rows)).percent_short <= 2.0
+}
+
+test "the same goes for half or twice the pattern's grams per meter, from first row to last" {
+  habits = Habits { yarn_weight: each(0.5, 2.0), lot: :matched, weighs_before_asking: true }
+  group = Group { others_rows: strung_out, habits, has_labels: true }
+  (color, rows) = each(("grey", 0), ("grey", 50), ("grey", 130), ("grey", 149), ("white", 130))
+  expect score(rng => group.forecast(edit rng, color, rows)).percent_short <= 2.0
+}
+
+test "from a pool of other yarns, the estimates are still close, and the high amount does" {
+  group = Group { others_rows: strung_out, habits: Habits { lot: :mixed }, has_labels: true }
+  scored = score(rng => group.forecast(edit rng, "grey", 50))
+  expect scored.mean_error < 0.03 and scored.mean_margin < 0.15
+  for color in ["grey", "white"] {
+    amounts = score(rng => group.amount(edit rng, color, Habits { yarn_weight: 1.0 }))
+    expect amounts.percent_short <= 2.0 and amounts.mean_error < 0.12
+  }
+}
+
+// README.md gives this limit too.
+test "if every ball is 4% light, at most 3% run out" {
+  groups: List<List<Int>> = [[], [150], strung_out]
+  group = Group {
+    others_rows: groups[each(0..3)],
+    habits: Habits { lot: :light },
+    has_labels: true,
+  }
+
+  rows = each(20, 50, 130)
+  expect score(rng => group.forecast(edit rng, "grey", rows)).percent_short <= 3.0
 }

@@ -1,16 +1,29 @@
 // Simulated knitters, whose true use of yarn is known. They differ in tightness, knit unevenly, use
 // scales that show whole grams, and sometimes misread them.
 import random { Rng }
+import ./label { Label, LabelMeters }
 import ./pattern { Garment, Pattern }
 import ./project { Project, cast_on }
 import ./stash { BallGrams, Grams }
 
-// Grams per stitch, by section and color.
+// Grams per stitch, by section and color. If there are labels, they're for a yarn of 100 m in 50 g.
 pub type Rates = Map<(Text, Text), F64>
 
 // What truly takes yarn, for a typical knitter.
 // A color that's carried behind another's stitch costs `carried_cost` of a stitch of its own.
 pub data Fabric { pattern: Pattern, rates: Rates, carried_cost: F64 = 0.0 }
+
+// How balls differ from their label's 50 g: each by up to 4% either way, all by the same, or all by
+// 4% less.
+pub type Lot = mixed | matched | light
+
+fn Lot.draw(self, edit rng: Rng, count: Size) -> List<F64> {
+  match self {
+    :mixed => List.filled_by(count, _ => 48.0 + 4.0 * rng.float())
+    :matched => List.filled(count, 48.0 + 4.0 * rng.float())
+    :light => List.filled(count, 48.0)
+  }
+}
 
 // The defaults are those of a tidy knitter, who has one cone and weighs after every ten rows.
 pub data Habits {
@@ -28,6 +41,11 @@ pub data Habits {
   discards_before_asking: Bool = false,
   // How many times as much yarn the rows take that they have yet to knit when they ask.
   later_factor: F64 = 1.0,
+  // In a pattern with labels, how many times its grams per meter their yarn has. If it's none, each
+  // color's is drawn, from half to twice.
+  yarn_weight: F64? = none,
+  // They buy 50 g balls like this, and only count them until they're opened.
+  lot: Lot? = none,
 }
 
 // A random factor around 1.
@@ -57,6 +75,17 @@ pub fn Knitter.new(edit rng: Rng, fabric: Fabric, habits: Habits) -> Knitter {
   var rates = copy fabric.rates
   for _, edit rate in rates { rate *= tightness * vary(edit rng, 0.04) }
 
+  var project = cast_on("kuura", pattern, garment.name) else panic("that's one of its sizes")
+  for color in pattern.colors {
+    suggested = pattern.label_of(color) else continue
+    weight = habits.yarn_weight else 2.0.pow(2.0 * rng.float() - 1.0)
+    meters: LabelMeters = (F64(suggested.meters) / weight).round().to_int() else panic("it's small")
+    project.change_stash(color, it => it.set_label(Label { grams: 50, meters }))
+    for (_, of), edit rate in rates {
+      if of == color { rate *= 100.0 / F64(meters) }
+    }
+  }
+
   var rows = List<Row>()
   for at, section in garment.sections {
     var number = 0
@@ -77,7 +106,7 @@ pub fn Knitter.new(edit rng: Rng, fabric: Fabric, habits: Habits) -> Knitter {
   }
 
   Knitter {
-    project: cast_on("kuura", pattern, garment.name) else panic("that's one of its sizes"),
+    project,
     garment,
     colors: pattern.colors.map(color => Text(color)),
     habits,
@@ -96,6 +125,7 @@ pub fn Knitter.knit(edit self, edit rng: Rng, rows: Int) {
   while @standing.size < min(rows, @rows.size) {
     if @standing.size % 10 == 0 { evenness = vary(edit rng, 0.04) }
     @knit_row(evenness)
+    if @habits.lot is not none { @open_balls() }
     is_due = if @habits.weighs_at_random { rng.chance(0.04) } else { @standing.size % 10 == 0 }
     if is_due { @weigh(edit rng) }
     if @habits.weighs_after_unraveling and rng.chance(0.02) {
@@ -106,6 +136,31 @@ pub fn Knitter.knit(edit self, edit rng: Rng, rows: Int) {
 
   if @habits.discards_before_asking { @unravel(rng.between(1, 40), joining_row, keeps_yarn: false) }
   if @habits.weighs_before_asking { @weigh(edit rng) } else { @report_rows() }
+  if @habits.lot is not none { @return_spare_balls() }
+}
+
+// Opens a color's next ball whenever the others have run out.
+fn Knitter.open_balls(edit self) {
+  for i, color in copy @colors {
+    (yarn, opened) = (@yarns[i], @project.stashes[color].balls.size)
+    if yarn.balls[..opened].sum() > yarn.used { continue }
+    has_begun = @project.progress.stitches_by_section(@garment, color).sum() > 0
+    grams = on_scale(yarn.balls[opened])
+    @project.change_stash(color, it => it.open_ball("{opened}", grams, has_begun))
+  }
+}
+
+// Someone who has just enough has no unopened ball that they'll never knit from.
+fn Knitter.return_spare_balls(edit self) {
+  for i, color in copy @colors {
+    (need, opened) = (@true_grams_left_to_knit(color), @project.stashes[color].balls.size)
+    edit yarn = @yarns[i]
+    var kept = opened
+    while kept < yarn.balls.size and yarn.balls[..kept].sum() < yarn.used + need { kept += 1 }
+
+    yarn.balls.truncate(kept)
+    @project.change_stash(color, it => it.set_unopened(kept - opened))
+  }
 }
 
 fn Knitter.knit_row(edit self, evenness: F64) {
@@ -120,7 +175,9 @@ fn Knitter.join(edit self, edit rng: Rng) {
   @report_rows()
   for i, color in copy @colors {
     count = @rows.sum(row => row.grams[i] / 40.0).to_int_clamped(0, 1_000) + 1
-    balls: List<F64> = if @habits.uses_small_balls {
+    balls: List<F64> = if @habits.lot is some(lot) {
+      lot.draw(edit rng, count)
+    } else if @habits.uses_small_balls {
       List.filled_by(count, _ => 50.0 + rng.normal())
     } else {
       [5_000.0]
@@ -128,12 +185,14 @@ fn Knitter.join(edit self, edit rng: Rng) {
 
     has_begun = @project.progress.stitches_by_section(@garment, color).sum() > 0
     @project.change_stash(color, stash => {
+      if @habits.lot is not none { return stash.set_unopened(count) }
       for name, grams in balls { stash.add_ball("{name}", on_scale(grams), has_begun) }
     })
 
     @yarns[i] = Yarn { balls }
   }
 
+  if @habits.lot is not none { @open_balls() }
   if not @standing.is_empty() { @weigh(edit rng) }
 }
 
@@ -167,7 +226,7 @@ fn Knitter.weigh(edit self, edit rng: Rng) {
 
     var gone = @yarns[i].used + if rng.chance(0.02) { 10.0 * rng.normal() } else { 0.0 }
     var readings = Map<Text, BallGrams>()
-    for name, grams in @yarns[i].balls {
+    for name, grams in @yarns[i].balls[..@project.stashes[color].balls.size] {
       readings["{name}"] = on_scale(grams - gone)
       gone = max(gone - grams, 0.0)
     }
