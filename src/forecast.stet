@@ -32,6 +32,9 @@ pub fn round_outward(range: Range) -> Amounts? {
 // In order of how worrying they are.
 pub type Verdict = finished | enough | uncertain | unknown | short
 
+// The further unopened balls that it takes for the expected need to fit, and for the high one.
+pub data BallsToBuy { expected: Int, high: Int }
+
 // `left_grams` and `needed_grams` both count from the latest weighing. A shortage is a negative
 // surplus.
 pub type ColorForecast {
@@ -41,12 +44,15 @@ pub type ColorForecast {
   pub readonly left_grams: Grams,
   pub readonly needed_grams: Amounts?,
   pub readonly surplus_grams: Amounts?,
+  pub readonly balls_to_buy: BallsToBuy?,
 }
   claim (@verdict is :enough)
     == (@stitches_left != 0 and @needed_grams is some(needed) and needed.high <= @left_grams)
   claim (@verdict is :finished) == (@stitches_left == 0)
   // Nobody is reassured while the worst case shows a shortage.
   claim if @verdict is :enough { @surplus_grams is some(surplus) and surplus.low >= 0 }
+  // There's nothing to buy just when the yarn will last.
+  claim if @balls_to_buy is some(balls) { (balls.high == 0) == (@verdict is :finished | :enough) }
 
 pub ColorForecast is Json { writes_null = true }
 
@@ -95,7 +101,13 @@ pub fn Forecast.new(project: Project, garment: Garment, parts: Parts, model: Mod
       none
     }
 
-    ColorForecast(color, remaining.sum(section => section.now), stash.left_with_unopened(), needed)
+    ColorForecast(
+      color,
+      remaining.sum(section => section.now),
+      stash.left_with_unopened(),
+      needed,
+      stash.label,
+    )
   })
 
   Forecast {
@@ -127,9 +139,19 @@ fn ColorForecast.new(
   stitches_left: Int,
   left: Grams,
   needed: Amounts?,
+  label: Label? = none,
 ) -> ColorForecast {
   claim result.color == color and result.stitches_left == stitches_left
   claim result.left_grams == left and result.needed_grams == needed
+  claim (result.balls_to_buy is none) == (label is none or result.verdict is :unknown)
+  claim if result.balls_to_buy is some(balls) and stitches_left == 0 { balls.expected == 0 }
+  claim if result.balls_to_buy is some(balls) and stitches_left != 0 {
+    label is some(ball) and needed is some(need) and every more: Size {
+      in_hand = left.units + more * ball.grams.units
+      (more >= balls.expected) == (need.expected.units <= in_hand)
+        and (more >= balls.high) == (need.high.units <= in_hand)
+    }
+  }
 
   verdict: Verdict = match needed {
     _ if stitches_left == 0 => :finished
@@ -150,6 +172,22 @@ fn ColorForecast.new(
     left_grams: left,
     needed_grams: needed,
     surplus_grams,
+    balls_to_buy: count_balls_to_buy(verdict, left, needed, label),
+  }
+}
+
+fn count_balls_to_buy(
+  verdict: Verdict,
+  left: Grams,
+  needed: Amounts?,
+  label: Label?,
+) -> BallsToBuy? {
+  ball = try label
+  if verdict is :finished { return BallsToBuy { expected: 0, high: 0 } }
+  need = try needed
+  BallsToBuy {
+    expected: ball.balls_for(need.expected - left),
+    high: ball.balls_for(need.high - left),
   }
 }
 

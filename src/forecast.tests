@@ -18,6 +18,21 @@ test "the least surplus comes from the highest need" {
     == Amounts { low: -5, expected: 5, high: 15 }
 }
 
+test "the balls to buy are the fewest that make the need fit" {
+  label = Label { grams: 25, meters: 100 }
+  cases: List<(Grams, Int, Int)> = [(0, 4, 5), (84.99, 1, 2), (85, 1, 1), (100, 0, 1), (900, 0, 0)]
+  for (left, expected, high) in cases {
+    expect ColorForecast("grey", 1, left, need, label).balls_to_buy == BallsToBuy { expected, high }
+  }
+}
+
+test "a finished color has 0 balls to buy whatever its estimate, or null without a label" {
+  (label, needed) = (Label { grams: 25, meters: 100 }, each(none, need))
+  expect ColorForecast("grey", 0, 0, needed, label).balls_to_buy
+    == BallsToBuy { expected: 0, high: 0 }
+  expect ColorForecast("grey", 0, 0, needed).balls_to_buy is none
+}
+
 test "rounding never shaves the high estimate" {
   expect round_outward(Range { low: 1.009, expected: 2.004, high: 3.001 })
     == Amounts { low: 1, expected: 2, high: 3.01 }

@@ -7,3 +7,11 @@ pub type LabelMeters = Int where 1 <= it <= 100_000
 pub data Label { grams: LabelGrams, meters: LabelMeters }
 
 pub fn Label.grams_per_meter(self) -> F64 { F64(@grams.units) / F64(100 * @meters) }
+
+// The fewest balls that weigh at least this much.
+pub fn Label.balls_for(self, grams: Grams) -> Int {
+  claim result >= 0 and result * @grams.units >= grams.units
+  claim result == 0 or (result - 1) * @grams.units < grams.units
+
+  max(grams.units, 0).ceil_div(@grams.units)
+}

@@ -34,6 +34,7 @@ fn Knitter.weigh_at(self, row: Int, grams: Grams) -> Reply {
   weighed
 }
 
+fn Knitter.to_buy(self) -> Text { @forecast().json_at("colors.0.balls_to_buy") }
 fn Knitter.undo_weighing(self) -> Reply { @client.delete("{@path}/weighings/latest?color=grey") }
 
 fn yarn_in(project: Reply) -> Text {
@@ -45,7 +46,7 @@ fn yarn_in(project: Reply) -> Text {
 fn ten_rows_in() -> Knitter {
   aino = alone()
   expect yarn_in(aino.set_unopened("grey", 5)) == "5 unopened, 250.00 left, 0.00 used"
-  expect aino.verdict() == "unknown"
+  expect aino.verdict() == "unknown" and aino.to_buy() == "null"
   expect yarn_in(aino.open_ball("grey", "a", 52)) == "4 unopened, 252.00 left, 0.00 used"
   expect yarn_in(aino.weigh_at(10, 32)) == "4 unopened, 232.00 left, 20.00 used"
   aino
@@ -55,7 +56,7 @@ test "unopened balls count in the verdict, without being weighed" with scenarios
   with_server(() => {
     aino = ten_rows_in()
     expect aino.needs_about(280.0) and (aino.need("high") - 355.0).abs() < 1.0
-    expect aino.verdict() == "short"
+    expect aino.verdict() == "short" and aino.to_buy() == `{"expected":1,"high":3}`
     _ = aino.set_unopened("grey", 6)
     expect aino.verdict() == "uncertain"
     _ = aino.set_unopened("grey", 7)
@@ -196,8 +197,10 @@ test "a substitute is forecast by its length" with scenarios {
     expect aino.needs_about(330.0) and aino.verdict() == "enough"
     _ = aino.set_label("grey", 50, 70)
     expect aino.needs_about(471.0) and aino.verdict() == "short"
+    expect aino.forecast().int_at("colors.0.balls_to_buy.expected") == 1
     _ = aino.set_label("grey", 100, 400)
     expect aino.needs_about(165.0) and aino.forecast().json_at("colors.0.left_grams") == "900.00"
+    expect aino.to_buy() == `{"expected":0,"high":0}`
   })
 }
 
@@ -238,9 +241,10 @@ test "in a pattern without labels, nothing is converted" with scenarios {
   pattern = each(usva_json, with_labels(usva_json, `{}`))
   with_server(() => {
     aino = in_a_pool(pattern)
+    expect aino.to_buy() == "null"
     _ = aino.set_label("grey", 50, 70)
     _ = aino.set_unopened("grey", 5)
-    expect aino.needs_about(330.0)
+    expect aino.needs_about(330.0) and aino.forecast().int_at("colors.0.balls_to_buy.expected") == 2
 
     _ = aino.open_ball("grey", "a", 50)
     _ = aino.weigh_at(10, 20)
