@@ -226,7 +226,9 @@ test "a designer gets amounts even for a size that nobody has knitted" with scen
     aino = sign_up("aino")
     pattern_id = publish_sweater(aino)
     path = "/patterns/{pattern_id}/amounts"
-    expect aino.get(path).json_at("sizes.1") == `{"size":"L","grams":{"grey":null,"white":null}}`
+    expect aino.get(path).json_at("sizes.1")
+      == `{"size":"L","grams":{"grey":null,"white":null},`
+        + `"meters":{"grey":null,"white":null},"balls":{"grey":null,"white":null}}`
 
     for name in ["eero", "liisa"] { start_project(sign_up(name), pattern_id).knit_it_all() }
 

@@ -15,3 +15,14 @@ pub fn Label.balls_for(self, grams: Grams) -> Int {
 
   max(grams.units, 0).ceil_div(@grams.units)
 }
+
+// The fewest whole meters that weigh at least this much, or none if that's too many to state.
+pub fn Label.meters_for(self, grams: Grams) -> Int? {
+  claim if result is some(meters) {
+    (meters - 1) * @grams.units < grams.units * @meters <= meters * @grams.units
+  }
+
+  claim if 0 <= grams <= 100_000_000_000 { result is not none }
+
+  grams.units.mul_div(@meters, @grams.units, :ceiling)
+}

@@ -213,6 +213,8 @@ test "a substitute's weighings give the designer amounts in the pattern's yarn" 
     _ = aino.weigh_at(20, 112)
     expect aino.needs_about(572.0) and aino.forecast().json_at("yarn_factor") == "1.00"
     expect is_about(aino.amounts(), "sizes.0.grams.grey.expected", 330.0)
+    expect is_about(aino.amounts(), "sizes.0.meters.grey.expected", 660.0)
+    expect aino.amounts().int_at("sizes.0.balls.grey.expected") == 7
     expect is_about(aino.amounts(), "rates.0.grams_per_stitch", 0.011)
     if has_pool { return }
 
@@ -220,6 +222,8 @@ test "a substitute's weighings give the designer amounts in the pattern's yarn" 
     _ = aino.set_label("grey", 50, 100)
     expect aino.used() == "88.00" and aino.needs_about(572.0)
     expect is_about(aino.amounts(), "sizes.0.grams.grey.expected", 660.0)
+    expect is_about(aino.amounts(), "sizes.0.meters.grey.expected", 1_320.0)
+    expect aino.amounts().int_at("sizes.0.balls.grey.expected") == 14
   })
 }
 
@@ -233,6 +237,7 @@ test "a stitch takes the same length in another color" with scenarios {
     _ = aino.weigh_at(20, 60)
     expect is_about(aino.forecast(), "colors.1.needed_grams.expected", 50.0)
     expect is_about(aino.amounts(), "sizes.0.grams.white.expected", 50.0)
+    expect is_about(aino.amounts(), "sizes.0.meters.white.expected", 200.0)
     expect is_about(aino.amounts(), "rates.1.grams_per_stitch", 0.005)
   })
 }
@@ -251,6 +256,7 @@ test "in a pattern without labels, nothing is converted" with scenarios {
     before = aino.amounts()
     _ = aino.set_label("grey", 50, 400)
     expect aino.amounts().body == before.body
+    for unit in ["meters", "balls"] { expect before.json_at("sizes.0.{unit}") == `{"grey":null}` }
   })
 }
 

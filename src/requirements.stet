@@ -2,6 +2,7 @@
 // It's all in the pattern's own yarn.
 import json { Json }
 import ./forecast { Amounts, round_outward }
+import ./label { Label }
 import ./model { Model, learn }
 import ./pattern { Garment, Pattern }
 import ./work { Measurement, OwnMeasurements, Parts, Share }
@@ -10,8 +11,16 @@ import ./work { Measurement, OwnMeasurements, Parts, Share }
 pub data Requirements { projects: Int, sizes: List<SizeNeeds>, rates: List<PartRate> }
 pub Requirements is Json { writes_null = true }
 
-// `grams` is by color, for a knitter of unknown tightness.
-pub data SizeNeeds { size: Text, grams: Map<Text, Amounts?> }
+// These are by color, for a knitter of unknown tightness. `meters` and `balls` are worked out from
+// `grams`, and rounded up.
+pub data SizeNeeds {
+  size: Text,
+  grams: Map<Text, Amounts?>,
+  meters: Map<Text, WholeAmounts?>,
+  balls: Map<Text, WholeAmounts?>,
+}
+
+pub data WholeAmounts { low: Int, expected: Int, high: Int }
 
 pub type Rate = Decimal(6)
 
@@ -34,14 +43,36 @@ pub fn Requirements.new(pattern: Pattern, parts: Parts, pool: [List<Measurement>
 }
 
 fn estimate_size(pattern: Pattern, garment: Garment, parts: Parts, model: Model?) -> SizeNeeds {
-  var grams = Map<Text, Amounts?>()
+  var needs = SizeNeeds { size: garment.name, grams: Map(), meters: Map(), balls: Map() }
   for color in pattern.colors {
+    label = pattern.label_of(color)
     stitches = garment.sections.map(section => section.stitches_of(color))
-    work = parts.work(garment, color, pattern.label_of(color), stitches)
-    grams[color] = if model is some(learned) { round_outward(learned.estimate(work)) } else { none }
+    work = parts.work(garment, color, label, stitches)
+    grams = if model is some(learned) { round_outward(learned.estimate(work)) } else { none }
+    needs.grams[color] = grams
+    needs.meters[color] = in_meters(grams, label)
+    needs.balls[color] = in_balls(grams, label)
   }
 
-  SizeNeeds { size: garment.name, grams }
+  needs
+}
+
+fn in_meters(amounts: Amounts?, label: Label?) -> WholeAmounts? {
+  (grams, ball) = (try amounts, try label)
+  WholeAmounts {
+    low: try ball.meters_for(grams.low),
+    expected: try ball.meters_for(grams.expected),
+    high: try ball.meters_for(grams.high),
+  }
+}
+
+fn in_balls(amounts: Amounts?, label: Label?) -> WholeAmounts? {
+  (grams, ball) = (try amounts, try label)
+  WholeAmounts {
+    low: ball.balls_for(grams.low),
+    expected: ball.balls_for(grams.expected),
+    high: ball.balls_for(grams.high),
+  }
 }
 
 fn estimate_rate(pattern: Pattern, parts: Parts, part: Int, model: Model?) -> Rate? {
