@@ -2,7 +2,9 @@
 // notebook. The notebook follows README.md and NOTES.md, and uses none of the server's code.
 import random { Rng }
 import server/scenarios { Reply, power_loss, start }
-import ./scenes { Knitter, new_knitter, with_server }
+import ./scenes {
+  Knitter, new_knitter, number_at, publish_labeled_sweater, sign_up, start_project, with_server,
+}
 import ./stash { Grams }
 
 const colors: List<Text> = ["grey", "white"]
@@ -47,11 +49,15 @@ const cast_on = Entry {
   unraveled: 0,
 }
 
+data Label { grams: Int, meters: Int }
+
 data Yarn {
   added: Map<Text, Int> = Map(),
   entries: List<Entry> = [],
   is_late: Bool = false,
   unraveled: Int = 0,
+  label: Label? = none,
+  unopened: Int = 0,
 }
 
 fn Yarn.grams_in(self, ball: Str) -> Int {
@@ -60,6 +66,7 @@ fn Yarn.grams_in(self, ball: Str) -> Int {
 
 fn Yarn.balls(self) -> Map<Text, Int> { Map.of(@added.keys(), ball => (ball, @grams_in(ball))) }
 fn Yarn.left(self) -> Int { @balls().values().sum() }
+fn Yarn.in_hand(self) -> Int { @left() + @unopened * (@label?.grams else 0) }
 
 // Each of these methods returns "ok", or the code of the refusal that's due.
 data Notebook {
@@ -104,6 +111,19 @@ fn Yarn.add(edit self, ball: Str, grams: Int, stitches: [Int]) -> Text {
 
   @added[ball] = grams
   "ok"
+}
+
+fn Yarn.count(edit self, unopened: Int) -> Text {
+  if @label is none { return "no_label" }
+  @unopened = unopened
+  "ok"
+}
+
+fn Yarn.open(edit self, ball: Str, grams: Int, stitches: [Int]) -> Text {
+  if @unopened == 0 { return "none_unopened" }
+  added = @add(ball, grams, stitches)
+  if added == "ok" { @unopened -= 1 }
+  added
 }
 
 fn Yarn.remove(edit self, ball: Str) -> Text {
@@ -210,7 +230,17 @@ fn draw_readings(edit rng: Rng, yarn: Yarn) -> Map<Text, Int> {
   listed
 }
 
-type Step = reach | unravel | add_ball | remove_ball | weigh | undo | lose_power
+type Step =
+  | reach
+  | unravel
+  | add_ball
+  | remove_ball
+  | weigh
+  | undo
+  | label
+  | count
+  | open_ball
+  | lose_power
 
 fn take_step(edit rng: Rng, step: Step, knitter: Knitter, edit notebook: Notebook) {
   (section, color, ball) = (rng.below(3), rng.below(2), ball_names[rng.below(3)])
@@ -245,6 +275,20 @@ fn take_step(edit rng: Rng, step: Step, knitter: Knitter, edit notebook: Noteboo
       sent = knitter.client.delete("{path}/weighings/latest?color={colors[color]}")
       (sent, notebook.yarns[color].undo())
     }
+    :label => {
+      (grams, meters) = (rng.between(10, 100), rng.between(50, 400))
+      notebook.yarns[color].label = Label { grams, meters }
+      (knitter.set_label(colors[color], whole(grams), meters), "ok")
+    }
+    :count => {
+      count = rng.below(8)
+      (knitter.set_unopened(colors[color], count), notebook.yarns[color].count(count))
+    }
+    :open_ball => {
+      grams = rng.between(48, 52)
+      sent = knitter.open_ball(colors[color], ball, whole(grams))
+      (sent, notebook.yarns[color].open(ball, grams, stitches))
+    }
     :lose_power => {
       power_loss()
       start([])
@@ -267,8 +311,11 @@ fn expect_project(shown: Reply, notebook: Notebook) {
   for i, yarn in notebook.yarns {
     balls = yarn.balls().map((ball, grams) => "\"{ball}\":{grams}.00").join(",")
     expect shown.json_at("yarn.{i}.balls") == "\{{balls}}"
-    expect shown.json_at("yarn.{i}.left_grams") == "{yarn.left()}.00"
+    expect shown.json_at("yarn.{i}.left_grams") == "{yarn.in_hand()}.00"
     expect shown.json_at("yarn.{i}.used_grams") == "{yarn.added.values().sum() - yarn.left()}.00"
+    expect shown.int_at("yarn.{i}.unopened") == yarn.unopened
+    label = yarn.label.map(it => "\{\"grams\":{it.grams}.00,\"meters\":{it.meters}}")
+    expect shown.json_at("yarn.{i}.label") == (label else "null")
   }
 }
 
@@ -281,18 +328,34 @@ fn due_verdict(shown: Reply, color: Int, stitches_left: Int, left: Int) -> Text 
   if expected > F64(left) { "short" } else { "uncertain" }
 }
 
+fn due_to_buy(shown: Reply, color: Int, verdict: Str, yarn: Yarn) -> Text {
+  label = yarn.label else return "null"
+  if verdict == "unknown" { return "null" }
+  counts = ["expected", "high"].map(figure => {
+    if verdict == "finished" { return 0 }
+    need = number_at(shown, "colors.{color}.needed_grams.{figure}")
+    var balls = 0
+    while F64(yarn.in_hand() + balls * label.grams) < need { balls += 1 }
+
+    balls
+  })
+
+  "\{\"expected\":{counts[0]},\"high\":{counts[1]}}"
+}
+
 fn expect_forecast(shown: Reply, notebook: Notebook) {
   expect shown.int_at("colors.size") == 2
   has_measured = [0, 1].any(color => not notebook.counting(color, notebook.rows).is_empty())
   var verdicts = List<Text>()
   for i, yarn in notebook.yarns {
     stitches_left = [30_000, 2_000][i] - notebook.stitches(i).sum()
-    verdicts.push(due_verdict(shown, i, stitches_left, yarn.left()))
+    verdicts.push(due_verdict(shown, i, stitches_left, yarn.in_hand()))
     expect shown.text_at("colors.{i}.color") == colors[i]
     expect shown.int_at("colors.{i}.stitches_left") == stitches_left
-    expect shown.json_at("colors.{i}.left_grams") == "{yarn.left()}.00"
+    expect shown.json_at("colors.{i}.left_grams") == "{yarn.in_hand()}.00"
     expect (shown.json_at("colors.{i}.needed_grams") != "null") == has_measured
     expect shown.text_at("colors.{i}.verdict") == verdicts[i]
+    expect shown.json_at("colors.{i}.balls_to_buy") == due_to_buy(shown, i, verdicts[i], yarn)
   }
 
   by_worry: List<Text> = ["short", "unknown", "uncertain", "enough", "finished"]
@@ -344,5 +407,37 @@ test "so do those of someone who has their yarn from the start, and often unrave
     }
 
     follow_history(seed, aino, notebook, [(:reach, 4), (:unravel, 4), (:weigh, 6), (:undo, 1)])
+  })
+}
+
+test "so do those of someone who gives labels, and counts unopened balls" (
+  seed: u64,
+  has_labels: Bool,
+) with scenarios {
+  odds: List<(Step, Size)> = [
+    (:reach, 5),
+    (:unravel, 1),
+    (:add_ball, 1),
+    (:remove_ball, 2),
+    (:weigh, 5),
+    (:undo, 1),
+    (:label, 2),
+    (:count, 4),
+    (:open_ball, 4),
+    (:lose_power, 1),
+  ]
+  with_server(() => {
+    if not has_labels {
+      return follow_history(seed, new_knitter("aino"), Notebook {}, odds)
+    }
+
+    aino = sign_up("aino")
+    yarns = [(50, 100), (25, 80)].map(((grams, meters)) => Yarn { label: Label { grams, meters } })
+    follow_history(
+      seed,
+      start_project(aino, publish_labeled_sweater(aino)),
+      Notebook { yarns },
+      odds,
+    )
   })
 }

@@ -299,3 +299,35 @@ test "in any yarn, the high estimate keeps up with the knitter's pace, even once
     expect aino.need("high") >= if is_unraveled { 450.0 } else { 390.0 }
   })
 }
+
+type SoldGrams = LabelGrams where 20 <= it <= 200
+type SoldMeters = LabelMeters where 20 <= it <= 1_000
+type Few = Int where 0 <= it <= 10
+
+test "buying the high number makes it enough, fewer doesn't, and nobody's need changes" (
+  grams: SoldGrams,
+  meters: SoldMeters,
+  unopened: Few,
+  unraveled: Few,
+) with scenarios {
+  with_server(() => {
+    aino = in_a_pool()
+    other = start_project(sign_up("tuuli"), aino.pattern_id())
+    _ = aino.set_label("grey", grams, meters)
+    _ = aino.set_unopened("grey", unopened)
+    _ = aino.add_ball("grey", "a", 50)
+    _ = aino.weigh_at(20, 6)
+    _ = aino.unravel("body", unraveled)
+
+    (own, others, amounts) = (aino.forecast(), other.forecast(), aino.amounts())
+    high = own.int_at("colors.0.balls_to_buy.high")
+    for bought in 0..=high + 1 {
+      expect aino.set_unopened("grey", unopened + bought).json_at("yarn.0.used_grams") == "44.00"
+      now = aino.forecast()
+      expect (now.text_at("verdict") == "enough") == (bought >= high)
+      expect now.json_at("colors.0.needed_grams") == own.json_at("colors.0.needed_grams")
+    }
+
+    expect other.forecast().body == others.body and aino.amounts().body == amounts.body
+  })
+}

@@ -110,6 +110,30 @@ test "nobody else can tell what Aino's balls are called, or how much yarn she ha
   })
 }
 
+// Her yarn has the same grams per meter in both worlds, since the pool does learn by that.
+test "nobody else can tell what Aino's labels say, or how many balls she has" with scenarios {
+  two_worlds.run(with_server, worlds => {
+    (designer, other) = (sign_up("aino"), set_up_customer("eero").people[0])
+    pattern_id = publish_labeled_sweater(designer)
+    (aino, eero) = (start_project(designer, pattern_id), start_project(other, pattern_id))
+    _ = aino.add_ball("grey", "first", 30)
+    _ = knit_hem(aino, "second", 50, body_rows: 0)
+    _ = worlds.secretly_either(
+      owner: aino.client,
+      outsiders: [eero.client, anonymous()],
+      () => {
+        _ = aino.set_label("grey", 100, 140)
+        _ = aino.set_label("white", 25, 210)
+        _ = aino.set_unopened("grey", 17)
+        aino.open_ball("grey", "third", 103)
+      },
+      () => aino.set_label("grey", 50, 70),
+    )
+
+    expect not eero.forecast().contains("unknown")
+  })
+}
+
 test "an old session needs the password to delete the account" with scenarios {
   with_server(() => {
     ann = sign_up("ann")
