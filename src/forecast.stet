@@ -91,23 +91,7 @@ pub fn Forecast.new(project: Project, garment: Garment, parts: Parts, model: Mod
   }
 
   colors = project.stashes.map((color, stash) => {
-    remaining = find_remaining(garment, project.progress, color, stash)
-    needed = if model is some(learned) {
-      combine(
-        if_reused: learned.estimate(work_if_reused(parts, garment, color, stash.label, remaining)),
-        if_lost: learned.estimate(work_if_lost(parts, garment, color, stash.label, remaining)),
-      )
-    } else {
-      none
-    }
-
-    ColorForecast(
-      color,
-      remaining.sum(section => section.now),
-      stash.left_with_unopened(),
-      needed,
-      stash.label,
-    )
+    forecast_color(garment, parts, model, project.progress, color, stash)
   })
 
   Forecast {
@@ -119,6 +103,42 @@ pub fn Forecast.new(project: Project, garment: Garment, parts: Parts, model: Mod
       none
     },
     colors,
+  }
+}
+
+fn forecast_color(
+  garment: Garment,
+  parts: Parts,
+  model: Model?,
+  progress: Progress,
+  color: Str,
+  stash: Stash,
+) -> ColorForecast {
+  claim describes(result, garment, progress, color, stash)
+  claim result.needed_grams == estimate_need(garment, parts, model, progress, color, stash)
+  claim has_fewest_to_buy(result, stash.label)
+
+  remaining = find_remaining(garment, progress, color, stash)
+  needed = estimate_need(garment, parts, model, progress, color, stash)
+  ColorForecast(
+    color,
+    remaining.sum(section => section.now),
+    stash.left_with_unopened(),
+    needed,
+    stash.label,
+  )
+}
+
+// Whether adding each number of balls makes its need fit, and adding fewer doesn't.
+spec fn has_fewest_to_buy(shown: ColorForecast, label: Label?) -> Bool {
+  balls = shown.balls_to_buy else return label is none or shown.verdict is :unknown
+  ball = label else return false
+  if shown.stitches_left == 0 { return balls.expected == 0 and balls.high == 0 }
+  need = shown.needed_grams else return false
+  balls.expected >= 0 and balls.high >= 0 and every more: Size {
+    in_hand = shown.left_grams.units + more * ball.grams.units
+    (more >= balls.expected) == (need.expected.units <= in_hand)
+      and (more >= balls.high) == (need.high.units <= in_hand)
   }
 }
 
@@ -143,15 +163,7 @@ fn ColorForecast.new(
 ) -> ColorForecast {
   claim result.color == color and result.stitches_left == stitches_left
   claim result.left_grams == left and result.needed_grams == needed
-  claim (result.balls_to_buy is none) == (label is none or result.verdict is :unknown)
-  claim if result.balls_to_buy is some(balls) and stitches_left == 0 { balls.expected == 0 }
-  claim if result.balls_to_buy is some(balls) and stitches_left != 0 {
-    label is some(ball) and needed is some(need) and every more: Size {
-      in_hand = left.units + more * ball.grams.units
-      (more >= balls.expected) == (need.expected.units <= in_hand)
-        and (more >= balls.high) == (need.high.units <= in_hand)
-    }
-  }
+  claim has_fewest_to_buy(result, label)
 
   verdict: Verdict = match needed {
     _ if stitches_left == 0 => :finished
@@ -227,6 +239,37 @@ fn find_remaining(
     loose = max(furthest - (total - now), 0)
     Remaining { now, when_weighed: total - weighed, loose, furthest }
   })
+}
+
+fn estimate_need(
+  garment: Garment,
+  parts: Parts,
+  model: Model?,
+  progress: Progress,
+  color: Str,
+  stash: Stash,
+) -> Amounts? {
+  learned = try model
+  remaining = find_remaining(garment, progress, color, stash)
+  combine(
+    if_reused: learned.estimate(work_if_reused(parts, garment, color, stash.label, remaining)),
+    if_lost: learned.estimate(work_if_lost(parts, garment, color, stash.label, remaining)),
+  )
+}
+
+// Buying balls doesn't move the need that they were counted for.
+pub proof fn need_ignores_count(
+  garment: Garment,
+  parts: Parts,
+  model: Model?,
+  progress: Progress,
+  color: Str,
+  a: Stash,
+  b: Stash,
+) {
+  require a.is_recount_of(b)
+  claim estimate_need(garment, parts, model, progress, color, a)
+    == estimate_need(garment, parts, model, progress, color, b)
 }
 
 // What was weighed has to cover all that was then left to knit, including what has been knitted

@@ -143,11 +143,16 @@ pub fn Stash.set_label(edit self, label: Label) {
 
 pub fn Stash.set_unopened(edit self, count: BallCount) {
   claim succeeds == (old @label is not none)
-  claim identical(self, if succeeds { Stash { ..old self, unopened: count } } else { old self })
+  claim @is_recount_of(old self) and @unopened == if succeeds { count } else { old @unopened }
   claim @used() == (old self).used()
 
   if @label is none { fail StashError.no_label }
   @unopened = count
+}
+
+// Whether the two differ in nothing but how many balls are unopened.
+pub spec fn Stash.is_recount_of(self, other: Stash) -> Bool {
+  identical(self, Stash { ..other, unopened: @unopened })
 }
 
 // Adds a ball that was among the unopened ones. `grams` is what the scale shows, whatever the label
