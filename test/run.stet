@@ -17,9 +17,9 @@ data Login is Json { name: Text, password: Text }
 data Joined is Json { token: Text }
 data Saved is Json { id: Text }
 data Range { expected: F64, high: F64 }
-data ColorForecast { verdict: Text, stitches_left: Int, needed_grams: Range }
+data ColorForecast { verdict: Text, stitches_left: Int, left_grams: F64, needed_grams: Range }
 data Forecast is Json { colors: List<ColorForecast> }
-data SizeNeeds { grams: Map<Text, Range> }
+data SizeNeeds { grams: Map<Text, Range>, balls: Map<Text, Range> }
 data Amounts is Json { sizes: List<SizeNeeds> }
 
 // Starts the server, and waits until it says that it's ready.
@@ -34,7 +34,14 @@ fn start() -> exec.Child {
 data Run { stitches: Map<Text, Int> }
 data Section { name: Text, rows: List<Run> }
 data Garment { name: Text, sections: List<Section> }
-data Pattern is Json { title: Text, colors: List<Text>, sizes: List<Garment> }
+data Label { grams: Int, meters: Int }
+
+data Pattern is Json {
+  title: Text,
+  colors: List<Text>,
+  sizes: List<Garment>,
+  labels: Map<Text, Label>,
+}
 
 // It has 30 sizes and 100 parts, and takes nearly 1 MiB. Every row has 100 stitches of color 0.
 fn largest_pattern() -> Pattern {
@@ -47,18 +54,29 @@ fn largest_pattern() -> Pattern {
     Section { name: "section {number}", rows: List.filled(rows_per_section, Run { stitches }) }
   })
 
+  colors = List.filled_by(color_count, i => "color {i}")
   Pattern {
     title: "Kirjoneule",
-    colors: List.filled_by(color_count, i => "color {i}"),
+    colors,
     sizes: List.filled_by(30, i => Garment { name: "size {i}", sections }),
+    labels: Map.of(colors, color => (color, Label { grams: 10_000, meters: 100_000 })),
   }
 }
 
 // Knits a row of 3 g between weighings, from balls of 30 g.
 fn knit(api: web.Client, project: Str) {
+  for i in 0..color_count {
+    unopened = json.object().put("color", "color {i}").put("count", 1_000)
+    _ = api.post_json<Saved>("/projects/{project}/unopened", unopened.finish())
+  }
+
   for i in 0..color_count * ball_count {
-    ball = json.object().put("color", "color {i / ball_count}").put("name", "{i % ball_count}")
-    _ = api.post_json<Saved>("/projects/{project}/balls", ball.put("grams", 30).finish())
+    ball = json.object()
+      .put("color", "color {i / ball_count}")
+      .put("name", "{i % ball_count}")
+      .put("grams", 30)
+      .put("opened", true)
+    _ = api.post_json<Saved>("/projects/{project}/balls", ball.finish())
   }
 
   for i in 0..weighing_count {
@@ -95,8 +113,11 @@ fn main() {
     panic("the forecast is wrong")
   }
 
-  whole = api.get_json<Amounts>("/patterns/{pattern}/amounts").sizes[29].grams.get("color 0")
-  if not (whole is some(grams) and 1_500.0 < grams.expected < 1_560.0) {
+  if main_color.left_grams != 9_001_500.0 { panic("the unopened balls are miscounted") }
+
+  size = api.get_json<Amounts>("/patterns/{pattern}/amounts").sizes[29]
+  if size.balls.get("color 0")?.high != 1.0 { panic("the amount in balls is wrong") }
+  if not (size.grams.get("color 0") is some(grams) and 1_500.0 < grams.expected < 1_560.0) {
     panic("the amounts are wrong")
   }
 
