@@ -2,6 +2,7 @@
 
 ## Open questions
 - **What if the balls to buy would take my count past 1,000?** `balls_to_buy` gives the true number, but that count is refused, so rule 9 can't be acted on there. It takes a need of over 1,000 balls, as with a label of 1 g.
+- **Should the high estimate allow for a whole lot of light balls?** It doesn't. The 2% holds for balls that fall either side of their label. If every one is 4% light, a little over 2% run out late in a garment.
 
 ## Rules that must always hold
 1. My progress is exactly the stitches in the rows still standing. What I unravel and knit again counts once.
@@ -41,6 +42,7 @@
 - A high estimate for any stitches is at least 1.4 g over the expected one, to allow for the scale.
 - A pattern whose `labels` are empty or null has none.
 - A project's label can be replaced, but not taken away. In a pattern with labels, a new one changes the pool at once, without waiting for a weighing.
+- A color's `meters` in the amounts are also null if they're too many to state, which takes absurd weighings.
 - Opening a ball with none unopened gets `none_unopened`, even if its name is taken too, or the color has no label.
 - Every wrong invitation code gets 403, however many are tried, so a short code can be guessed.
 - When a member leaves, their projects are deleted and leave the pool. Their patterns go too, except those that others are knitting, which then stay for good.
