@@ -1,8 +1,8 @@
 # Notes
 
 ## Open questions
-- **What if the balls to buy would take my count past 1,000?** `balls_to_buy` gives the true number, but that count is refused, so rule 9 can't be acted on there. It takes a need of over 1,000 balls, as with a label of 1 g.
-- **Should the high estimate allow for a whole lot of light balls?** It doesn't. The 2% holds for balls that fall either side of their label. If every one is 4% light, a little over 2% run out late in a garment.
+- **Should a correction be taken even if my weighings contradict it?** It isn't. If a weighing would have been refused had I typed that weight in the first place, keeping it would break rules 2 and 12. So the correction gets 409 `lighter_than_weighed`, until that weighing is undone.
+- **Has a ball that was added at 0 g been weighed, if a weighing left it out?** It's taken to have been weighed as empty, since that's what is saved. So correcting it to 50 g makes those 50 g used, unless that weighing is undone.
 
 ## Rules that must always hold
 1. My progress is exactly the stitches in the rows still standing. What I unravel and knit again counts once.
@@ -16,6 +16,8 @@
 9. Adding the `high` number of balls to buy to my unopened ones makes an unfinished color `enough`, and adding fewer doesn't.
 10. Opening a ball, or changing a count or a label, never changes my yarn used.
 11. A count of unopened balls never changes anyone's estimated need.
+12. After I correct a ball's starting weight, my forecast and the pool are as if I'd typed that weight in the first place.
+13. A correction never changes what a weighing showed, or how many balls are unopened.
 
 ## Other rules
 - Names of sizes, sections, colors and balls have to match exactly, including their case.
@@ -23,6 +25,8 @@
 - A weighing that shows more yarn than before is refused, unless some section has fewer stitches of that color than at the previous one. It can never show more than was added. Only the color's total counts, so yarn may move between balls.
 - The gain may be 3 g, plus twice what the stitches that have gone since the previous weighing would weigh at the knitter's heaviest pace. A pace is the grams used per new stitch of that color, from casting on to the first weighing or from one to the next, whether or not that's learned from. Without one, the limit is 3 g.
 - For that limit, stitches that have gone and new ones are counted section by section. So knitting a sleeve doesn't make up for unraveling the body.
+- A correction holds every weighing since that ball was added to those same limits, at the corrected paces. Only lowering a ball that has been weighed can be refused, so if two balls were mistyped, raise the one before lowering the other.
+- A gain that an earlier build accepted, beyond today's limit, stands in the way of a correction only if that would make the gain larger.
 - Unraveled yarn is taken to be knitted again, so those rows cost nothing more. Until they are, or the yarn is weighed, the high estimate covers every stitch left to knit without it. Yarn that's thrown away, or wrongly added as a new ball, shows only at the next weighing.
 - Yarn that goes with no new stitches is taken as rows that weren't posted yet. So a swatch raises the forecast, as does unraveled yarn that's weighed and then thrown away.
 - A late joiner is known by the order of their reports: rows before the first ball, or a first weighing that shows next to no use. One who never weighs is forecast for the whole garment.
@@ -37,12 +41,14 @@
 - Unraveling that was reported to a build without the rule of a fifth is known only from the rows that stood at each weighing, and at the upgrade. If those rows had been knitted again by then, their stretch still counts.
 - Tightness belongs to a project, since needles and yarn change between garments.
 - The high estimate aims at one shortage in a hundred among those who have just that much, and allows a few percent for a changing gauge.
+- The high estimate doesn't allow for a whole lot of light balls. If every one is 4% under its label, a little over 2% run out late in a garment.
 - A weighing that disagrees with the pool counts for less, but a knitter's high estimate always keeps up with their own weighings: overall, in each color, and in each of its sections.
 - In a row with several colors, each is first taken to be carried behind the others' stitches, at 0.3 of a stitch. The pattern's weighings correct that. Until they do, a small intarsia motif is overestimated, perhaps several times.
 - A high estimate for any stitches is at least 1.4 g over the expected one, to allow for the scale.
 - A pattern whose `labels` are empty or null has none.
 - A project's label can be replaced, but not taken away. In a pattern with labels, a new one changes the pool at once, without waiting for a weighing.
 - A color's `meters` in the amounts are also null if they're too many to state, which takes absurd weighings.
+- The balls to buy are the true number, even if they'd take my count past 1,000. That count is refused, so rule 9 can't be acted on there.
 - Opening a ball with none unopened gets `none_unopened`, even if its name is taken too, or the color has no label.
 - Every wrong invitation code gets 403, however many are tried, so a short code can be guessed.
 - When a member leaves, their projects are deleted and leave the pool. Their patterns go too, except those that others are knitting, which then stay for good.
