@@ -97,6 +97,7 @@ pub type StashError =
   | ball_in_use
   | missing_ball
   | heavier_than_before
+  | lighter_than_weighed
   | no_weighing
   | no_label
   | none_unopened
@@ -207,6 +208,42 @@ pub fn Stash.remove_ball(edit self, name: Str) {
   ball = @balls.get(name) else fail StashError.unknown_ball
   if ball.readings.any(grams => grams != ball.starting_grams) { fail StashError.ball_in_use }
   @balls.retain((other, _) => other != name)
+}
+
+// Puts right what a ball weighed when it was added. Its readings stay, so the difference goes into
+// the use at each weighing since. It's refused if one of those would have been.
+pub fn Stash.correct_ball(edit self, name: Str, grams: BallGrams) {
+  ball = @balls.get(name) else fail StashError.unknown_ball
+  (first, difference) = (@weighings.size - ball.readings.size, grams - ball.starting_grams)
+  var corrected = copy @weighings
+  for edit weighing in corrected[first..] {
+    used = weighing.used + difference
+    if used < 0 { fail StashError.lighter_than_weighed }
+    weighing.used = used
+  }
+
+  // A later weighing gains what it did, but a lighter pace allows it less.
+  for at in first..corrected.size {
+    if not gains_too_much(corrected, at) { continue }
+
+    // Earlier builds allowed any gain after unraveling. Such a one stands, unless it would grow.
+    if not gains_too_much(@weighings, at) or gain_at(corrected, at) > gain_at(@weighings, at) {
+      fail StashError.lighter_than_weighed
+    }
+  }
+
+  @weighings = corrected
+  @balls[name].starting_grams = grams
+}
+
+// How much more yarn a weighing showed than there was before it.
+fn gain_at(weighings: [Weighing], at: Int) -> Grams {
+  (weighings.get(at - 1)?.used else 0) - weighings[at].used
+}
+
+fn gains_too_much(weighings: [Weighing], at: Int) -> Bool {
+  gain = gain_at(weighings, at)
+  gain > 0 and not may_gain(weighings[..at], gain, weighings[at].stitches)
 }
 
 // Notes that rows have been unraveled, given each section's standing stitches before and after.

@@ -58,13 +58,98 @@ test "a mistyped weighing can be undone, and then its ball removed" {
   expect stash.left() == 0
 }
 
+fn Stash.used_by_weighing(self) -> List<Grams> { @weighings.map(it => Grams(it.used)) }
+
+test "a correction changes the use at each weighing since its ball was added" {
+  var stash = nearly_empty()
+  stash.add_ball("b", 100, has_begun: true)
+  stash.weigh_at(6_000, [("a", 0), ("b", 40)])
+  stash.weigh_at(7_000, [("b", 30)])
+  stash.correct_ball("b", 50)
+  expect stash.used_by_weighing() == [45, 60, 70] and stash.left() == 30
+  stash.correct_ball("a", 52)
+  expect stash.used_by_weighing() == [47, 62, 72] and stash.left() == 30
+  expect stash.correct_ball("c", 50) fails :unknown_ball
+}
+
+test "a correction can't make use negative, even at a weighing that's not the latest" {
+  var stash = nearly_empty()
+  expect stash.correct_ball("a", 4.99) fails :lighter_than_weighed
+  stash.weigh_at(5_000, [("a", 0)])
+  expect stash.correct_ball("a", 4.99) fails :lighter_than_weighed
+  stash.correct_ball("a", 5)
+  expect stash.used_by_weighing() == [0, 5]
+}
+
+test "a correction can't make a new ball look like negative use" {
+  var stash = nearly_empty()
+  stash.add_ball("b", 100, has_begun: true)
+  stash.weigh_at(6_000, [("a", 0), ("b", 90)])
+  expect stash.correct_ball("b", 84.99) fails :lighter_than_weighed
+  stash.correct_ball("b", 85)
+  expect stash.used_by_weighing() == [45, 45]
+}
+
+test "unraveled yarn that was added as a new ball can be corrected to 0 g" {
+  var stash = nearly_empty()
+  stash.add_ball("unraveled", 35, has_begun: true)
+  stash.weigh_at(1_000, [("a", 5), ("unraveled", 35)])
+  stash.correct_ball("unraveled", 0)
+  expect stash.used_by_weighing() == [45, 10]
+}
+
+// At 500 g, a gain of 15 g passed for 100 unraveled stitches. They allow it from a pace of 0.06 g.
+test "a correction holds a later gain to the corrected pace" {
+  var stash = Stash()
+  stash.add_ball("a", 500, has_begun: false)
+  stash.weigh_at(1_000, [("a", 30)])
+  stash.weigh_at(900, [("a", 45)])
+  expect stash.correct_ball("a", 89.99) fails :lighter_than_weighed
+  stash.correct_ball("a", 90)
+  expect stash.used_by_weighing() == [60, 45]
+}
+
+test "a gain that only an earlier build allowed stands, but can't grow" {
+  var stash = Stash {
+    balls: Map.of_pairs([
+      ("a", Ball { starting_grams: 50, readings: [5, 5] }),
+      ("b", Ball { starting_grams: 10, readings: [40] }),
+    ]),
+    weighings: [Weighing { used: 45, stitches: [4_500] }, Weighing { used: 15, stitches: [4_400] }],
+    began_late: false,
+  }
+
+  expect stash.correct_ball("b", 9.99) fails :lighter_than_weighed
+  expect stash.correct_ball("a", 34.99) fails :lighter_than_weighed
+  stash.correct_ball("a", 48)
+  stash.correct_ball("b", 11)
+  expect stash.used_by_weighing() == [43, 14]
+}
+
+test "a ball that was added at 0 g and left out of a weighing was weighed as empty" {
+  var stash = nearly_empty()
+  stash.add_ball("b", 0, has_begun: true)
+  stash.weigh_at(5_000, [("a", 0)])
+  stash.correct_ball("b", 50)
+  expect stash.used() == 100 and stash.left() == 0
+  stash.undo_weighing()
+  expect stash.used() == 45 and stash.left() == 55
+}
+
 type BallName = a | b | c
 type Few = Int where 0 <= it <= 3
-type Step = add(BallName, Few) | remove(BallName) | weigh(BallName, Few, Few) | undo
+
+type Step =
+  | add(BallName, Few)
+  | correct(BallName, Few)
+  | remove(BallName)
+  | weigh(BallName, Few, Few)
+  | undo
 
 fn Stash.try_step(edit self, step: Step) {
   match step {
     :add(ball, grams) => @add_ball(ball.name, Grams.units(grams), has_begun: true)
+    :correct(ball, grams) => @correct_ball(ball.name, Grams.units(grams))
     :remove(ball) => @remove_ball(ball.name)
     :weigh(ball, grams, stitches) => {
       var readings = Map.of(@balls.entry_list(), entry => (entry.key, entry.value.grams()))
