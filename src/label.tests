@@ -2,10 +2,8 @@
 // sleeve of 100 rows of 100, in a grey that's labeled 50 g and 100 m.
 import tasks
 import server/scenarios { Reply, stored_rows }
-import ./samples { usva_json, with_labels }
-import ./scenes { Knitter, number_at, refusal, sign_up, start_project, with_server }
-
-const labeled_usva = with_labels(usva_json, `{"grey":{"grams":50,"meters":100}}`)
+import ./samples { labeled_usva, usva_json, with_labels }
+import ./scenes { Knitter, number_at, refusal, sign_up, start_project, with_server, yarn_in }
 
 fn alone(pattern: Str = labeled_usva) -> Knitter {
   aino = sign_up("aino")
@@ -32,14 +30,6 @@ fn Knitter.weigh_at(self, row: Int, grams: Grams) -> Reply {
   weighed = @weigh("grey", [("a", grams)])
   expect weighed.status() == 200
   weighed
-}
-
-fn Knitter.to_buy(self) -> Text { @forecast().json_at("colors.0.balls_to_buy") }
-fn Knitter.undo_weighing(self) -> Reply { @client.delete("{@path}/weighings/latest?color=grey") }
-
-fn yarn_in(project: Reply) -> Text {
-  (left, used) = (project.json_at("yarn.0.left_grams"), project.json_at("yarn.0.used_grams"))
-  "{project.int_at("yarn.0.unopened")} unopened, {left} left, {used} used"
 }
 
 // Buys five balls, and knits ten rows from the first.

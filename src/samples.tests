@@ -25,6 +25,8 @@ pub fn with_labels(pattern: Str, labels: Str) -> Text {
   pattern.replace(`"sizes":`, "\"labels\":{labels},\"sizes\":")
 }
 
+pub const labeled_usva = with_labels(usva_json, `{"grey":{"grams":50,"meters":100}}`)
+
 pub const sweater_labels =
   `{"grey":{"grams":50.00,"meters":100},"white":{"grams":25.00,"meters":80}}`
 

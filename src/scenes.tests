@@ -53,7 +53,7 @@ pub fn Knitter.pattern_id(self) -> Text { @project().text_at("pattern_id") }
 pub fn Knitter.amounts(self) -> Reply { @client.get("/patterns/{@pattern_id()}/amounts") }
 pub fn Knitter.verdict(self) -> Text { @forecast().text_at("verdict") }
 
-// These three are about the first color.
+// These five are about the first color.
 pub fn Knitter.used(self) -> Text { @project().json_at("yarn.0.used_grams") }
 
 // `figure` is "low", "expected" or "high".
@@ -62,6 +62,13 @@ pub fn Knitter.need(self, figure: Str) -> F64 {
 }
 
 pub fn Knitter.needs_about(self, grams: F64) -> Bool { (@need("expected") - grams).abs() < 1.0 }
+
+pub fn Knitter.to_buy(self) -> Text { @forecast().json_at("colors.0.balls_to_buy") }
+
+pub fn yarn_in(project: Reply) -> Text {
+  (left, used) = (project.json_at("yarn.0.left_grams"), project.json_at("yarn.0.used_grams"))
+  "{project.int_at("yarn.0.unopened")} unopened, {left} left, {used} used"
+}
 
 pub fn Knitter.reach(self, section: Str, row: Int) -> Reply {
   @client.post("{@path}/reached", json.object().put("section", section).put("row", row).finish())
@@ -96,4 +103,8 @@ data NewWeighing is json.Json { color: Text, balls: Map<Text, Grams> }
 
 pub fn Knitter.weigh(self, color: Str, balls: [(Text, Grams)]) -> Reply {
   @client.post("{@path}/weighings", json.encode(NewWeighing { color, balls: Map.of_pairs(balls) }))
+}
+
+pub fn Knitter.undo_weighing(self) -> Reply {
+  @client.delete("{@path}/weighings/latest?color=grey")
 }
