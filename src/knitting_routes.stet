@@ -22,6 +22,7 @@ pub fn add_routes(edit router: http.Router<Text>) {
   router.write("POST /projects/:id/label", set_label)
   router.write("POST /projects/:id/unopened", set_unopened)
   router.write("POST /projects/:id/balls", add_ball)
+  router.write("POST /projects/:id/balls/corrected", correct_ball)
   router.write("DELETE /projects/:id/balls", remove_ball)
   router.write("POST /projects/:id/weighings", weigh)
   router.write("DELETE /projects/:id/weighings/latest", undo_weighing)
@@ -78,6 +79,14 @@ fn add_ball(caller: SignedIn<Text>, request: Request, id: Str, ball: NewBall) ->
     if project.stashes.any((_, stash) => stash.balls.size > max_balls_per_color) {
       fail error.conflict("This color has too many balls.", code: "too_many_balls")
     }
+  })
+}
+
+data Corrected is Json { color: Text, name: Text, grams: BallGrams }
+
+fn correct_ball(caller: SignedIn<Text>, request: Request, id: Str, ball: Corrected) -> Response {
+  change_project(caller, request, id, (project, _) => {
+    change_stash(edit project, ball.color, stash => stash.correct_ball(ball.name, ball.grams))
   })
 }
 

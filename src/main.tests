@@ -26,6 +26,7 @@ fn set_up_customer(name: Str) -> Customer {
   _ = substituting.set_label("grey", 50, 70)
   _ = substituting.set_unopened("grey", 5)
   _ = substituting.open_ball("grey", name, 52)
+  _ = substituting.correct_ball("grey", name, 51)
   Customer { people: [owner], leavers: [(spare, spare.new_request("POST", "/logout", ""))] }
 }
 
@@ -88,6 +89,8 @@ test "nobody else can tell what Aino's balls are called, or how much yarn she ha
       () => {
         _ = aino.add_ball("white", "handspun", 80)
         _ = aino.weigh("white", [("handspun", 80)])
+        _ = aino.add_ball("white", "mohair", 25)
+        _ = aino.correct_ball("white", "mohair", 24)
         _ = knit_hem(aino, "silk", 900, body_rows: 60)
         _ = aino.unravel("hem", 15)
         _ = aino.reach("hem", 10)
@@ -101,6 +104,7 @@ test "nobody else can tell what Aino's balls are called, or how much yarn she ha
     for ball in ["silk", "leftovers", "handspun"] {
       for knitter in [eero, Knitter { ..aino, client: eero.client }] {
         _ = knitter.weigh("grey", [(ball, 500)])
+        _ = knitter.correct_ball("grey", ball, 0)
         _ = knitter.add_ball("grey", ball, 100)
         _ = knitter.client.delete("{knitter.path}/balls?color=grey&name={ball}")
       }

@@ -90,6 +90,10 @@ pub fn Knitter.open_ball(self, color: Str, name: Str, grams: Grams) -> Reply {
   @client.post("{@path}/balls", body.finish())
 }
 
+pub fn Knitter.correct_ball(self, color: Str, name: Str, grams: Grams) -> Reply {
+  @client.post("{@path}/balls/corrected", json.encode(NewBall { color, name, grams }))
+}
+
 pub fn Knitter.set_label(self, color: Str, grams: Grams, meters: Int) -> Reply {
   body = json.object().put("color", color).put("grams", grams).put("meters", meters)
   @client.post("{@path}/label", body.finish())

@@ -1,0 +1,159 @@
+// Correcting a ball's starting weight, through the routes. The pattern has a body of 100 rows of
+// 200 stitches and a sleeve of 100 rows of 100, in a grey that's labeled 50 g and 100 m.
+import tasks
+import server/scenarios { Reply, power_loss, start }
+import ./samples { labeled_usva }
+import ./scenes { Knitter, number_at, refusal, sign_up, start_project, with_server, yarn_in }
+import ./stash { Grams }
+
+fn alone() -> Knitter {
+  aino = sign_up("aino")
+  start_project(aino, aino.post("/patterns", labeled_usva).text_at("id"))
+}
+
+fn opening(unopened: Int, grams: Grams) -> Knitter {
+  aino = alone()
+  _ = aino.set_unopened("grey", unopened)
+  expect aino.open_ball("grey", "a", grams).status() == 200
+  aino
+}
+
+fn Knitter.weigh_at(self, row: Int, balls: [(Text, Grams)]) {
+  expect @reach("body", row).status() == 200
+  expect @weigh("grey", balls).status() == 200
+}
+
+fn balls_in(project: Reply) -> Text { project.json_at("yarn.0.balls") }
+fn is_about(grams: F64, due: F64) -> Bool { (grams - due).abs() < 1.0 }
+
+fn Knitter.designers_amount(self) -> F64 { number_at(@amounts(), "sizes.0.grams.grey.expected") }
+
+test "a ball that was typed too light no longer passes for enough" with scenarios {
+  with_server(() => {
+    aino = opening(unopened: 5, grams: 42)
+    aino.weigh_at(10, [("a", 32)])
+    expect aino.verdict() == "enough" and is_about(aino.designers_amount(), 150.0)
+
+    corrected = aino.correct_ball("grey", "a", 52)
+    expect corrected.status() == 200 and corrected.body == aino.project().body
+    expect yarn_in(corrected) == "4 unopened, 232.00 left, 20.00 used"
+    expect balls_in(corrected) == `{"a":32.00}`
+    expect aino.verdict() == "short" and aino.needs_about(280.0)
+    expect aino.to_buy() == `{"expected":1,"high":3}`
+    expect is_about(aino.designers_amount(), 300.0)
+  })
+}
+
+test "a ball that was typed too heavy is put right for others too" with scenarios {
+  with_server(() => {
+    aino = opening(unopened: 7, grams: 520)
+    aino.weigh_at(10, [("a", 32)])
+    aino.weigh_at(20, [("a", 12)])
+    expect yarn_in(aino.correct_ball("grey", "a", 52)) == "6 unopened, 312.00 left, 40.00 used"
+    expect aino.verdict() == "uncertain"
+    expect aino.needs_about(260.0) and is_about(aino.need("high"), 327.0)
+    expect start_project(sign_up("eero"), aino.pattern_id()).needs_about(300.0)
+  })
+}
+
+// Ball "b" weighs 50 g, but has been opened at 100 g.
+fn second_ball_mistyped() -> Knitter {
+  aino = opening(unopened: 7, grams: 50)
+  aino.weigh_at(20, [("a", 10)])
+  expect yarn_in(aino.open_ball("grey", "b", 100)) == "5 unopened, 360.00 left, 40.00 used"
+  expect aino.verdict() == "enough"
+  aino
+}
+
+test "a ball that hasn't been weighed weighs the corrected amount" with scenarios {
+  with_server(() => {
+    aino = second_ball_mistyped()
+    corrected = aino.correct_ball("grey", "b", 50)
+    expect balls_in(corrected) == `{"a":10.00,"b":50.00}`
+    expect yarn_in(corrected) == "5 unopened, 310.00 left, 40.00 used"
+    expect aino.verdict() == "uncertain"
+  })
+}
+
+test "undoing a weighing doesn't undo a correction" with scenarios {
+  with_server(() => {
+    aino = second_ball_mistyped()
+    aino.weigh_at(30, [("a", 0), ("b", 40)])
+    aino.weigh_at(40, [("b", 20)])
+    expect aino.used() == "130.00"
+    expect yarn_in(aino.correct_ball("grey", "b", 50)) == "5 unopened, 270.00 left, 80.00 used"
+    expect aino.needs_about(220.0) and is_about(aino.need("high"), 284.0)
+
+    expect balls_in(aino.undo_weighing()) == `{"a":0.00,"b":40.00}`
+    undone = aino.undo_weighing()
+    expect balls_in(undone) == `{"a":10.00,"b":50.00}`
+    expect yarn_in(undone) == "5 unopened, 310.00 left, 40.00 used"
+  })
+}
+
+test "whatever fails, a correction is kept, and its retry doesn't undo a later one" with scenarios {
+  with_server(() => {
+    aino = alone()
+    _ = aino.add_ball("grey", "a", 100)
+    retrying = Knitter { ..aino, client: aino.client.with_header("idempotency-key", "once") }
+    reply = simulate(() => retrying.correct_ball("grey", "a", 102))
+    if reply.end is :status(200) { expect balls_in(aino.project()) == `{"a":102.00}` }
+
+    expect balls_in(retrying.correct_ball("grey", "a", 102)) == `{"a":102.00}`
+    expect balls_in(aino.correct_ball("grey", "a", 103)) == `{"a":103.00}`
+    expect retrying.correct_ball("grey", "a", 102).status() == 200
+    expect balls_in(aino.project()) == `{"a":103.00}`
+    power_loss()
+    start([])
+    expect balls_in(aino.project()) == `{"a":103.00}`
+  })
+}
+
+test "a correction that's refused changes nothing" with scenarios {
+  with_server(() => {
+    aino = alone()
+    before = aino.add_ball("grey", "a", 100)
+    expect refusal(aino.correct_ball("grey", "z", 50)) == "409 unknown_ball"
+    for grams in ["-1", "10000.01", "52.001", "null"] {
+      body = "\{\"color\":\"grey\",\"name\":\"a\",\"grams\":{grams}}"
+      expect aino.client.post("{aino.path}/balls/corrected", body).status() == 400
+    }
+
+    expect refusal(aino.correct_ball("red", "a", 50)) == "400 unknown_color"
+    expect Knitter { ..aino, client: sign_up("eero") }.correct_ball("grey", "a", 50).status() == 404
+    expect aino.project().body == before.body
+
+    expect balls_in(aino.correct_ball("grey", "a", 0)) == `{"a":0.00}`
+    expect balls_in(aino.correct_ball("grey", "a", 10_000)) == `{"a":10000.00}`
+  })
+}
+
+test "a weight that's too low for a weighing is refused, until that's undone" with scenarios {
+  with_server(() => {
+    aino = second_ball_mistyped()
+    aino.weigh_at(30, [("a", 0), ("b", 90)])
+    before = aino.project()
+    expect refusal(aino.correct_ball("grey", "b", 50)) == "409 lighter_than_weighed"
+    expect aino.project().body == before.body
+    _ = aino.undo_weighing()
+    expect yarn_in(aino.correct_ball("grey", "b", 50)) == "5 unopened, 310.00 left, 40.00 used"
+  })
+}
+
+test "of a correction and a weighing that clash and arrive together, one is refused"
+    with scenarios {
+  with_server(() => {
+    aino = opening(unopened: 1, grams: 100)
+    (weighed, corrected) = simulate(only: [], () => {
+      tasks.all(() => aino.weigh("grey", [("a", 60)]), () => aino.correct_ball("grey", "a", 50))
+    })
+
+    if weighed.status() == 200 {
+      expect refusal(corrected) == "409 lighter_than_weighed"
+      expect yarn_in(aino.project()) == "0 unopened, 60.00 left, 40.00 used"
+    } else {
+      expect refusal(weighed) == "409 heavier_than_before"
+      expect yarn_in(aino.project()) == "0 unopened, 50.00 left, 0.00 used"
+    }
+  })
+}
