@@ -1,5 +1,6 @@
 // Correcting a ball's starting weight, through the routes. The pattern has a body of 100 rows of
 // 200 stitches and a sleeve of 100 rows of 100, in a grey that's labeled 50 g and 100 m.
+import random { Rng }
 import tasks
 import server/scenarios { Reply, power_loss, start }
 import ./samples { labeled_usva }
@@ -156,4 +157,88 @@ test "of a correction and a weighing that clash and arrive together, one is refu
       expect yarn_in(aino.project()) == "0 unopened, 50.00 left, 0.00 used"
     }
   })
+}
+
+// What a knitter and another member are shown, without the ids of their pattern and projects.
+fn answers(knitter: Knitter, other: Knitter) -> List<Text> {
+  amounts = knitter.amounts()
+  [
+    knitter.project().json_at("yarn"),
+    knitter.forecast().body,
+    other.forecast().body,
+    amounts.json_at("sizes"),
+    amounts.json_at("rates"),
+  ]
+}
+
+type Report = reach(Int) | unravel(Int) | open(Text, Grams) | weigh(List<(Text, Grams)>) | undo
+
+fn Knitter.send(self, report: Report) -> Bool {
+  reply = match report {
+    :reach(row) => @reach("body", row)
+    :unravel(rows) => @unravel("body", rows)
+    :open(name, grams) => @open_ball("grey", name, grams)
+    :weigh(balls) => @weigh("grey", balls)
+    :undo => @undo_weighing()
+  }
+
+  reply.status() == 200
+}
+
+fn draw_report(edit rng: Rng, project: Reply, names: [Text]) -> Report {
+  match rng.below(12) {
+    0..=3 => :reach(project.int_at("sections.0.rows") + rng.below(8))
+    4 => :unravel(rng.below(6))
+    5 | 6 => :open("ball{names.size}", Grams.units(rng.between(4_800, 5_200)))
+    7 => :undo
+    else => :weigh(names.map(name => {
+      units = (100.0 * number_at(project, "yarn.0.balls.{name}")).to_int() else panic("it's grams")
+      (name, Grams.units(max(units - rng.between(-300, 900), 0)))
+    }))
+  }
+}
+
+// Aino types each ball right, and Eero makes the same reports with each one wrong. He puts them
+// right now and then, and whenever a report is refused because of them.
+test "after correcting, everyone is told just what they would have been without the slips" (
+  seed: u64,
+) with scenarios {
+  with_server(() => {
+    (aino, liisa, client) = (alone(), sign_up("liisa"), sign_up("eero"))
+    eero = start_project(client, client.post("/patterns", labeled_usva).text_at("id"))
+    (hers, his) = (start_project(liisa, aino.pattern_id()), start_project(liisa, eero.pattern_id()))
+    for knitter in [aino, eero] { _ = knitter.set_unopened("grey", 8) }
+
+    var rng = random.new(seed), names = List<Text>(), slips = List<Slip>()
+    for step in 0..40 {
+      report = draw_report(edit rng, aino.project(), names)
+      if aino.send(report) {
+        if report is :open(name, grams) {
+          slip = Slip { name, grams, typed: [0, grams - 10, grams + 2, grams * 10][rng.below(4)] }
+          expect eero.send(:open(name, slip.typed))
+          names.push(name)
+          slips.push(slip)
+        } else if not eero.send(report) {
+          eero.put_right(edit slips)
+          expect eero.send(report)
+        }
+      }
+
+      if step == 39 or rng.chance(0.15) {
+        eero.put_right(edit slips)
+        expect answers(eero, his) == answers(aino, hers)
+      }
+    }
+  })
+}
+
+data Slip { name: Text, grams: Grams, typed: Grams }
+
+// Raises the balls that were typed too light before it lowers the others.
+fn Knitter.put_right(self, edit slips: List<Slip>) {
+  for slip in slips.sorted_by(it => it.typed > it.grams) {
+    expect @correct_ball("grey", slip.name, slip.grams).status() == 200
+  }
+
+  slips.clear()
 }

@@ -167,6 +167,24 @@ fn Yarn.weigh(edit self, listed: Map<Text, Int>, rows: Rows, stitches: List<Int>
   "ok"
 }
 
+// Writes the weighings out afresh, as if the ball had been added at this weight.
+fn Yarn.correct(edit self, ball: Str, grams: Int) -> Text {
+  if not @added.has(ball) { return "unknown_ball" }
+  var added = copy @added, afresh = Yarn {}
+  added[ball] = grams
+  for entry in @entries {
+    afresh.added = Map.of(entry.balls.keys(), name => (name, added[name]))
+    if afresh.weigh(entry.balls, entry.rows, entry.stitches) != "ok" {
+      return "lighter_than_weighed"
+    }
+  }
+
+  @added = added
+  for i, edit entry in @entries { entry.used = afresh.entries[i].used }
+
+  "ok"
+}
+
 fn Yarn.undo(edit self) -> Text {
   if @entries.pop() is none { "no_weighing" } else { "ok" }
 }
@@ -234,6 +252,7 @@ type Step =
   | reach
   | unravel
   | add_ball
+  | correct_ball
   | remove_ball
   | weigh
   | undo
@@ -261,6 +280,13 @@ fn take_step(edit rng: Rng, step: Step, knitter: Knitter, edit notebook: Noteboo
         knitter.add_ball(colors[color], ball, whole(grams)),
         notebook.yarns[color].add(ball, grams, stitches),
       )
+    }
+    :correct_ball => {
+      added = notebook.yarns[color].added
+      name = rng.choice(added.keys()) else ball
+      grams = max((added.get(name) else 50) + rng.between(-15, 10), 0)
+      sent = knitter.correct_ball(colors[color], name, whole(grams))
+      (sent, notebook.yarns[color].correct(name, grams))
     }
     :remove_ball => {
       sent = knitter.client.delete("{path}/balls?color={colors[color]}&name={ball}")
@@ -440,4 +466,18 @@ test "so do those of someone who gives labels, and counts unopened balls" (
       odds,
     )
   })
+}
+
+test "so do those of someone who corrects their balls" (seed: u64) with scenarios {
+  odds: List<(Step, Size)> = [
+    (:reach, 4),
+    (:unravel, 2),
+    (:add_ball, 3),
+    (:correct_ball, 6),
+    (:remove_ball, 1),
+    (:weigh, 7),
+    (:undo, 1),
+    (:lose_power, 1),
+  ]
+  with_server(() => follow_history(seed, new_knitter("aino"), Notebook {}, odds))
 }
