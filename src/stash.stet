@@ -612,8 +612,4 @@ proof fn one_more_is_as_sound(
   require more[..now.size] == now, more_before[..now.size] == before
   require is_explained(more, now.size)
   claim is_as_sound(more, more_before)
-
-  prove every at in 0..now.size {
-    more[..at] == now[..at] and more_before[..at] == before[..at]
-  }
 }
