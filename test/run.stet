@@ -16,6 +16,8 @@ const weighing_count = 500
 data Login is Json { name: Text, password: Text }
 data Joined is Json { token: Text }
 data Saved is Json { id: Text }
+data Yarn { used_grams: F64 }
+data Project is Json { yarn: List<Yarn> }
 data Range { expected: F64, high: F64 }
 data ColorForecast { verdict: Text, stitches_left: Int, left_grams: F64, needed_grams: Range }
 data Forecast is Json { colors: List<ColorForecast> }
@@ -63,7 +65,7 @@ fn largest_pattern() -> Pattern {
   }
 }
 
-// Knits a row of 3 g between weighings, from balls of 30 g.
+// Knits a row of 3 g between weighings, from balls of 30 g. The first is mistyped as 10,000 g.
 fn knit(api: web.Client, project: Str) {
   for i in 0..color_count {
     unopened = json.object().put("color", "color {i}").put("count", 1_000)
@@ -74,7 +76,7 @@ fn knit(api: web.Client, project: Str) {
     ball = json.object()
       .put("color", "color {i / ball_count}")
       .put("name", "{i % ball_count}")
-      .put("grams", 30)
+      .put("grams", if i == 0 { 10_000 } else { 30 })
       .put("opened", true)
     _ = api.post_json<Saved>("/projects/{project}/balls", ball.finish())
   }
@@ -106,6 +108,10 @@ fn main() {
   cast_on = json.object().put("pattern_id", pattern).put("size", "size 0")
   project = api.post_json<Saved>("/projects", cast_on.finish()).id
   knit(api, project)
+
+  correction = json.object().put("color", "color 0").put("name", "0").put("grams", 30)
+  corrected = api.post_json<Project>("/projects/{project}/balls/corrected", correction.finish())
+  if corrected.yarn[0].used_grams != 1_500.0 { panic("the correction is wrong") }
 
   forecast = api.get_json<Forecast>("/projects/{project}/forecast")
   main_color = forecast.colors[0]
