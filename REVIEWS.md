@@ -33,8 +33,8 @@ These follow the ticket, README.md or NOTES.md, but each could hurt a knitter.
 
 ### What else was tried, and held
 
-- About 77,000 random reports (rows, unraveling, balls, weighings, undoing, corrections, labels and counts). None got a 500, and a refused correction changed nothing. Every forecast that was read along the way agreed with its own figures and with the balls.
-- Data from four earlier builds, which opened with the same rows and yarn, and took further reports and corrections.
+- About 34,000 random reports (rows, unraveling, balls, weighings, undoing, corrections, labels and counts). None got a 500, and a refused correction changed nothing. Every forecast that was read along the way agreed with its own figures and with the balls.
+- Random data from four earlier builds, which opened with the same rows and yarn, and took further reports and corrections.
 - About 30,000 forecasts for honest knitters of stripes, stranded rows, dots and intarsia. Under 0.2% would have run out with the high estimate.
 - Strangers, another member, reused idempotency keys, sixteen callers at once, a kill and restart, and leaving just before a kill. A data file that's cut short, or a second server on the same folder, stops the server from starting.
 - Odd names, repeated and unknown JSON fields, and numbers at their limits.
