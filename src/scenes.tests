@@ -47,6 +47,12 @@ pub fn new_knitter(name: Str) -> Knitter {
   start_project(client, publish_sweater(client))
 }
 
+// Someone who has just cast on this pattern, which is JSON.
+pub fn first_knitter(pattern: Str) -> Knitter {
+  aino = sign_up("aino")
+  start_project(aino, aino.post("/patterns", pattern).text_at("id"))
+}
+
 pub fn Knitter.project(self) -> Reply { @client.get(@path) }
 pub fn Knitter.forecast(self) -> Reply { @client.get("{@path}/forecast") }
 pub fn Knitter.pattern_id(self) -> Text { @project().text_at("pattern_id") }
