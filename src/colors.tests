@@ -1,10 +1,13 @@
 // What one color's weighings do to another color's estimate.
 import json
+import random
 import server/scenarios
 import ./label { Label }
+import ./model { Model, learn }
 import ./pattern { Garment, Name, Pattern, RowCount, Run, Section, StitchCount }
 import ./scenes { Knitter, first_knitter, number_at, sign_up, start_project, with_server }
 import ./stash { Grams }
+import ./work { Measurement, OwnMeasurements, Parts, Share, Work }
 
 const contrasts: List<Name> = ["red", "green", "white"]
 
@@ -94,4 +97,94 @@ test "so does weighing lighter contrast yarns, in a pattern without labels" with
     expect is_near(aino.designers_amount("grey"), 200.0)
     expect aino.forecast().text_at("colors.0.verdict") != "enough"
   })
+}
+
+// Where the other colors are: in an intarsia motif, in a collar, or in stripes within the body.
+type Layout = motif | collar | stripes
+
+// How many times 0.01 g a stitch takes, in twentieths.
+type Weight = Int where 2 <= it <= 100
+type OtherWeights = List<Weight> where 1 <= it.size <= 19
+type ColorCount = Int where 1 <= it <= 19
+type Few = Int where 1 <= it <= 4
+
+data Sweater { pattern: Pattern, parts: Parts }
+
+fn Sweater.new(layout: Layout, other_colors: Size) -> Sweater {
+  colors = List.filled_by(other_colors, i => Name("color {i}"))
+  pattern = pattern_of(colors, match layout {
+    :motif => [body(), motif(colors)]
+    :collar => [body(), collar(colors)]
+    :stripes => [Section { name: "body", rows: body().rows + stripes(colors) }]
+  })
+
+  Sweater { pattern, parts: Parts(pattern) }
+}
+
+fn Sweater.all_of(self, color: Int) -> Work {
+  (garment, name) = (@pattern.sizes[0], @pattern.colors[color])
+  @parts.work(garment, name, none, garment.sections.map(section => section.stitches_of(name)))
+}
+
+// Less than 3 g is never measured.
+fn Sweater.grams_of(self, color: Int, weight: Weight) -> F64 {
+  max(F64(weight * @all_of(color).sum(share => share.stitches)) / 2_000.0, 3.0)
+}
+
+// A finished project, in which each color was weighed up to `weighings` times.
+fn Sweater.measure(self, weights: [Weight], weighings: Few) -> List<Measurement> {
+  var measurements = List<Measurement>()
+  for color, weight in weights {
+    grams = @grams_of(color, weight)
+    count = (grams / 3.0).to_int_clamped(1, weighings)
+    work = @all_of(color).map(share => Share { ..share, stitches: share.stitches / count })
+    measurements.grow_by(count, Measurement { work, grams: grams / F64(count) })
+  }
+
+  measurements
+}
+
+fn Sweater.learn_from(self, others: List<List<Measurement>>, own: List<Measurement>) -> Model {
+  learn(@parts, others, OwnMeasurements { counting: own }) else panic("there are measurements")
+}
+
+test "each color's estimate is near what everyone's weighings of it show, whatever the others weigh" (
+  layout: Layout,
+  grey: Weight,
+  other_weights: OtherWeights,
+  finishers: Few,
+  weighings: Few,
+  is_among_them: Bool,
+) {
+  (sweater, weights) = (Sweater(layout, other_weights.size), [grey] + other_weights)
+  var others = List.filled(finishers, sweater.measure(weights, weighings))
+  own = if is_among_them { others.remove(0) } else { [] }
+  model = sweater.learn_from(others, own)
+  for color, weight in weights {
+    expect is_near(model.estimate(sweater.all_of(color)).expected, sweater.grams_of(color, weight))
+  }
+}
+
+// Everyone's weighings agree about one color. For each of the others, each knitter either has the
+// usual yarn, or one that's further from it than tightness could explain.
+test "so it is when knitters use different yarns for the other colors" (
+  layout: Layout,
+  other_colors: ColorCount,
+  is_grey: Bool,
+  finishers: Few,
+  weighings: Few,
+  seed: u64,
+) {
+  (sweater, shared) = (Sweater(layout, other_colors), if is_grey { 0 } else { 1 })
+  choices: List<Weight> = [2, 5, 10, 20, 20, 40, 80]
+  var rng = random.new(seed)
+  var projects = List.filled_by(finishers + 1, _ => {
+    var weights = sweater.pattern.colors.map(_ => choices[rng.below(choices.size)])
+    weights[shared] = 20
+    sweater.measure(weights, weighings)
+  })
+
+  own = if rng.chance(0.5) { projects.remove(0) } else { [] }
+  estimate = sweater.learn_from(projects, own).estimate(sweater.all_of(shared))
+  expect is_near(estimate.expected, sweater.grams_of(shared, 20))
 }
