@@ -18,6 +18,7 @@
 11. A count of unopened balls never changes anyone's estimated need.
 12. After I correct a ball's starting weight, my forecast and the pool are as if I'd typed that weight in the first place.
 13. A correction never changes what a weighing showed, or how many balls are unopened.
+14. Allowing for tightness, a color's estimate stays near what its own weighings show, whatever other colors weigh.
 
 ## Other rules
 - Names of sizes, sections, colors and balls have to match exactly, including their case.
@@ -43,6 +44,9 @@
 - The high estimate aims at one shortage in a hundred among those who have just that much, and allows a few percent for a changing gauge.
 - The high estimate doesn't allow for a whole lot of light balls. If every one is 4% under its label, a little over 2% run out late in a garment.
 - A weighing that disagrees with the pool counts for less, but a knitter's high estimate always keeps up with their own weighings: overall, in each color, and in each of its sections.
+- A color that nobody has weighed goes by the main color, which is the one with the most stitches measured.
+- A color that's more than about a third heavier, or a quarter lighter, than a knitter's other colors suggest is taken for another kind of yarn. It's learned from as if someone else had knitted it, and `yarn_factor` then goes by the color of their longest stretch.
+- Until a color has a second weighing, a misread one is believed, since other colors can't overrule it.
 - In a row with several colors, each is first taken to be carried behind the others' stitches, at 0.3 of a stitch. The pattern's weighings correct that. Until they do, a small intarsia motif is overestimated, perhaps several times.
 - A high estimate for any stitches is at least 1.4 g over the expected one, to allow for the scale.
 - A pattern whose `labels` are empty or null has none.

@@ -49,6 +49,14 @@ pub fn Belief.renew_from(edit self, first: Size, prior: Belief) {
   }
 }
 
+// Puts some unknowns back as they were in `before`. What the others have learned since is kept.
+pub fn Belief.restore(edit self, indexes: [Int], before: Belief) {
+  for i in indexes {
+    @means[i] = before.means[i]
+    for j in indexes { @covariances[i][j] = before.covariances[i][j] }
+  }
+}
+
 fn add_scaled(edit totals: [F64], values: [F64], factor: F64) {
   require totals.size == values.size
 

@@ -24,3 +24,11 @@ test "renewing one unknown keeps what was learned about the other" {
   belief.renew_from(1, two_unknowns())
   expect belief.means == [0.5, 0.0] and belief.variance_of(both) == 1.75
 }
+
+test "restoring one unknown keeps what was learned about the other" {
+  var belief = two_unknowns()
+  belief.observe(both, 2.0, 2.0)
+  belief.restore([1], two_unknowns())
+  expect belief.means == [0.5, 0.0]
+  expect belief.variance_of(only_first) == 0.75 and belief.variance_of(both) == 1.25
+}

@@ -178,13 +178,48 @@ test "so it is when knitters use different yarns for the other colors" (
   (sweater, shared) = (Sweater(layout, other_colors), if is_grey { 0 } else { 1 })
   choices: List<Weight> = [2, 5, 10, 20, 20, 40, 80]
   var rng = random.new(seed)
-  var projects = List.filled_by(finishers + 1, _ => {
+  yarns = List.filled_by(finishers + 1, _ => {
     var weights = sweater.pattern.colors.map(_ => choices[rng.below(choices.size)])
     weights[shared] = 20
-    sweater.measure(weights, weighings)
+    weights
   })
 
+  var projects = yarns.map(weights => sweater.measure(weights, weighings))
   own = if rng.chance(0.5) { projects.remove(0) } else { [] }
   estimate = sweater.learn_from(projects, own).estimate(sweater.all_of(shared))
-  expect is_near(estimate.expected, sweater.grams_of(shared, 20))
+
+  // A little may pass for tightness, and more in a group whose main yarns are far apart.
+  leeway = if yarns.all(weights => weights[0] == yarns[0][0]) { 1.2 } else { 1.6 }
+  expect 1.0 / leeway < estimate.expected / sweater.grams_of(shared, 20) < leeway
+}
+
+test "colors on either side of the main one don't discount each other" {
+  (sweater, weights) = (Sweater(:collar, 2), [Weight(4), 5, 3])
+  model = sweater.learn_from([sweater.measure(weights, 1)], [])
+  for color, weight in weights {
+    expect is_near(model.estimate(sweater.all_of(color)).expected, sweater.grams_of(color, weight))
+  }
+}
+
+test "my lighter contrast yarns don't make me a tight knitter, even before I weigh the main color" {
+  sweater = Sweater(each(Layout.all), 3)
+  own = sweater.measure([20, 10, 10, 10], each(1, 4))
+  grey = sweater.all_of(0)
+  contrast = own.filter(it => it.work[0].part != grey[0].part)
+  model = sweater.learn_from([sweater.measure([20, 20, 20, 20], 1)], each(own, contrast))
+  expect is_near(model.estimate(grey).expected, sweater.grams_of(0, 20))
+}
+
+test "an intarsia motif doesn't make its color's plain rows seem light" {
+  cuff = Section { name: "cuff", rows: [rows_of("red", 30, 200)] }
+  pattern = pattern_of(["red"], [body(), motif(["red"]), cuff])
+  sweater = Sweater { pattern, parts: Parts(pattern) }
+  (grey, red) = (sweater.all_of(0), sweater.all_of(1))
+  project: List<Measurement> = [
+    Measurement { work: grey, grams: 302.0 },
+    Measurement { work: [red[0]], grams: 6.0 },
+  ]
+  model = sweater.learn_from(List.filled(each(1, 12), project), [])
+  expect is_near(model.estimate([red[0]]).expected, 6.0)
+  expect model.estimate([red[1]]).expected > 50.0 and model.estimate([red[1]]).high > 60.0
 }

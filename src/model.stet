@@ -3,8 +3,8 @@
 // prior.stet describes the unknowns.
 import ./belief { Belief, Term }
 import ./pattern { Part }
-import ./prior { FirstGuess, Unknowns }
-import ./work { Measurement, OwnMeasurements, Parts, Share }
+import ./prior { FirstGuess, Unknowns, median, usual_color_gap }
+import ./work { ByColor, Measurement, OwnMeasurements, Parts, Share, count_stitches }
 
 // How far a weighing is off, as a standard deviation: from the scale, and from uneven knitting.
 const scale_error_grams = 0.6
@@ -24,6 +24,8 @@ pub type Model {
   guess: FirstGuess,
   unknowns: Unknowns,
   belief: Belief,
+  // For each color that's unlike this knitter's others, what's believed without those.
+  apart: Map<Text, Belief> = Map(),
   own: List<Measurement>,
   // Their measurements that no longer count, from the heaviest pace down. Nothing is learned from
   // these, and they can only raise the high estimate.
@@ -32,44 +34,112 @@ pub type Model {
 
 // Each item of `others` is one project's measurements. If none of `own` counts, the model is for a
 // knitter of unknown tightness. Returns none if there's no measurement at all that counts.
-pub fn learn(parts: Parts, others: [List<Measurement>], own: OwnMeasurements) -> Model? {
-  guess = try FirstGuess.of(parts, others, own.counting)
+pub fn learn(parts: Parts, take others: List<List<Measurement>>, own: OwnMeasurements) -> Model? {
+  var projects = List<ByColor>()
+  for project in take others { projects.push(parts.by_color(project)) }
+
+  projects.push(parts.by_color(own.counting))
+  guess = try FirstGuess.of(parts, projects)
+  own_colors = projects.pop() else panic("it was just added")
   prior = guess.belief(parts)
   unknowns = Unknowns { part_count: parts.list.size }
   var model = Model { parts: parts.list, guess, unknowns, belief: prior, own: own.counting }
 
   // The most ordinary evidence goes first, so that a mistake meets a belief that can discount it.
   var order = List<(F64, Int)>()
-  for at, project in others {
-    if guess.median_error(project) is some(error) { order.push((error.abs(), at)) }
+  for at, project in projects {
+    if guess.rank_colors(project).last() is some((error, _)) { order.push((error, at)) }
   }
 
-  for (_, at) in order.sorted_by(it => it.0) {
-    model.study(others[at])
-    model.belief.renew_from(unknowns.quirk(0), prior)
-  }
+  for (_, at) in order.sorted_by(it => it.0) { model.study_other(projects[at], prior) }
 
-  model.study(own.counting)
+  model.study_own(own_colors)
   model.retired = own.retired.sorted_by(it => -model.pace_of(it))
   model
 }
 
-fn Model.study(edit self, project: [Measurement]) {
-  for measurement in project.sorted_by(it => @guess.error(it).abs()) {
-    surprise = (measurement.grams / @expected_grams(measurement.work)).ln()
-    noise_variance = (scale_error_grams / measurement.grams).powi(2) + stretch_spread.powi(2)
-    @belief.observe(@sensitivity(measurement.work), surprise, noise_variance)
+// A color that's unlike the rest counts as another knitter's, and teaches nothing about the others.
+fn Model.study_other(edit self, project: ByColor, prior: Belief) {
+  unlike = @study_alike(project)
+  @belief.renew_from(@unknowns.quirk(0), prior)
+  for color in unlike {
+    before = copy @belief
+    @study(project[color])
+    @belief.restore(@shared_with_other_colors(color), before)
+    @belief.renew_from(@unknowns.quirk(0), prior)
   }
 }
 
+// The pattern's unknowns that bear on any color but this one.
+fn Model.shared_with_other_colors(self, color: Str) -> List<Int> {
+  var indexes: List<Int> = [@unknowns.strands()]
+  for i, part in @parts {
+    if part.color != color { indexes.push(@unknowns.rate(i)) }
+  }
+
+  indexes
+}
+
+fn Model.study_own(edit self, project: ByColor) {
+  pooled = copy @belief
+  for color in @study_alike(project) {
+    alike = replace(edit @belief, pooled)
+    @study(project[color])
+    @apart[color] = replace(edit @belief, alike)
+  }
+}
+
+// Studies the colors that one tightness can explain, and returns the rest. The main color may set
+// that tightness, however far it is from the pool's.
+fn Model.study_alike(edit self, project: ByColor) -> List<Text> {
+  var unlike = List<Text>()
+  for at, (_, color) in @guess.rank_colors(project) {
+    sets_tightness = color == @guess.main_color and unlike.size == at
+    if sets_tightness or @is_as_expected(project[color]) {
+      @study(project[color])
+    } else {
+      unlike.push(color)
+    }
+  }
+
+  unlike
+}
+
+// Whether a color's measurements are within the usual gap of the belief, allowing for the scale.
+fn Model.is_as_expected(self, measurements: [Measurement]) -> Bool {
+  gaps = measurements.map(it => {
+    @surprise_at(it) / usual_color_gap.hypot(scale_error_grams / it.grams)
+  })
+
+  median(gaps) is some(gap) and gap.abs() <= 1.0
+}
+
+fn Model.study(edit self, measurements: [Measurement]) {
+  for measurement in measurements.sorted_by(it => @guess.error(it).abs()) {
+    noise_variance = (scale_error_grams / measurement.grams).powi(2) + stretch_spread.powi(2)
+    @belief.observe(@sensitivity(measurement.work), @surprise_at(measurement), noise_variance)
+  }
+}
+
+fn Model.surprise_at(self, measurement: Measurement) -> F64 {
+  (measurement.grams / @expected_grams(measurement.work)).ln()
+}
+
+fn Model.belief_about(self, share: Share) -> read Belief {
+  from self
+
+  @apart.get(@parts[share.part].color) else @belief
+}
+
 fn Model.typical_grams_of(self, share: Share) -> F64 {
-  learned = @belief.means[@unknowns.rate(share.part)]
-    + @belief.means[@unknowns.strands()] * share.strand_extra
+  means = @belief_about(share).means
+  learned = means[@unknowns.rate(share.part)] + means[@unknowns.strands()] * share.strand_extra
   share.grams_at(@guess.log_rates[share.part] + share.strand_extra + learned)
 }
 
 fn Model.grams_of(self, share: Share) -> F64 {
-  personal = @belief.means[@unknowns.quirk(share.part)] + @belief.means[@unknowns.tightness()]
+  means = @belief_about(share).means
+  personal = means[@unknowns.quirk(share.part)] + means[@unknowns.tightness()]
   @typical_grams_of(share) * personal.exp()
 }
 
@@ -93,15 +163,17 @@ fn Model.sensitivity(self, work: [Share]) -> List<Term> {
 }
 
 // How much yarn this knitter uses beside a typical one, once they've measured something. A tight
-// knitter's is below 1.
+// knitter's is below 1. If their colors disagree, it goes by their longest measurement.
 pub fn Model.yarn_factor(self) -> F64? {
-  if @own.is_empty() { none } else { @belief.means[@unknowns.tightness()].exp() }
+  longest = try @own.max_by(it => count_stitches(it.work))
+  @belief_about(longest.work[0]).means[@unknowns.tightness()].exp()
 }
 
-// The grams that this knitter needs for some work.
+// The grams that this knitter needs for some work in one color.
 pub fn Model.estimate(self, work: [Share]) -> Range {
   expected = @expected_grams(work)
-  spread = (@belief.variance_of(@sensitivity(work)) + least_spread.powi(2)).sqrt()
+  belief = if work.first() is some(share) { @belief_about(share) } else { @belief }
+  spread = (belief.variance_of(@sensitivity(work)) + least_spread.powi(2)).sqrt()
   margin = (deviations_to_high * spread).exp()
   for_knitting = margin * @grams_at_own_pace(work) - expected
 

@@ -3,12 +3,12 @@ import ./work { Share }
 
 // One project for each weight of 1,000 stitches of hem.
 fn guess_from(weights: [F64]) -> FirstGuess {
-  var pool = List<List<Measurement>>()
-  for grams in weights {
-    pool.push([Measurement { work: [Share { part: 0, stitches: 1_000 }], grams }])
-  }
+  parts = Parts(sweater())
+  pool = weights.map(grams => {
+    parts.by_color([Measurement { work: [Share { part: 0, stitches: 1_000 }], grams }])
+  })
 
-  FirstGuess.of(Parts(sweater()), pool, own: []) else panic("there are measurements")
+  FirstGuess.of(parts, pool) else panic("there are measurements")
 }
 
 test "one wild project doesn't move the first guess" {

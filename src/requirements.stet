@@ -27,11 +27,15 @@ pub type Rate = Decimal(6)
 // With no measurements, a part's rate is only inferred from the other parts.
 pub data PartRate { section: Text, color: Text, grams_per_stitch: Rate?, measurements: Int }
 
-pub fn Requirements.new(pattern: Pattern, parts: Parts, pool: [List<Measurement>]) -> Requirements {
+pub fn Requirements.new(
+  pattern: Pattern,
+  parts: Parts,
+  take pool: List<List<Measurement>>,
+) -> Requirements {
+  (projects, counts) = (pool.count(project => not project.is_empty()), count_by_part(parts, pool))
   model = learn(parts, pool, OwnMeasurements {})
-  counts = count_by_part(parts, pool)
   Requirements {
-    projects: pool.count(project => not project.is_empty()),
+    projects,
     sizes: pattern.sizes.map(garment => estimate_size(pattern, garment, parts, model)),
     rates: List.filled_by(parts.list.size, part => PartRate {
       section: parts.list[part].section,

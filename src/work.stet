@@ -16,8 +16,13 @@ pub fn Share.grams_at(self, log_rate: F64) -> F64 {
   F64(@stitches) * log_rate.exp() * @grams_per_meter
 }
 
+pub fn count_stitches(work: [Share]) -> F64 { work.sum(share => F64(share.stitches)) }
+
 // What some work weighed on the scale. It doesn't say whose it was.
 pub data Measurement { work: Work, grams: F64 }
+
+// One project's measurements, by color.
+pub type ByColor = Map<Text, List<Measurement>>
 
 // A project's measurements as its own knitter has them. The `retired` ones no longer count.
 pub data OwnMeasurements { counting: List<Measurement> = [], retired: List<Measurement> = [] }
@@ -73,6 +78,17 @@ pub fn Parts.is_colorwork(self, part: Part) -> Bool { @colorwork.has(part) }
 
 // What strands are guessed to add to a part, on average. It's none unless the part is colorwork.
 pub fn Parts.average_extra(self, part: Part) -> F64? { @colorwork.get(part)?.average_extra }
+
+// A measurement's stitches are all of one color.
+pub fn Parts.by_color(self, take project: List<Measurement>) -> ByColor {
+  var colors: ByColor = Map()
+  for measurement in take project {
+    color = @list[measurement.work[0].part].color
+    colors.get_or_insert(color, []).push(measurement)
+  }
+
+  colors
+}
 
 // In a pattern without labels every yarn is taken to weigh 1 g a meter, so nothing is converted.
 pub fn Parts.grams_per_meter(self, label: Label?) -> F64 {
