@@ -2,7 +2,7 @@
 import json
 import server/scenarios { Reply, TestClient, anonymous, as_user }
 import ./main
-import ./samples { sweater_json, sweater_labels, with_labels }
+import ./samples { labeled_usva, sweater_json, sweater_labels, with_labels }
 import ./stash { Grams }
 
 pub fn with_server(scenario: fn()) { scenarios.run(main.main, scenario) }
@@ -51,6 +51,22 @@ pub fn new_knitter(name: Str) -> Knitter {
 pub fn first_knitter(pattern: Str) -> Knitter {
   aino = sign_up("aino")
   start_project(aino, aino.post("/patterns", pattern).text_at("id"))
+}
+
+// Someone who has just cast on the plain pattern. Three others have finished it, with 2 g for a row
+// of the body and 1 g for one of the sleeve.
+pub fn behind_three_finishers() -> Knitter {
+  aino = first_knitter(labeled_usva)
+  for name in ["eero", "liisa", "matti"] {
+    other = start_project(sign_up(name), aino.pattern_id())
+    _ = other.add_ball("grey", "a", 400)
+    _ = other.reach("body", 100)
+    _ = other.weigh("grey", [("a", 200)])
+    _ = other.reach("sleeve", 100)
+    _ = other.weigh("grey", [("a", 100)])
+  }
+
+  aino
 }
 
 pub fn Knitter.project(self) -> Reply { @client.get(@path) }

@@ -1,0 +1,34 @@
+// The high estimate keeps up with a knitter's own weighings. The pattern has a body of 100 rows of
+// 200 stitches and a sleeve of 100 rows of 100, and the knitter has one ball.
+import server/scenarios
+import ./scenes { Knitter, behind_three_finishers, number_at, with_server }
+import ./stash { Grams }
+
+fn Knitter.add(self, grams: Grams) { expect @add_ball("grey", "a", grams).status() == 200 }
+fn Knitter.weigh_ball(self, grams: Grams) { expect @weigh("grey", [("a", grams)]).status() == 200 }
+
+fn Knitter.knit_to(self, section: Str, row: Int) { expect @reach(section, row).status() == 200 }
+
+// Unravels the last rows up to `row`, and knits them again.
+fn Knitter.redo(self, section: Str, rows: Int, row: Int) {
+  expect @unravel(section, rows).status() == 200
+  @knit_to(section, row)
+}
+
+test "a heavy weighing raises the high estimate, even if it isn't learned from" with scenarios {
+  is_ball_late = each(false, true)
+  with_server(() => {
+    aino = behind_three_finishers()
+    if is_ball_late { aino.knit_to("body", 1) }
+    aino.add(420)
+    aino.knit_to("body", 40)
+    if not is_ball_late { aino.redo("body", 5, 40) }
+    aino.weigh_ball(300)
+    expect aino.verdict() == "uncertain" and aino.needs_about(220.0) and aino.need("high") >= 330.0
+    expect (number_at(aino.amounts(), "sizes.0.grams.grey.expected") - 300.0).abs() < 1.0
+
+    _ = aino.undo_weighing()
+    aino.weigh_ball(340)
+    expect aino.verdict() == "enough"
+  })
+}
