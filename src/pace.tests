@@ -32,3 +32,40 @@ test "a heavy weighing raises the high estimate, even if it isn't learned from" 
     expect aino.verdict() == "enough"
   })
 }
+
+type Rows = Int where 1 <= it <= 20
+
+// How many times the pool's yarn some knitting takes, in tenths.
+type Pace = Int where 5 <= it <= 30
+type Percent = Int where 0 <= it <= 100
+
+// The knitting between two weighings. `redone` is the share of its rows that's knitted twice.
+data Spell { is_sleeve: Bool, rows: Rows, redone: Percent }
+type Spells = List<Spell> where 1 <= it.size <= 4
+
+test "the high estimate covers the rest at my pace, however much of it was learned from" (
+  spells: Spells,
+  pace: Pace,
+  is_ball_late: Bool,
+) with scenarios {
+  with_server(() => {
+    aino = behind_three_finishers()
+    if is_ball_late {
+      aino.knit_to(if spells[0].is_sleeve { "sleeve" } else { "body" }, 1)
+    }
+
+    aino.add(1_000)
+    var body = 0, sleeve = 0
+    for spell in spells {
+      edit row = if spell.is_sleeve { sleeve } else { body }
+      section = if spell.is_sleeve { "sleeve" } else { "body" }
+      row += spell.rows
+      aino.knit_to(section, row)
+      aino.redo(section, spell.rows * spell.redone / 100, row)
+
+      hundredths = 10 * pace * (2 * body + sleeve)
+      aino.weigh_ball(Grams.units(100_000 - hundredths))
+      expect aino.need("high") >= F64(3_000 * pace - hundredths) / 100.0
+    }
+  })
+}
