@@ -19,6 +19,7 @@
 12. After I correct a ball's starting weight, my forecast and the pool are as if I'd typed that weight in the first place.
 13. A correction never changes what a weighing showed, or how many balls are unopened.
 14. Allowing for tightness, a color's estimate stays near what its own weighings show, whatever other colors weigh.
+15. My high estimate keeps up with my own weighings, in each color and section, even those that aren't learned from. That leaves out a weighing at which a section has shrunk, or before which I unraveled more than the new stitches.
 
 ## Other rules
 - Names of sizes, sections, colors and balls have to match exactly, including their case.
@@ -38,7 +39,8 @@
 - Such a stretch leaves its knitter's forecasts at once, including those of their other projects. It leaves the pool at the project's next weighing of that color, and goes back if that weighing is undone. If nothing else has been measured, the verdict is `unknown`.
 - So that unraveling is private, such a stretch stays in the pool for good if its knitter never weighs that color again. Until they do, others can be told `enough` on its strength.
 - A stretch that no longer counts can only raise its project's high estimate. That covers the rest of its color at its pace, in proportion to each section's rate, and for other colors it's averaged with the knitter's other weighings.
-- The high estimate never lets go of such a stretch. So someone who starts over tighter, or unravels after a misread weighing, may stay `uncertain` with yarn to spare.
+- A pace that isn't learned from raises the high estimate in the same way. One that shows under 3 g is taken together with the knitting before it. If that's under 3 g in all, it counts only until the next weighing.
+- The high estimate never lets go of such a stretch or pace. So someone who starts over tighter, throws unraveled yarn away, or unravels after a misread weighing, may stay `uncertain` with yarn to spare.
 - Unraveling that was reported to a build without the rule of a fifth is known only from the rows that stood at each weighing, and at the upgrade. If those rows had been knitted again by then, their stretch still counts.
 - Tightness belongs to a project, since needles and yarn change between garments.
 - The high estimate aims at one shortage in a hundred among those who have just that much, and allows a few percent for a changing gauge.

@@ -27,9 +27,9 @@ pub type Model {
   // For each color that's unlike this knitter's others, what's believed without those.
   apart: Map<Text, Belief> = Map(),
   own: List<Measurement>,
-  // Their measurements that no longer count, from the heaviest pace down. Nothing is learned from
+  // Their measurements that don't count, from the heaviest pace down. Nothing is learned from
   // these, and they can only raise the high estimate.
-  retired: List<Measurement> = [],
+  uncounted: List<Measurement> = [],
 }
 
 // Each item of `others` is one project's measurements. If none of `own` counts, the model is for a
@@ -54,7 +54,7 @@ pub fn learn(parts: Parts, take others: List<List<Measurement>>, own: OwnMeasure
   for (_, at) in order.sorted_by(it => it.0) { model.study_other(projects[at], prior) }
 
   model.study_own(own_colors)
-  model.retired = own.retired.sorted_by(it => -model.pace_of(it))
+  model.uncounted = own.uncounted.sorted_by(it => -model.pace_of(it))
   model
 }
 
@@ -188,14 +188,14 @@ fn Model.grams_at_own_pace(self, work: [Share]) -> F64 {
   overall = max(@pace_in(_ => true), @pace_in(part => work.any(it => it.part == part)))
   work.sum(share => {
     color = @parts[share.part].color
-    in_color = max(@pace_in(part => @parts[part].color == color), @heaviest_retired_pace(color))
+    in_color = max(@pace_in(part => @parts[part].color == color), @heaviest_uncounted_pace(color))
     in_part = @pace_in(part => part == share.part)
     max(@grams_of(share), @typical_grams_of(share) * max(overall, max(in_color, in_part)))
   })
 }
 
 // How many times a typical knitter's yarn this one has taken in some parts, or 0 if they haven't
-// weighed those. A retired measurement is taken in only if it raises that.
+// weighed those. An uncounted measurement is taken in only if it raises that.
 fn Model.pace_in(self, includes: fn(Int) -> Bool) -> F64 {
   var grams = 0.0, typical = 0.0
   for measurement in @own {
@@ -204,7 +204,7 @@ fn Model.pace_in(self, includes: fn(Int) -> Bool) -> F64 {
     typical += @typical_grams(measurement.work)
   }
 
-  for measurement in @retired {
+  for measurement in @uncounted {
     if not measurement.work.any(share => includes(share.part)) { continue }
     if @pace_of(measurement) * typical < grams { break }
     grams += measurement.grams
@@ -214,8 +214,8 @@ fn Model.pace_in(self, includes: fn(Int) -> Bool) -> F64 {
   if typical == 0.0 { 0.0 } else { grams / typical }
 }
 
-fn Model.heaviest_retired_pace(self, color: Str) -> F64 {
-  heaviest = @retired.first_where(it => it.work.any(share => @parts[share.part].color == color))
+fn Model.heaviest_uncounted_pace(self, color: Str) -> F64 {
+  heaviest = @uncounted.first_where(it => it.work.any(share => @parts[share.part].color == color))
   @pace_of(heaviest else return 0.0)
 }
 

@@ -24,7 +24,7 @@ fn Model.for_10_000(self, part: Int) -> Range { @estimate([Share { part, stitche
 
 test "nothing is learned from no measurements, or from retired ones" {
   expect learn(Parts(sweater()), [[], []], OwnMeasurements {
-    retired: weighed(body, List.filled(each(0, 1), 10.0)),
+    uncounted: weighed(body, List.filled(each(0, 1), 10.0)),
   }) is none
 }
 
@@ -127,7 +127,7 @@ fn learned_with_white_hem(own: [Measurement], retired: [Measurement] = []) -> Mo
     [0, 1, 2, 3].flat_map(part => weighed(part, List.filled(4, 10.0 * factor)))
   })
 
-  learn(Parts(pattern), others, OwnMeasurements { counting: own, retired })
+  learn(Parts(pattern), others, OwnMeasurements { counting: own, uncounted: retired })
     else panic("there are measurements")
 }
 

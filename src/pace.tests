@@ -1,7 +1,8 @@
 // The high estimate keeps up with a knitter's own weighings. The pattern has a body of 100 rows of
 // 200 stitches and a sleeve of 100 rows of 100, and the knitter has one ball.
 import server/scenarios
-import ./scenes { Knitter, behind_three_finishers, number_at, with_server }
+import ./samples { labeled_usva }
+import ./scenes { Knitter, behind_three_finishers, first_knitter, number_at, with_server }
 import ./stash { Grams }
 
 fn Knitter.add(self, grams: Grams) { expect @add_ball("grey", "a", grams).status() == 200 }
@@ -67,5 +68,41 @@ test "the high estimate covers the rest at my pace, however much of it was learn
       aino.weigh_ball(Grams.units(100_000 - hundredths))
       expect aino.need("high") >= F64(3_000 * pace - hundredths) / 100.0
     }
+  })
+}
+
+test "a pace is gone by only if I unraveled no more than the new stitches" with scenarios {
+  redone = each(20, 21)
+  with_server(() => {
+    aino = behind_three_finishers()
+    aino.add(900)
+    aino.knit_to("body", 20)
+    aino.redo("body", 10, 20)
+    aino.redo("body", redone - 10, 20)
+    aino.weigh_ball(820)
+    expect aino.needs_about(260.0) and (aino.need("high") >= 520.0) == (redone == 20)
+  })
+}
+
+test "a pace that isn't learned from gives no estimate by itself" with scenarios {
+  with_server(() => {
+    aino = first_knitter(labeled_usva)
+    aino.add(900)
+    aino.knit_to("body", 40)
+    aino.redo("body", 5, 40)
+    aino.weigh_ball(780)
+    expect aino.verdict() == "unknown"
+  })
+}
+
+test "a gram that the scale added to the first row isn't held against the rest" with scenarios {
+  with_server(() => {
+    aino = behind_three_finishers()
+    aino.add(400)
+    aino.knit_to("sleeve", 1)
+    aino.weigh_ball(398)
+    aino.knit_to("sleeve", 50)
+    aino.weigh_ball(350)
+    expect aino.verdict() == "enough"
   })
 }

@@ -46,13 +46,17 @@ spec fn first_number(stash: Stash) -> Int {
   max(first_use, min(stash.early_weighings + 1, stash.weighings.size))
 }
 
+spec fn is_between_weighings(stretch: Stretch, stash: Stash) -> Bool {
+  stretch.grams == used_at(stash, stretch.to) - used_at(stash, stretch.from)
+    and stretch.stitches.size == section_count(stash)
+    and every i, count in stretch.stitches {
+      count == stitches_at(stash, stretch.to, i) - stitches_at(stash, stretch.from, i)
+    }
+}
+
 spec fn is_true_of(stretch: Stretch, stash: Stash) -> Bool {
   first_number(stash) <= stretch.from < stretch.to <= stash.weighings.size
-    and stretch.grams == used_at(stash, stretch.to) - used_at(stash, stretch.from)
-    and stretch.stitches.size == section_count(stash)
-    and (every i, count in stretch.stitches {
-      count == stitches_at(stash, stretch.to, i) - stitches_at(stash, stretch.from, i)
-    })
+    and is_between_weighings(stretch, stash)
     and 10 * (unraveled_at(stash, stretch.to) - unraveled_at(stash, stretch.from))
       <= stretch.stitches.sum()
     and every number in stretch.from + 1..=stretch.to { is_intact_at(stash, number) }
@@ -170,6 +174,68 @@ fn find_stretches(stash: Stash) -> List<Stretch> {
   }
 
   stretches
+}
+
+// Whether the knitting that led up to a weighing has a pace to go by: no section had shrunk, and no
+// more was unraveled than the new stitches.
+spec fn has_fair_pace(stash: Stash, number: Int) -> Bool {
+  knitted = range_list(0, section_count(stash))
+    .sum(i => stitches_at(stash, number, i) - stitches_at(stash, number - 1, i))
+  is_intact_at(stash, number)
+    and knitted > 0
+    and unraveled_at(stash, number) - unraveled_at(stash, number - 1) <= knitted
+}
+
+// The knitting that isn't learned from, but still shows its knitter's pace. Too little yarn has no
+// pace of its own, so it's taken with the knitting before it. If that's too little too, it's gone
+// by only until there's more. So these may overlap.
+pub fn find_unlearned(stash: Stash) -> List<Stretch> {
+  require stash.weighings.all(it => it.stitches.size == stash.weighings[0].stitches.size)
+  claim every stretch in result { is_between_weighings(stretch, stash) }
+
+  // No weighing that shows 3 g at a fair pace goes unheeded.
+  claim every number in 1..=stash.weighings.size {
+    if has_fair_pace(stash, number) and used_at(stash, number) - used_at(stash, number - 1) >= 3 {
+      (any stretch in find_stretches(stash) { stretch.from < number <= stretch.to })
+        or any stretch in result { stretch.from == number - 1 and stretch.to == number }
+    }
+  }
+
+  learned = find_stretches(stash)
+  var unlearned = List<Stretch>(), start: Size = 0
+  for from in 0..stash.weighings.size {
+    to = from + 1
+    latest = knitting_between(stash, from, to)
+    unraveled = stash.weighings[from].unraveled - (stash.weighings.get(from - 1)?.unraveled else 0)
+    if latest.stitches.any(count => count < 0) or unraveled > latest.stitches.sum() {
+      start = to
+    } else if not learned.any(stretch => stretch.from < to <= stretch.to) {
+      stretch = if latest.grams >= least_grams {
+        latest
+      } else {
+        knitting_between(stash, start, to)
+      }
+
+      is_enough = stretch.grams >= least_grams or (stretch.grams > 0 and to == stash.weighings.size)
+      if is_enough and stretch.stitches.sum() > 0 { unlearned.push(stretch) }
+    }
+  }
+
+  unlearned
+}
+
+fn knitting_between(stash: Stash, from: Size, to: Size) -> Stretch {
+  end = stash.weighings[to - 1]
+  start = stash.weighings.get(from - 1)
+  Stretch {
+    from,
+    to,
+    grams: end.used - (start?.used else 0),
+    stitches: List.filled_by(
+      end.stitches.size,
+      i => end.stitches[i] - (start?.stitches.get(i) else 0),
+    ),
+  }
 }
 
 // The fewest stitches that have stood in a section from a weighing on.

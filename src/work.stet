@@ -4,7 +4,7 @@ import ./pattern { Garment, Part, Pattern }
 import ./project { Project }
 import ./stash { Stash, fewer_of }
 import ./strands { Strands, average_extra }
-import ./stretch { Stretch, sort_stretches }
+import ./stretch { Stretch, find_unlearned, sort_stretches }
 
 // Some knitting of one color, as stitches in each part. `part` is a position in `Parts.list`.
 // `strand_extra` is 0 for stitches that are like the part's average over all sizes.
@@ -24,8 +24,9 @@ pub data Measurement { work: Work, grams: F64 }
 // One project's measurements, by color.
 pub type ByColor = Map<Text, List<Measurement>>
 
-// A project's measurements as its own knitter has them. The `retired` ones no longer count.
-pub data OwnMeasurements { counting: List<Measurement> = [], retired: List<Measurement> = [] }
+// A project's measurements as its own knitter has them. The `uncounted` ones no longer count, or
+// never did.
+pub data OwnMeasurements { counting: List<Measurement> = [], uncounted: List<Measurement> = [] }
 
 // A part's strands, by the size's name. All sizes share one rate, so they're set against one
 // average.
@@ -157,7 +158,8 @@ pub fn Parts.measure_own(self, project: Project, garment: Garment) -> OwnMeasure
     standing = project.progress.stitches_by_section(garment, color)
     stretches = sort_stretches(stash, since: fewer_of(stash.fewest, standing))
     own.counting.append(@measure_stretches(garment, color, stash, stretches.counting))
-    own.retired.append(@measure_stretches(garment, color, stash, stretches.retired))
+    uncounted = stretches.retired + find_unlearned(stash)
+    own.uncounted.append(@measure_stretches(garment, color, stash, uncounted))
   }
 
   own
