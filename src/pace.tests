@@ -106,3 +106,32 @@ test "a gram that the scale added to the first row isn't held against the rest" 
     expect aino.verdict() == "enough"
   })
 }
+
+test "a weighing one row into the sleeve doesn't hold the high estimate down there" with scenarios {
+  with_server(() => {
+    aino = behind_three_finishers()
+    aino.add(370)
+    aino.knit_to("body", 100)
+    for (row, grams) in [(1, Grams(168)), (11, 148), (21, 128), (31, 108)] {
+      aino.knit_to("sleeve", row)
+      aino.weigh_ball(grams)
+    }
+
+    expect aino.need("high") >= 138.0 and aino.verdict() != "enough"
+    expect aino.forecast().int_at("colors.0.balls_to_buy.high") >= 1
+  })
+}
+
+test "nor does it after just one weighing of a sleeve that's a little heavy" with scenarios {
+  with_server(() => {
+    aino = behind_three_finishers()
+    aino.add(340)
+    aino.knit_to("body", 100)
+    for (row, grams) in [(1, Grams(138.5)), (31, 93.5)] {
+      aino.knit_to("sleeve", row)
+      aino.weigh_ball(grams)
+    }
+
+    expect aino.need("high") >= 103.5
+  })
+}
