@@ -147,6 +147,31 @@ test "the high estimate covers the rest of each weighed part, at the knitter's p
   expect learned_with_white_hem(own).estimate(rest).high >= need
 }
 
+type Hundreds = Int where 1 <= it <= 200
+type Later = List<Count> where 1 <= it.size <= 3
+
+// The first weighing runs from the body into the yoke. The later ones are of the yoke, and each may
+// take in a stray 3% of the body.
+test "so it does wherever the weighings fell" (
+  paces: (Pace, Pace),
+  first: (Hundreds, Hundreds),
+  later: Later,
+  has_strays: Bool,
+) {
+  yoke = 2
+  spans = [first] + later.map(count => (if has_strays { 1 } else { 0 }, 33 + count))
+  own = spans.map(((in_body, in_yoke)) => {
+    work: List<Share> = [
+      Share { part: body, stitches: 100 * in_body },
+      Share { part: yoke, stitches: 100 * in_yoke },
+    ]
+    grams = F64(paces.0 * in_body + paces.1 * in_yoke) / 10.0
+    Measurement { work: work.filter(share => share.stitches > 0), grams }
+  })
+
+  expect learned_with_white_hem(own).for_10_000(yoke).high >= 10.0 * F64(paces.1)
+}
+
 test "a heavier yarn for one color is allowed for in the sections that are still to come" (
   pace: Pace,
   grey_weighings: Count,
