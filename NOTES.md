@@ -46,6 +46,7 @@
 - The high estimate aims at one shortage in a hundred among those who have just that much, and allows a few percent for a changing gauge.
 - The high estimate doesn't allow for a whole lot of light balls. If every one is 4% under its label, a little over 2% run out late in a garment.
 - A weighing that disagrees with the pool counts for less, but a knitter's high estimate always keeps up with their own weighings: overall, in each color, and in each of its sections.
+- A stretch that spans sections shows one pace for them all. The high estimate for a section also goes by just the stretches that lie mostly or wholly in it, if those are heavier.
 - A color that nobody has weighed goes by the main color, which is the one with the most stitches measured.
 - A color that's more than about a third heavier, or a quarter lighter, than a knitter's other colors suggest is taken for another kind of yarn. It's learned from as if someone else had knitted it, and `yarn_factor` then goes by the color of their longest stretch.
 - Until a color has a second weighing, a misread one is believed, since other colors can't overrule it.

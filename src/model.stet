@@ -16,6 +16,10 @@ const least_spread = 0.025
 // The low and high estimates are the 1st and 99th percentiles.
 const deviations_to_high = 2.33
 
+// A pace in a part is taken over the measurements that have any of their stitches there, then over
+// those with a quarter, and so on. So one that only just runs into the part can't hold it down.
+const least_shares_in_part = [0.0, 0.25, 0.5, 0.75, 1.0]
+
 pub data Range { low: F64, expected: F64, high: F64 }
 
 // What's known about a pattern, and about the one knitter who measured `own`.
@@ -189,23 +193,41 @@ fn Model.grams_at_own_pace(self, work: [Share]) -> F64 {
   work.sum(share => {
     color = @parts[share.part].color
     in_color = max(@pace_in(part => @parts[part].color == color), @heaviest_uncounted_pace(color))
-    in_part = @pace_in(part => part == share.part)
+    in_part = @pace_in_part(share.part)
     max(@grams_of(share), @typical_grams_of(share) * max(overall, max(in_color, in_part)))
   })
 }
 
-// How many times a typical knitter's yarn this one has taken in some parts, or 0 if they haven't
-// weighed those. An uncounted measurement is taken in only if it raises that.
 fn Model.pace_in(self, includes: fn(Int) -> Bool) -> F64 {
+  @pace_over(work => work.any(share => includes(share.part)))
+}
+
+fn Model.pace_in_part(self, part: Int) -> F64 {
+  var heaviest = 0.0
+  for least in least_shares_in_part {
+    pace = @pace_over(work => {
+      share = work.first_where(it => it.part == part) else return false
+      F64(share.stitches) >= least * count_stitches(work)
+    })
+
+    heaviest = max(heaviest, pace)
+  }
+
+  heaviest
+}
+
+// How many times a typical knitter's yarn this one has taken in some of their measurements, or 0 if
+// there are none. An uncounted one is taken in only if it raises that.
+fn Model.pace_over(self, includes: fn([Share]) -> Bool) -> F64 {
   var grams = 0.0, typical = 0.0
   for measurement in @own {
-    if not measurement.work.any(share => includes(share.part)) { continue }
+    if not includes(measurement.work) { continue }
     grams += measurement.grams
     typical += @typical_grams(measurement.work)
   }
 
   for measurement in @uncounted {
-    if not measurement.work.any(share => includes(share.part)) { continue }
+    if not includes(measurement.work) { continue }
     if @pace_of(measurement) * typical < grams { break }
     grams += measurement.grams
     typical += @typical_grams(measurement.work)
