@@ -1,0 +1,53 @@
+// Unraveled yarn that's added as a new ball. The pattern has a body of 100 rows of 200 stitches and
+// a sleeve of 100 rows of 100, and everyone takes 0.01 g a stitch.
+import server/scenarios { power_loss, start }
+import ./scenes { Knitter, behind_three_finishers, with_server }
+import ./stash { Grams }
+
+fn joined_at_row_60(grams: Grams) -> Knitter {
+  aino = behind_three_finishers()
+  _ = aino.reach("body", 60)
+  _ = aino.add_ball("grey", "a", grams)
+  expect aino.weigh("grey", [("a", grams)]).status() == 200
+  aino
+}
+
+fn Knitter.is_told(self, verdict: Str, high: F64) -> Bool {
+  @verdict() == verdict and (@need("high") - high).abs() < 1.0
+}
+
+test "a late joiner's unraveled yarn isn't counted twice" with scenarios {
+  is_ball_first = each(false, true)
+  with_server(() => {
+    aino = joined_at_row_60(150)
+    if is_ball_first { _ = aino.add_ball("grey", "b", 100) }
+    _ = aino.unravel("body", 50)
+    if not is_ball_first { _ = aino.add_ball("grey", "b", 100) }
+    for row in [10, 60, 100] {
+      _ = aino.reach("body", row)
+      expect aino.is_told("uncertain", high: 380.0)
+    }
+
+    power_loss()
+    start([])
+    expect aino.is_told("uncertain", high: 380.0)
+
+    _ = aino.weigh("grey", [("a", 70), ("b", 0)])
+    expect aino.verdict() == "short" and aino.needs_about(100.0) and aino.need("high") < 140.0
+    _ = aino.undo_weighing()
+    expect aino.is_told("uncertain", high: 380.0)
+  })
+}
+
+test "without a new ball, or with one that was opened, rows that are knitted again cost nothing"
+    with scenarios {
+  with_server(() => {
+    aino = joined_at_row_60(250)
+    _ = aino.unravel("body", 50)
+    _ = aino.reach("body", 60)
+    expect aino.is_told("enough", high: 244.0)
+    _ = aino.set_unopened("grey", 2)
+    expect aino.open_ball("grey", "b", 50).status() == 200
+    expect aino.is_told("enough", high: 244.0)
+  })
+}
