@@ -1,6 +1,7 @@
 import ./pattern { Pattern }
 import ./project { cast_on }
 import ./samples { sweater }
+import ./stash { BallGrams }
 
 const need = Amounts { low: 90, expected: 100, high: 110 }
 
@@ -89,6 +90,64 @@ test "knitting since the weighing still needs its yarn, and unraveled yarn isn't
     knitted = (since.max() else panic("there's a row")) - since[0]
     expect rows_to_cover(project, pattern) == (100 - since[0], knitted + 100 - rows[rows.size - 1])
   }
+}
+
+// The Bool is whether unraveled yarn is added as a new ball, or else wound back onto an old one.
+type Report = go_to(Row, Bool) | buy | weigh | undo
+
+// The yarn is counted in rows of the body, at 1 g each.
+test "the yarn that the high estimate leaves over is really there, wherever unraveled yarn goes" (
+  joining_row: Row,
+  reports: List<Report>,
+) {
+  pattern = sweater()
+  (garment, body) = (pattern.sizes[0], pattern.sizes[0].sections[1])
+  var project = cast_on("kuura", pattern, "M") else panic("that's one of its sizes")
+  var in_hand = 100
+  project.reach(garment, body, joining_row)
+  project.add_grey(in_hand)
+  project.weigh_grey(in_hand)
+  for report in reports {
+    standing = project.progress.rows_in(body)
+    match report {
+      :go_to(row, is_new_ball) => {
+        in_hand += standing - row
+        if row < standing {
+          project.unravel(garment, body, standing - row)
+          if is_new_ball { project.add_grey(standing - row) }
+        } else {
+          project.reach(garment, body, row)
+        }
+      }
+      :buy => {
+        in_hand += 20
+        project.add_grey(20)
+      }
+      :weigh => project.weigh_grey(in_hand)
+      :undo => if project.count_weighings() > 1 {
+        project.change_stash("grey", it => it.undo_weighing())
+      }
+    }
+
+    shown_over = project.stashes["grey"].left() - Grams(rows_to_cover(project, pattern).1)
+    expect shown_over <= Grams(in_hand - (100 - project.progress.rows_in(body)))
+  }
+}
+
+fn Project.add_grey(edit self, grams: Int) {
+  @change_stash("grey", it => it.add_ball("{it.balls.size}", Grams(grams), has_begun: true))
+}
+
+// All of the yarn is weighed with the first ball. A late joiner's weighing may be refused.
+fn Project.weigh_grey(edit self, grams: Int) {
+  stitches = @progress.stitches_by_section(sweater().sizes[0], "grey")
+  @change_stash("grey", stash => {
+    readings = Map.of(stash.balls.keys(), name => {
+      (name, BallGrams(if name == "0" { Grams(grams) } else { 0 }))
+    })
+
+    stash.weigh(readings, stitches) catch :heavier_than_before {}
+  })
 }
 
 test "only the high estimate does without unraveled yarn" {
