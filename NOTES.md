@@ -20,6 +20,7 @@
 13. A correction never changes what a weighing showed, or how many balls are unopened.
 14. Allowing for tightness, a color's estimate stays near what its own weighings show, whatever other colors weigh.
 15. My high estimate keeps up with my own weighings, in each color and section, even those that aren't learned from. That leaves out a weighing at which a section has shrunk, or before which I unraveled more than the new stitches.
+16. If a color has been weighed, and has since had both unraveling and a ball added without `opened`, in either order, its high estimate also covers the stitches unraveled since, even once they're knitted again. The next weighing ends that.
 
 ## Other rules
 - Names of sizes, sections, colors and balls have to match exactly, including their case.
@@ -29,7 +30,8 @@
 - For that limit, stitches that have gone and new ones are counted section by section. So knitting a sleeve doesn't make up for unraveling the body.
 - A correction holds every weighing since that ball was added to those same limits, at the corrected paces. Only lowering a ball that has been weighed can be refused, so if two balls were mistyped, raise the one before lowering the other.
 - A gain that an earlier build accepted, beyond today's limit, stands in the way of a correction only if that would make the gain larger.
-- Unraveled yarn is taken to be knitted again, so those rows cost nothing more. Until they are, or the yarn is weighed, the high estimate covers every stitch left to knit without it. Yarn that's thrown away, or wrongly added as a new ball, shows only at the next weighing.
+- Unraveled yarn is taken to be knitted again, so those rows cost nothing more. Until they are, or the yarn is weighed, the high estimate covers every stitch left to knit without it. Yarn that's thrown away shows only at the next weighing.
+- Rule 16 covers a stitch as often as it was unraveled. Removing the ball ends it too, and undoing the weighing brings it back. A ball that was added before that rule came in is taken not to have been `opened`.
 - Yarn that goes with no new stitches is taken as rows that weren't posted yet. So a swatch raises the forecast, as does unraveled yarn that's weighed and then thrown away.
 - A late joiner is known by the order of their reports: rows before the first ball, or a first weighing that shows next to no use. One who never weighs is forecast for the whole garment.
 - If a color's first weighings show under 3 g of use in all, learning starts at the last of them, as for someone who joins partway. If rows came before the first ball, it starts no sooner than the first weighing after that ball was added.

@@ -204,7 +204,7 @@ fn count_balls_to_buy(
 }
 
 // A section's stitches of one color that are still to knit, and that were at its latest weighing.
-// `loose` have been unraveled since then and not knitted again, and they end at `furthest`.
+// `loose` have been unraveled since then, and their yarn isn't relied on. They end at `furthest`.
 data Remaining { now: Int, when_weighed: Int, loose: Int, furthest: Int }
 
 fn find_remaining(
@@ -231,12 +231,20 @@ fn find_remaining(
     left.loose >= 0 and left.when_weighed + left.loose >= left.now + knitted
   }
 
+  // If unraveled yarn may have been added as a new ball, knitting it again doesn't make up for it.
+  claim if stash.may_count_yarn_twice() {
+    every i, left in result {
+      left.loose >= (stash.unraveled_since_weighing().get(i) else 0)
+    }
+  }
+
+  doubtful = if stash.may_count_yarn_twice() { stash.unraveled_since_weighing() } else { [] }
   List.filled_by(garment.sections.size, i => {
     section = garment.sections[i]
     (total, now) = (section.stitches_of(color), progress.stitches_left_in(section, color))
     weighed = if stash.weighings.last() is some(latest) { latest.stitches[i] } else { 0 }
     furthest = max(weighed, stash.furthest.get(i) else 0)
-    loose = max(furthest - (total - now), 0)
+    loose = max(max(furthest - (total - now), 0), doubtful.get(i) else 0)
     Remaining { now, when_weighed: total - weighed, loose, furthest }
   })
 }

@@ -51,3 +51,22 @@ test "without a new ball, or with one that was opened, rows that are knitted aga
     expect aino.is_told("enough", high: 244.0)
   })
 }
+
+test "each section's stitches are covered as often as they're unraveled, while the ball is there"
+    with scenarios {
+  with_server(() => {
+    aino = joined_at_row_60(150)
+    _ = aino.reach("sleeve", 20)
+    _ = aino.add_ball("grey", "b", 100)
+    for _ in 0..2 {
+      _ = aino.unravel("body", 20)
+      _ = aino.unravel("sleeve", 10)
+      _ = aino.reach("body", 60)
+      _ = aino.reach("sleeve", 20)
+    }
+
+    expect aino.is_told("uncertain", high: 380.0)
+    _ = aino.client.delete("{aino.path}/balls?color=grey&name=b")
+    expect aino.is_told("short", high: 244.0)
+  })
+}

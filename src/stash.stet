@@ -16,8 +16,9 @@ pub type BallCount = Int where 0 <= it <= 1_000
 const scale_allowance: Grams = 3
 const pace_allowance = 2
 
-// A ball has one reading for each weighing since it was added.
-pub data Ball { starting_grams: BallGrams, readings: List<BallGrams> }
+// A ball has one reading for each weighing since it was added. `was_opened` is whether it came from
+// the unopened ones.
+pub data Ball { starting_grams: BallGrams, readings: List<BallGrams>, was_opened: Bool = false }
 
 pub fn Ball.grams(self) -> BallGrams { @readings.last() else @starting_grams }
 
@@ -39,13 +40,14 @@ spec fn supplied_by(balls: Map<Text, Ball>) -> Grams {
 }
 
 // The yarn used since casting on, and the stitches of this color then standing in each section.
-// `unraveled`, `furthest` and `fewest` are as the stash had them.
+// The other fields are as the stash had them.
 pub data Weighing {
   used: UsedGrams,
   stitches: List<Int>,
   unraveled: Int = 0,
   furthest: List<Int> = [],
   fewest: List<Int> = [],
+  unraveled_by_section: List<Int> = [],
 }
 
 // Whether some section now has fewer stitches than it had at this weighing.
@@ -80,6 +82,8 @@ pub type Stash {
   pub readonly label: Label? = none,
   // These aren't among `balls`.
   pub readonly unopened: BallCount = 0,
+  // Where the `unraveled` stitches were. It leaves out those that an earlier build was told of.
+  pub readonly unraveled_by_section: List<Int> = [],
 }
   claim @unopened == 0 or @label is not none
   claim @early_weighings <= @weighings.size
@@ -169,6 +173,7 @@ pub fn Stash.open_ball(edit self, name: Str, grams: BallGrams, has_begun: Bool) 
 
   if @unopened == 0 { fail StashError.none_unopened }
   @add_ball(name, grams, has_begun)
+  @balls[name].was_opened = true
   @unopened -= 1
 }
 
@@ -224,7 +229,8 @@ pub fn Stash.correct_ball(edit self, name: Str, grams: BallGrams) {
   claim @balls.keys() == (old @balls).keys()
   claim every other, ball in @balls {
     was = (old @balls)[other]
-    ball.readings == was.readings and (other == name or ball.starting_grams == was.starting_grams)
+    ball == Ball { ..was, starting_grams: ball.starting_grams }
+      and (other == name or ball.starting_grams == was.starting_grams)
   }
 
   claim @weighings.size == (old @weighings).size
@@ -329,11 +335,48 @@ proof fn heavier_explains_more(light: [Weighing], heavy: [Weighing], at: Int) {
 
 // Notes that rows have been unraveled, given each section's standing stitches before and after.
 pub fn Stash.note_unraveling(edit self, before: [Int], after: [Int]) {
-  claim identical(self, Stash { ..old self, unraveled: @unraveled, furthest: @furthest })
+  claim identical(self, Stash {
+    ..old self,
+    unraveled: @unraveled,
+    unraveled_by_section: @unraveled_by_section,
+    furthest: @furthest,
+  })
+
+  claim @unraveled_by_section.size == before.size
+  claim every i, count in @unraveled_by_section {
+    count == ((old @unraveled_by_section).get(i) else 0) + before[i] - after[i]
+  }
+
   claim covers(@furthest, old @furthest) and covers(@furthest, before)
 
   @unraveled += before.sum() - after.sum()
+  @unraveled_by_section =
+    List.filled_by(before.size, i => (@unraveled_by_section.get(i) else 0) + before[i] - after[i])
   @furthest = further_of(@furthest, before)
+}
+
+// Whether a ball that has come since the latest weighing could be unraveled yarn, which would then
+// be counted twice. It can't be told from one that was bought.
+pub fn Stash.may_count_yarn_twice(self) -> Bool {
+  not @weighings.is_empty()
+    and @balls.any((_, ball) => ball.readings.is_empty() and not ball.was_opened)
+}
+
+// The stitches that have been unraveled in each section since the latest weighing.
+pub fn Stash.unraveled_since_weighing(self) -> List<Int> {
+  latest = @weighings.last() else return []
+  var counts = List.filled_by(latest.stitches.size, i => {
+    (@unraveled_by_section.get(i) else 0) - (latest.unraveled_by_section.get(i) else 0)
+  })
+
+  // Earlier builds kept only the total, so that goes to the section that's known to have lost most.
+  unplaced = @unraveled - latest.unraveled - counts.sum()
+  losses = List.filled_by(@furthest.size, i => {
+    (max(@furthest[i] - (@fewest.get(i) else 0), 0), @furthest[i])
+  })
+
+  if losses.find_max_by(it => it) is some(section) { counts[section] += unplaced }
+  counts
 }
 
 // Notes the stitches that stand before more rows are knitted, since those could hide that weighed
@@ -381,6 +424,7 @@ pub fn Stash.weigh(edit self, readings: Map<Text, BallGrams>, stitches: [Int]) {
           unraveled: @unraveled,
           furthest: old @furthest,
           fewest: old @fewest,
+          unraveled_by_section: @unraveled_by_section,
         },
       ]
   }
@@ -424,6 +468,7 @@ pub fn Stash.weigh(edit self, readings: Map<Text, BallGrams>, stitches: [Int]) {
     unraveled: @unraveled,
     furthest: @furthest,
     fewest: @fewest,
+    unraveled_by_section: @unraveled_by_section,
   })
 
   @furthest = []
@@ -488,6 +533,7 @@ fn record_readings(edit balls: Map<Text, Ball>, readings: Map<Text, BallGrams>) 
     was = (old balls).entry_list()[at]
     entry.key == was.key
       and entry.value.starting_grams == was.value.starting_grams
+      and entry.value.was_opened == was.value.was_opened
       and entry.value.readings == was.value.readings + [readings.get(was.key) else 0]
   }
 

@@ -136,6 +136,21 @@ test "a ball that was added at 0 g and left out of a weighing was weighed as emp
   expect stash.used() == 45 and stash.left() == 55
 }
 
+test "unraveling that only an earlier build was told of goes to the section that lost most" {
+  var stash = Stash {
+    balls: Map.of_pairs([("a", Ball { starting_grams: 50, readings: [50] })]),
+    weighings: [Weighing { used: 0, stitches: [0, 9_000, 3_000], unraveled: 100 }],
+    began_late: true,
+    unraveled: 2_100,
+    furthest: [0, 9_000, 3_000],
+    fewest: [0, 9_000, 1_000],
+  }
+
+  expect stash.unraveled_since_weighing() == [0, 0, 2_000]
+  stash.note_unraveling([0, 9_000, 3_000], [0, 8_500, 3_000])
+  expect stash.unraveled_since_weighing() == [0, 500, 2_000]
+}
+
 type BallName = a | b | c
 type Few = Int where 0 <= it <= 3
 

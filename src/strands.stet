@@ -26,10 +26,12 @@ pub fn Strands.new(section: Section, color: Str) -> Strands {
 }
 
 // The logarithm of how many times a plain stitch's yarn some stitches are guessed to take. They're
-// the last `stitches` before `end`, or before the end of the section if that's none.
+// the last `stitches` before `end`, or before the end of the section if that's none. If
+// there aren't that many, some were knitted twice.
 pub fn Strands.extra_for(self, stitches: Int, end: Int?) -> F64 {
   last = end else @whole().own
-  Count { own: stitches, carried: @carried_by(last) - @carried_by(last - stitches) }.extra()
+  own = min(stitches, last)
+  Count { own, carried: @carried_by(last) - @carried_by(last - own) }.extra()
 }
 
 // The same for all of a section's stitches, in all of its sizes together.

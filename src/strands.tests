@@ -16,6 +16,10 @@ test "any span of rows gets the guess that it would, counted a row at a time" (d
       (stitches, end) = (rows[from..to].sum(row => row.0), rows[..to].sum(row => row.0))
       due = yarn_per_stitch(rows[from..to])
       expect (strands.extra_for(stitches, end).exp() - due).abs() < 1e-9
+      if from == 0 {
+        expect strands.extra_for(2 * end, end) == strands.extra_for(end, end)
+      }
+
       if to == rows.size {
         expect strands.extra_for(stitches, none) == strands.extra_for(stitches, end)
       }
