@@ -149,7 +149,11 @@ fn Yarn.most_gain(self, stitches: [Int]) -> F64 {
 
 fn Yarn.weigh(edit self, listed: Map<Text, Int>, rows: Rows, stitches: List<Int>) -> Text {
   if listed.any((ball, _) => not @added.has(ball)) { return "unknown_ball" }
-  if @balls().any((ball, grams) => grams > 0 and not listed.has(ball)) { return "missing_ball" }
+  for ball, grams in @balls() {
+    was_listed = @entries.any(entry => entry.balls.has(ball))
+    if not listed.has(ball) and (grams > 0 or not was_listed) { return "missing_ball" }
+  }
+
   total = listed.values().sum()
   if total > @added.values().sum() or F64(total - @left()) > @most_gain(stitches) + 1e-9 {
     return "heavier_than_before"

@@ -432,6 +432,11 @@ pub fn Stash.weigh(edit self, readings: Map<Text, BallGrams>, stitches: [Int]) {
   claim every name, ball in @balls { fails or ball.grams() == (readings.get(name) else 0) }
   claim @unopened == old @unopened and @label == old @label
 
+  // No ball gets a reading that nobody gave it, unless that repeats its last one.
+  claim every name, ball in old @balls {
+    fails or readings.has(name) or ball.readings.last() == @balls[name].readings.last()
+  }
+
   // A weighing is accepted if it lists the right balls, and shows no more yarn than before or only
   // what may have come back.
   claim if (every name, _ in readings { (old @balls).has(name) })
