@@ -1,8 +1,7 @@
 # Notes
 
 ## Open questions
-- **Should a correction be taken even if my weighings contradict it?** It isn't. If a weighing would have been refused had I typed that weight in the first place, keeping it would break rules 2 and 12. So the correction gets 409 `lighter_than_weighed`, until that weighing is undone.
-- **Has a ball that was added at 0 g been weighed, if a weighing left it out?** It's taken to have been weighed as empty, since that's what is saved. So correcting it to 50 g makes those 50 g used, unless that weighing is undone.
+None.
 
 ## Rules that must always hold
 1. My progress is exactly the stitches in the rows still standing. What I unravel and knit again counts once.
@@ -21,6 +20,7 @@
 14. Allowing for tightness, a color's estimate stays near what its own weighings show, whatever other colors weigh.
 15. My high estimate keeps up with my own weighings, in each color and section, even those that aren't learned from. That leaves out a weighing at which a section has shrunk, or before which I unraveled more than the new stitches.
 16. If a color has been weighed, and has since had both unraveling and a ball added without `opened`, in either order, its high estimate also covers the stitches unraveled since, even once they're knitted again. The next weighing ends that.
+17. A weighing lists every ball that no standing weighing has listed, even one that was added at 0 g.
 
 ## Other rules
 - Names of sizes, sections, colors and balls have to match exactly, including their case.
@@ -29,6 +29,7 @@
 - The gain may be 3 g, plus twice what the stitches that have gone since the previous weighing would weigh at the knitter's heaviest pace. A pace is the grams used per new stitch of that color, from casting on to the first weighing or from one to the next, whether or not that's learned from. Without one, the limit is 3 g.
 - For that limit, stitches that have gone and new ones are counted section by section. So knitting a sleeve doesn't make up for unraveling the body.
 - A correction holds every weighing since that ball was added to those same limits, at the corrected paces. Only lowering a ball that has been weighed can be refused, so if two balls were mistyped, raise the one before lowering the other.
+- A ball that an earlier build let a weighing leave out counts as listed there at 0 g.
 - A gain that an earlier build accepted, beyond today's limit, stands in the way of a correction only if that would make the gain larger.
 - Unraveled yarn is taken to be knitted again, so those rows cost nothing more. Until they are, or the yarn is weighed, the high estimate covers every stitch left to knit without it. Yarn that's thrown away shows only at the next weighing.
 - Rule 16 covers a stitch as often as it was unraveled. Removing the ball ends it too, and undoing the weighing brings it back. A ball that was added before that rule came in is taken not to have been `opened`.

@@ -165,7 +165,7 @@ fn stash_refusal(cause: StashError) -> error.Error {
     :ball_exists => "This color already has a ball of that name."
     :unknown_ball => "This color has no such ball. Add a new ball at its full weight first."
     :ball_in_use => "Yarn has been used from that ball."
-    :missing_ball => "List every ball of this color that had yarn left, with 0 for an empty one."
+    :missing_ball => "List every ball of this color that had yarn left or hasn't been weighed, with 0 for an empty one."
     :heavier_than_before => "That's more yarn than you had. Add a new ball at its full weight first, or undo a mistyped weighing."
     :lighter_than_weighed => "At that weight, a weighing since would show more yarn than you had. Undo a mistyped weighing first."
     :no_weighing => "This color hasn't been weighed."

@@ -22,6 +22,9 @@ pub data Ball { starting_grams: BallGrams, readings: List<BallGrams>, was_opened
 
 pub fn Ball.grams(self) -> BallGrams { @readings.last() else @starting_grams }
 
+// Only a weighing shows that, since a starting weight of 0 g may be a slip.
+fn Ball.is_known_empty(self) -> Bool { @readings.last() is some(grams) and grams == 0 }
+
 // What had gone from the ball before the latest `skipped` weighings.
 spec fn Ball.used_before(self, skipped: Int) -> Grams {
   if 0 <= skipped < @readings.size {
@@ -440,7 +443,9 @@ pub fn Stash.weigh(edit self, readings: Map<Text, BallGrams>, stitches: [Int]) {
   // A weighing is accepted if it lists the right balls, and shows no more yarn than before or only
   // what may have come back.
   claim if (every name, _ in readings { (old @balls).has(name) })
-      and (every name, ball in old @balls { ball.grams() == 0 or readings.has(name) })
+      and (every name, ball in old @balls {
+        readings.has(name) or (ball.grams() == 0 and not ball.readings.is_empty())
+      })
       and (readings.values().sum() <= (old self).left()
         or (readings.values().sum() <= (old self).supplied()
           and is_returnable(
@@ -456,7 +461,7 @@ pub fn Stash.weigh(edit self, readings: Map<Text, BallGrams>, stitches: [Int]) {
     or is_returnable(old @weighings, (old self).used() - @used(), stitches)
 
   if readings.any((name, _) => not @balls.has(name)) { fail StashError.unknown_ball }
-  if @balls.any((name, ball) => ball.grams() > 0 and not readings.has(name)) {
+  if @balls.any((name, ball) => not ball.is_known_empty() and not readings.has(name)) {
     fail StashError.missing_ball
   }
 

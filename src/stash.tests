@@ -126,10 +126,11 @@ test "a gain that only an earlier build allowed stands, but can't grow" {
   expect stash.used_by_weighing() == [43, 14]
 }
 
-test "a ball that was added at 0 g and left out of a weighing was weighed as empty" {
+test "a ball that was added at 0 g and listed as 0 was weighed as empty" {
   var stash = nearly_empty()
   stash.add_ball("b", 0, has_begun: true)
-  stash.weigh_at(5_000, [("a", 0)])
+  expect stash.weigh_at(5_000, [("a", 0)]) fails :missing_ball
+  stash.weigh_at(5_000, [("a", 0), ("b", 0)])
   stash.correct_ball("b", 50)
   expect stash.used() == 100 and stash.left() == 0
   stash.undo_weighing()
