@@ -51,7 +51,7 @@ None.
 - A weighing that disagrees with the pool counts for less, but a knitter's high estimate always keeps up with their own weighings: overall, in each color, and in each of its sections.
 - A stretch that spans sections shows one pace for them all. The high estimate for a section also goes by just the stretches that lie mostly or wholly in it, if those are heavier.
 - A color that nobody has weighed goes by the main color, which is the one with the most stitches measured.
-- A color that's more than about a third heavier, or a quarter lighter, than a knitter's other colors suggest is taken for another kind of yarn. It's learned from as if someone else had knitted it, and `yarn_factor` then goes by the color of their longest stretch.
+- A color that's more than about 40% heavier, or 30% lighter, than a knitter's other colors suggest is taken for another kind of yarn. It's learned from as if someone else had knitted it, and `yarn_factor` then goes by the color of their longest stretch.
 - Until a color has a second weighing, a misread one is believed, since other colors can't overrule it.
 - In a row with several colors, each is first taken to be carried behind the others' stitches, at 0.3 of a stitch. The pattern's weighings correct that. Until they do, a small intarsia motif is overestimated, perhaps several times.
 - A high estimate for any stitches is at least 1.4 g over the expected one, to allow for the scale.

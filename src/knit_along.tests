@@ -159,6 +159,11 @@ test "pooling more than halves the error for a color that a knitter hasn't begun
   expect score_tidy("white", 50, strung_out).mean_error < alone.mean_error / 2.0
 }
 
+// A color that's studied apart from the rest loses what they show of its knitter's tightness.
+test "an ordinary stranded color isn't taken for another kind of yarn" {
+  expect score_tidy("white", 50, [150]).mean_error < 0.072
+}
+
 const untidy: List<Habits> = [
   Habits { uses_small_balls: true },
   Habits { weighs_at_random: true },

@@ -109,10 +109,12 @@ fn Model.study_alike(edit self, project: ByColor) -> List<Text> {
   unlike
 }
 
-// Whether a color's measurements are within the usual gap of the belief, allowing for the scale.
+// Whether a color's measurements are within the usual gap of the belief. That's widened for the
+// scale, and by up to as much again for what's not yet known.
 fn Model.is_as_expected(self, measurements: [Measurement]) -> Bool {
   gaps = measurements.map(it => {
-    @surprise_at(it) / usual_color_gap.hypot(scale_error_grams / it.grams)
+    doubt = min(@belief.variance_of(@sensitivity(it.work)).sqrt(), usual_color_gap)
+    @surprise_at(it) / usual_color_gap.hypot(doubt).hypot(scale_error_grams / it.grams)
   })
 
   median(gaps) is some(gap) and gap.abs() <= 1.0
