@@ -9,7 +9,7 @@ None.
 3. I'm told that there's enough only when the high estimate fits in the yarn that I have, with unopened balls at their label's weight.
 4. Nobody else can see or change my project. Others get only pooled estimates, and are never shown my labels or counts.
 5. The pattern that I'm knitting never changes or disappears under me.
-6. What the service has acknowledged isn't lost, and a retry with the same idempotency key isn't counted twice.
+6. What the service has acknowledged isn't lost, and a retry with the same idempotency key, within 24 hours, isn't counted twice.
 7. Where there's an invitation code, nobody joins without it.
 8. I'm never told `enough` on the strength of a stretch that no longer counts. That holds at once for my own stretches, and for someone else's from their next weighing of that color.
 9. Adding the `high` number of balls to buy to my unopened ones makes an unfinished color `enough`, and adding fewer doesn't.
@@ -52,7 +52,7 @@ None.
 - A stretch that spans sections shows one pace for them all. The high estimate for a section also goes by just the stretches that lie mostly or wholly in it, if those are heavier.
 - A color that nobody has weighed goes by the main color, which is the one with the most stitches measured.
 - A color that's more than about 40% heavier, or 30% lighter, than a knitter's other colors suggest is taken for another kind of yarn. It's learned from as if someone else had knitted it, and `yarn_factor` then goes by the color of their longest stretch.
-- Until a color has a second weighing, a misread one is believed, since other colors can't overrule it.
+- If the whole pool has only one stretch of a color, that's believed even if it was misread, since other colors can't overrule it.
 - In a row with several colors, each is first taken to be carried behind the others' stitches, at 0.3 of a stitch. The pattern's weighings correct that. Until they do, a small intarsia motif is overestimated, perhaps several times.
 - A high estimate for any stitches is at least 1.4 g over the expected one, to allow for the scale.
 - A pattern whose `labels` are empty or null has none.

@@ -1,5 +1,5 @@
 import tasks
-import server/scenarios { Reply }
+import server/scenarios { Reply, wait }
 import ./scenes { Knitter, new_knitter, refusal, with_server }
 import ./stash { Grams }
 
@@ -64,6 +64,20 @@ test "whatever fails, a weighing that's retried or an undo that's retried counts
     expect weigh_or_undo(retrying, is_undo).json_at("yarn.0.left_grams") == due
     earlier = if is_undo { "50.00" } else { "30.00" }
     expect weigh_or_undo(aino, is_undo: true).json_at("yarn.0.left_grams") == earlier
+  })
+}
+
+// README.md gives this limit.
+test "an idempotency key is remembered for a day" with scenarios {
+  with_server(() => {
+    var aino = new_knitter("aino")
+    _ = aino.reach("hem", 10)
+    aino.client = aino.client.with_header("idempotency-key", "once")
+    _ = aino.unravel("hem", 3)
+    wait(23h + 59m)
+    expect aino.unravel("hem", 3).int_at("sections.0.rows") == 7
+    wait(2h)
+    expect aino.unravel("hem", 3).int_at("sections.0.rows") == 4
   })
 }
 
