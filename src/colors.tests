@@ -5,7 +5,7 @@ import server/scenarios
 import ./label { Label }
 import ./model { Model, learn }
 import ./pattern { Garment, Name, Pattern, RowCount, Run, Section, StitchCount }
-import ./scenes { Knitter, first_knitter, number_at, sign_up, start_project, with_server }
+import ./scenes { Knitter, alone, number_at, sign_up, start_project, with_server }
 import ./stash { Grams }
 import ./work { Measurement, OwnMeasurements, Parts, Share, Work }
 
@@ -54,15 +54,11 @@ fn Knitter.knit_once(self, grey: (Grams, Grams), section: Section, others_left: 
   for color in contrasts { expect @weigh(color, [("a", others_left)]).status() == 200 }
 }
 
-fn Knitter.designers_amount(self, color: Str) -> F64 {
-  number_at(@amounts(), "sizes.0.grams.{color}.expected")
-}
-
 fn is_near(grams: F64, due: F64) -> Bool { (grams / due - 1.0).abs() <= 0.1 }
 
 test "weighing an intarsia motif's colors leaves the main color's estimate alone" with scenarios {
   with_server(() => {
-    aino = first_knitter(labeled(pattern_of(contrasts, [body(), motif(contrasts)])))
+    aino = alone(labeled(pattern_of(contrasts, [body(), motif(contrasts)])))
     _ = aino.set_unopened("grey", 5)
     eero = start_project(sign_up("eero"), aino.pattern_id())
     eero.knit_once(grey: (400, 98), motif(contrasts), others_left: 44)
@@ -78,7 +74,7 @@ test "weighing an intarsia motif's colors leaves the main color's estimate alone
 
 test "so it does in the forecast of someone who knits alone" with scenarios {
   with_server(() => {
-    aino = first_knitter(labeled(pattern_of(contrasts, [body(), motif(contrasts), sleeve()])))
+    aino = alone(labeled(pattern_of(contrasts, [body(), motif(contrasts), sleeve()])))
     aino.knit_once(grey: (342, 40), motif(contrasts), others_left: 44)
     expect aino.forecast().text_at("colors.0.verdict") == "short"
     expect 80.0 <= aino.need("expected") <= 120.0
@@ -87,7 +83,7 @@ test "so it does in the forecast of someone who knits alone" with scenarios {
 
 test "so does weighing lighter contrast yarns, in a pattern without labels" with scenarios {
   with_server(() => {
-    aino = first_knitter(json.encode(pattern_of(contrasts, [body(), collar(contrasts)])))
+    aino = alone(json.encode(pattern_of(contrasts, [body(), collar(contrasts)])))
     for name in ["eero", "liisa", "matti"] {
       other = start_project(sign_up(name), aino.pattern_id())
       other.knit_once(grey: (400, 200), collar(contrasts), others_left: 35)

@@ -4,13 +4,11 @@ import random { Rng }
 import tasks
 import server/scenarios { Reply, power_loss, start }
 import ./samples { labeled_usva }
-import ./scenes { Knitter, number_at, refusal, sign_up, start_project, with_server, yarn_in }
-import ./stash { Grams }
-
-fn alone() -> Knitter {
-  aino = sign_up("aino")
-  start_project(aino, aino.post("/patterns", labeled_usva).text_at("id"))
+import ./scenes {
+  Knitter, alone, is_within_a_gram, number_at, refusal, sign_up, start_project, with_server,
+  yarn_in,
 }
+import ./stash { Grams }
 
 fn opening(unopened: Int, grams: Grams) -> Knitter {
   aino = alone()
@@ -19,21 +17,13 @@ fn opening(unopened: Int, grams: Grams) -> Knitter {
   aino
 }
 
-fn Knitter.weigh_at(self, row: Int, balls: [(Text, Grams)]) {
-  expect @reach("body", row).status() == 200
-  expect @weigh("grey", balls).status() == 200
-}
-
 fn balls_in(project: Reply) -> Text { project.json_at("yarn.0.balls") }
-fn is_about(grams: F64, due: F64) -> Bool { (grams - due).abs() < 1.0 }
-
-fn Knitter.designers_amount(self) -> F64 { number_at(@amounts(), "sizes.0.grams.grey.expected") }
 
 test "a ball that was typed too light no longer passes for enough" with scenarios {
   with_server(() => {
     aino = opening(unopened: 5, grams: 42)
-    aino.weigh_at(10, [("a", 32)])
-    expect aino.verdict() == "enough" and is_about(aino.designers_amount(), 150.0)
+    aino.weigh_at(10, 32)
+    expect aino.verdict() == "enough" and is_within_a_gram(aino.designers_amount(), 150.0)
 
     corrected = aino.correct_ball("grey", "a", 52)
     expect corrected.status() == 200 and corrected.body == aino.project().body
@@ -41,18 +31,18 @@ test "a ball that was typed too light no longer passes for enough" with scenario
     expect balls_in(corrected) == `{"a":32.00}`
     expect aino.verdict() == "short" and aino.needs_about(280.0)
     expect aino.to_buy() == `{"expected":1,"high":3}`
-    expect is_about(aino.designers_amount(), 300.0)
+    expect is_within_a_gram(aino.designers_amount(), 300.0)
   })
 }
 
 test "a ball that was typed too heavy is put right for others too" with scenarios {
   with_server(() => {
     aino = opening(unopened: 7, grams: 520)
-    aino.weigh_at(10, [("a", 32)])
-    aino.weigh_at(20, [("a", 12)])
+    aino.weigh_at(10, 32)
+    aino.weigh_at(20, 12)
     expect yarn_in(aino.correct_ball("grey", "a", 52)) == "6 unopened, 312.00 left, 40.00 used"
     expect aino.verdict() == "uncertain"
-    expect aino.needs_about(260.0) and is_about(aino.need("high"), 327.0)
+    expect aino.needs_about(260.0) and is_within_a_gram(aino.need("high"), 327.0)
     expect start_project(sign_up("eero"), aino.pattern_id()).needs_about(300.0)
   })
 }
@@ -60,7 +50,7 @@ test "a ball that was typed too heavy is put right for others too" with scenario
 // Ball "b" weighs 50 g, but has been opened at 100 g.
 fn second_ball_mistyped() -> Knitter {
   aino = opening(unopened: 7, grams: 50)
-  aino.weigh_at(20, [("a", 10)])
+  aino.weigh_at(20, 10)
   expect yarn_in(aino.open_ball("grey", "b", 100)) == "5 unopened, 360.00 left, 40.00 used"
   expect aino.verdict() == "enough"
   aino
@@ -79,11 +69,13 @@ test "a ball that hasn't been weighed weighs the corrected amount" with scenario
 test "undoing a weighing doesn't undo a correction" with scenarios {
   with_server(() => {
     aino = second_ball_mistyped()
-    aino.weigh_at(30, [("a", 0), ("b", 40)])
-    aino.weigh_at(40, [("b", 20)])
+    aino.knit_to("body", 30)
+    aino.weigh_balls([("a", 0), ("b", 40)])
+    aino.knit_to("body", 40)
+    aino.weigh_balls([("b", 20)])
     expect aino.used() == "130.00"
     expect yarn_in(aino.correct_ball("grey", "b", 50)) == "5 unopened, 270.00 left, 80.00 used"
-    expect aino.needs_about(220.0) and is_about(aino.need("high"), 284.0)
+    expect aino.needs_about(220.0) and is_within_a_gram(aino.need("high"), 284.0)
 
     expect balls_in(aino.undo_weighing()) == `{"a":0.00,"b":40.00}`
     undone = aino.undo_weighing()
@@ -113,8 +105,9 @@ test "an empty ball can be left out only while a weighing that listed it stands"
     aino = alone()
     _ = aino.add_ball("grey", "a", 100)
     _ = aino.add_ball("grey", "b", 0)
-    aino.weigh_at(10, [("a", 80), ("b", 0)])
-    aino.weigh_at(20, [("a", 60)])
+    aino.knit_to("body", 10)
+    aino.weigh_balls([("a", 80), ("b", 0)])
+    aino.weigh_at(20, 60)
     for _ in 0..2 { _ = aino.undo_weighing() }
 
     expect refusal(aino.weigh("grey", [("a", 60)])) == "409 missing_ball"
@@ -161,7 +154,8 @@ test "a correction that's refused changes nothing" with scenarios {
 test "a weight that's too low for a weighing is refused, until that's undone" with scenarios {
   with_server(() => {
     aino = second_ball_mistyped()
-    aino.weigh_at(30, [("a", 0), ("b", 90)])
+    aino.knit_to("body", 30)
+    aino.weigh_balls([("a", 0), ("b", 90)])
     before = aino.project()
     expect refusal(aino.correct_ball("grey", "b", 50)) == "409 lighter_than_weighed"
     expect aino.project().body == before.body

@@ -69,7 +69,7 @@ test "after the hem, a loose knitter is short of what does for a tight one" with
     _ = eero.weigh("grey", [("a", 304)])
     expect eero.forecast().text_at("colors.0.verdict") == "short"
 
-    _ = eero.client.delete("{eero.path}/weighings/latest?color=grey")
+    _ = eero.undo_weighing()
     _ = eero.weigh("grey", [("a", 320)])
     expect eero.forecast().text_at("colors.0.verdict") == "enough"
   })

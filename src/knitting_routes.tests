@@ -82,11 +82,7 @@ test "an idempotency key is remembered for a day" with scenarios {
 }
 
 fn weigh_or_undo(knitter: Knitter, is_undo: Bool) -> Reply {
-  if is_undo {
-    return knitter.client.delete("{knitter.path}/weighings/latest?color=grey")
-  }
-
-  knitter.weigh("grey", [("a", 20)])
+  if is_undo { knitter.undo_weighing() } else { knitter.weigh("grey", [("a", 20)]) }
 }
 
 test "a ball that's added during a weighing is neither lost nor taken for negative use"
@@ -139,7 +135,7 @@ test "mistakes about yarn are refused, or can be undone" with scenarios {
     _ = aino.weigh("grey", [("kerä", 40)])
     ball_path = "{aino.path}/balls?color=grey&name=ker%C3%A4"
     expect refusal(aino.client.delete(ball_path)) == "409 ball_in_use"
-    expect aino.client.delete("{aino.path}/weighings/latest?color=grey").status() == 200
+    expect aino.undo_weighing().status() == 200
     expect aino.client.delete(ball_path).json_at("yarn.0.left_grams") == "0.00"
   })
 }

@@ -2,34 +2,10 @@
 // sleeve of 100 rows of 100, in a grey that's labeled 50 g and 100 m.
 import tasks
 import server/scenarios { Reply, stored_rows }
-import ./samples { labeled_usva, usva_json, with_labels }
-import ./scenes { Knitter, number_at, refusal, sign_up, start_project, with_server, yarn_in }
-
-fn alone(pattern: Str = labeled_usva) -> Knitter {
-  aino = sign_up("aino")
-  start_project(aino, aino.post("/patterns", pattern).text_at("id"))
-}
-
-// Four others have finished in the pattern's yarn, at 0.011 g a stitch.
-fn in_a_pool(pattern: Str = labeled_usva) -> Knitter {
-  aino = alone(pattern)
-  for name in ["eero", "liisa", "matti", "saara"] {
-    other = start_project(sign_up(name), aino.pattern_id())
-    _ = other.add_ball("grey", "a", 400)
-    for i in 1..=4 { _ = other.weigh_at(25 * i, Grams(400 - 55 * i)) }
-    _ = other.reach("sleeve", 100)
-    _ = other.weigh_at(100, 70)
-  }
-
-  aino
-}
-
-// Reaches a row of the body, and weighs ball "a".
-fn Knitter.weigh_at(self, row: Int, grams: Grams) -> Reply {
-  expect @reach("body", row).status() == 200
-  weighed = @weigh("grey", [("a", grams)])
-  expect weighed.status() == 200
-  weighed
+import ./samples { usva_json, with_labels }
+import ./scenes {
+  Knitter, alone, four_loose_finishers, in_a_pool, is_within_a_gram, number_at, refusal, sign_up,
+  start_project, with_server, yarn_in,
 }
 
 // Buys five balls, and knits ten rows from the first.
@@ -38,14 +14,15 @@ fn ten_rows_in() -> Knitter {
   expect yarn_in(aino.set_unopened("grey", 5)) == "5 unopened, 250.00 left, 0.00 used"
   expect aino.verdict() == "unknown" and aino.to_buy() == "null"
   expect yarn_in(aino.open_ball("grey", "a", 52)) == "4 unopened, 252.00 left, 0.00 used"
-  expect yarn_in(aino.weigh_at(10, 32)) == "4 unopened, 232.00 left, 20.00 used"
+  aino.knit_to("body", 10)
+  expect yarn_in(aino.weigh("grey", [("a", 32)])) == "4 unopened, 232.00 left, 20.00 used"
   aino
 }
 
 test "unopened balls count in the verdict, without being weighed" with scenarios {
   with_server(() => {
     aino = ten_rows_in()
-    expect aino.needs_about(280.0) and (aino.need("high") - 355.0).abs() < 1.0
+    expect aino.needs_about(280.0) and is_within_a_gram(aino.need("high"), 355.0)
     expect aino.verdict() == "short" and aino.to_buy() == `{"expected":1,"high":3}`
     _ = aino.set_unopened("grey", 6)
     expect aino.verdict() == "uncertain"
@@ -159,7 +136,8 @@ test "unopened balls don't hide a late joiner" with scenarios {
     _ = aino.set_unopened("grey", 3)
     _ = aino.reach("body", 50)
     _ = aino.add_ball("grey", "a", 30)
-    expect yarn_in(aino.weigh_at(60, 10)) == "3 unopened, 160.00 left, 20.00 used"
+    aino.knit_to("body", 60)
+    expect yarn_in(aino.weigh("grey", [("a", 10)])) == "3 unopened, 160.00 left, 20.00 used"
     expect aino.verdict() == "unknown"
   })
 }
@@ -176,13 +154,13 @@ test "unopened balls don't add to what a weighing may gain" with scenarios {
   })
 }
 
-fn is_about(reply: Reply, path: Str, due: F64) -> Bool {
+fn is_within_half_percent(reply: Reply, path: Str, due: F64) -> Bool {
   (number_at(reply, path) / due - 1.0).abs() < 0.005
 }
 
 test "a substitute is forecast by its length" with scenarios {
   with_server(() => {
-    aino = in_a_pool()
+    aino = in_a_pool(four_loose_finishers)
     _ = aino.set_unopened("grey", 9)
     expect aino.needs_about(330.0) and aino.verdict() == "enough"
     _ = aino.set_label("grey", 50, 70)
@@ -197,22 +175,22 @@ test "a substitute is forecast by its length" with scenarios {
 test "a substitute's weighings give the designer amounts in the pattern's yarn" with scenarios {
   has_pool = each(false, true)
   with_server(() => {
-    aino = if has_pool { in_a_pool() } else { alone() }
+    aino = if has_pool { in_a_pool(four_loose_finishers) } else { alone() }
     _ = aino.set_label("grey", 50, 50)
     _ = aino.add_ball("grey", "a", 200)
-    _ = aino.weigh_at(20, 112)
+    aino.weigh_at(20, 112)
     expect aino.needs_about(572.0) and aino.forecast().json_at("yarn_factor") == "1.00"
-    expect is_about(aino.amounts(), "sizes.0.grams.grey.expected", 330.0)
-    expect is_about(aino.amounts(), "sizes.0.meters.grey.expected", 660.0)
+    expect is_within_half_percent(aino.amounts(), "sizes.0.grams.grey.expected", 330.0)
+    expect is_within_half_percent(aino.amounts(), "sizes.0.meters.grey.expected", 660.0)
     expect aino.amounts().int_at("sizes.0.balls.grey.expected") == 7
-    expect is_about(aino.amounts(), "rates.0.grams_per_stitch", 0.011)
+    expect is_within_half_percent(aino.amounts(), "rates.0.grams_per_stitch", 0.011)
     if has_pool { return }
 
     // The latest label applies to what was weighed before it.
     _ = aino.set_label("grey", 50, 100)
     expect aino.used() == "88.00" and aino.needs_about(572.0)
-    expect is_about(aino.amounts(), "sizes.0.grams.grey.expected", 660.0)
-    expect is_about(aino.amounts(), "sizes.0.meters.grey.expected", 1_320.0)
+    expect is_within_half_percent(aino.amounts(), "sizes.0.grams.grey.expected", 660.0)
+    expect is_within_half_percent(aino.amounts(), "sizes.0.meters.grey.expected", 1_320.0)
     expect aino.amounts().int_at("sizes.0.balls.grey.expected") == 14
   })
 }
@@ -224,25 +202,25 @@ test "a stitch takes the same length in another color" with scenarios {
   with_server(() => {
     aino = alone(with_labels(two_colors, labels))
     _ = aino.add_ball("grey", "a", 100)
-    _ = aino.weigh_at(20, 60)
-    expect is_about(aino.forecast(), "colors.1.needed_grams.expected", 50.0)
-    expect is_about(aino.amounts(), "sizes.0.grams.white.expected", 50.0)
-    expect is_about(aino.amounts(), "sizes.0.meters.white.expected", 200.0)
-    expect is_about(aino.amounts(), "rates.1.grams_per_stitch", 0.005)
+    aino.weigh_at(20, 60)
+    expect is_within_half_percent(aino.forecast(), "colors.1.needed_grams.expected", 50.0)
+    expect is_within_half_percent(aino.amounts(), "sizes.0.grams.white.expected", 50.0)
+    expect is_within_half_percent(aino.amounts(), "sizes.0.meters.white.expected", 200.0)
+    expect is_within_half_percent(aino.amounts(), "rates.1.grams_per_stitch", 0.005)
   })
 }
 
 test "in a pattern without labels, nothing is converted" with scenarios {
   pattern = each(usva_json, with_labels(usva_json, `{}`))
   with_server(() => {
-    aino = in_a_pool(pattern)
+    aino = in_a_pool(four_loose_finishers, pattern)
     expect aino.to_buy() == "null"
     _ = aino.set_label("grey", 50, 70)
     _ = aino.set_unopened("grey", 5)
     expect aino.needs_about(330.0) and aino.forecast().int_at("colors.0.balls_to_buy.expected") == 2
 
     _ = aino.open_ball("grey", "a", 50)
-    _ = aino.weigh_at(10, 20)
+    aino.weigh_at(10, 20)
     before = aino.amounts()
     _ = aino.set_label("grey", 50, 400)
     expect aino.amounts().body == before.body
@@ -254,11 +232,11 @@ test "in any yarn, the scale is allowed for in grams as weighed" (label: Label) 
   with_server(() => {
     aino = alone()
     _ = aino.add_ball("grey", "a", 50)
-    _ = aino.weigh_at(1, 47.01)
+    aino.weigh_at(1, 47.01)
     _ = aino.set_label("grey", label.grams, label.meters)
     expect aino.verdict() == "unknown"
     _ = aino.undo_weighing()
-    _ = aino.weigh_at(1, 47)
+    aino.weigh_at(1, 47)
     high = aino.need("high")
     _ = aino.set_label("grey", 50, 100)
     expect (aino.need("high") - high).abs() < 0.011
@@ -267,7 +245,7 @@ test "in any yarn, the scale is allowed for in grams as weighed" (label: Label) 
     _ = aino.set_label("grey", label.grams, label.meters)
     _ = aino.undo_weighing()
     _ = aino.reach("sleeve", 99)
-    _ = aino.weigh_at(100, 20)
+    aino.weigh_at(100, 20)
     expect 1.39 < aino.need("high") - aino.need("expected") < 1.42
   })
 }
@@ -277,12 +255,12 @@ test "in any yarn, the high estimate keeps up with the knitter's pace, even once
   is_unraveled: Bool,
 ) with scenarios {
   with_server(() => {
-    aino = in_a_pool()
+    aino = in_a_pool(four_loose_finishers)
     _ = aino.add_ball("grey", "a", 100)
-    _ = aino.weigh_at(20, 40)
+    aino.weigh_at(20, 40)
     if is_unraveled {
       _ = aino.unravel("body", 20)
-      _ = aino.weigh_at(0, 100)
+      aino.weigh_at(0, 100)
     }
 
     _ = aino.set_label("grey", label.grams, label.meters)
@@ -301,12 +279,12 @@ test "buying the high number makes it enough, fewer doesn't, and nobody's need c
   unraveled: Few,
 ) with scenarios {
   with_server(() => {
-    aino = in_a_pool()
+    aino = in_a_pool(four_loose_finishers)
     other = start_project(sign_up("tuuli"), aino.pattern_id())
     _ = aino.set_label("grey", grams, meters)
     _ = aino.set_unopened("grey", unopened)
     _ = aino.add_ball("grey", "a", 50)
-    _ = aino.weigh_at(20, 6)
+    aino.weigh_at(20, 6)
     _ = aino.unravel("body", unraveled)
 
     (own, others, amounts) = (aino.forecast(), other.forecast(), aino.amounts())

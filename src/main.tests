@@ -18,7 +18,7 @@ fn set_up_customer(name: Str) -> Customer {
   _ = knitter.weigh("grey", [(name, 60)])
   _ = knitter.add_ball("grey", "spare", 50)
   _ = knitter.weigh("grey", [(name, 6), ("spare", 50)])
-  _ = owner.delete("{knitter.path}/weighings/latest?color=grey")
+  _ = knitter.undo_weighing()
   _ = knitter.add_ball("white", name, 50)
   _ = owner.delete("{knitter.path}/balls?color=white&name={name}")
 

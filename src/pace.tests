@@ -1,32 +1,26 @@
 // The high estimate keeps up with a knitter's own weighings. The pattern has a body of 100 rows of
 // 200 stitches and a sleeve of 100 rows of 100, and the knitter has one ball.
 import server/scenarios
-import ./samples { labeled_usva }
-import ./scenes { Knitter, behind_three_finishers, first_knitter, number_at, with_server }
+import ./scenes { Knitter, alone, in_a_pool, is_within_a_gram, three_finishers, with_server }
 import ./stash { Grams }
-
-fn Knitter.add(self, grams: Grams) { expect @add_ball("grey", "a", grams).status() == 200 }
-fn Knitter.weigh_ball(self, grams: Grams) { expect @weigh("grey", [("a", grams)]).status() == 200 }
-
-fn Knitter.knit_to(self, section: Str, row: Int) { expect @reach(section, row).status() == 200 }
 
 // Unravels the last rows up to `row`, and knits them again.
 fn Knitter.redo(self, section: Str, rows: Int, row: Int) {
-  expect @unravel(section, rows).status() == 200
+  @take_back(section, rows)
   @knit_to(section, row)
 }
 
 test "a heavy weighing raises the high estimate, even if it isn't learned from" with scenarios {
   is_ball_late = each(false, true)
   with_server(() => {
-    aino = behind_three_finishers()
+    aino = in_a_pool(three_finishers)
     if is_ball_late { aino.knit_to("body", 1) }
     aino.add(420)
     aino.knit_to("body", 40)
     if not is_ball_late { aino.redo("body", 5, 40) }
     aino.weigh_ball(300)
     expect aino.verdict() == "uncertain" and aino.needs_about(220.0) and aino.need("high") >= 330.0
-    expect (number_at(aino.amounts(), "sizes.0.grams.grey.expected") - 300.0).abs() < 1.0
+    expect is_within_a_gram(aino.designers_amount(), 300.0)
 
     _ = aino.undo_weighing()
     aino.weigh_ball(340)
@@ -50,7 +44,7 @@ test "the high estimate covers the rest at my pace, however much of it was learn
   is_ball_late: Bool,
 ) with scenarios {
   with_server(() => {
-    aino = behind_three_finishers()
+    aino = in_a_pool(three_finishers)
     if is_ball_late {
       aino.knit_to(if spells[0].is_sleeve { "sleeve" } else { "body" }, 1)
     }
@@ -74,7 +68,7 @@ test "the high estimate covers the rest at my pace, however much of it was learn
 test "a pace is gone by only if I unraveled no more than the new stitches" with scenarios {
   redone = each(20, 21)
   with_server(() => {
-    aino = behind_three_finishers()
+    aino = in_a_pool(three_finishers)
     aino.add(900)
     aino.knit_to("body", 20)
     aino.redo("body", 10, 20)
@@ -86,7 +80,7 @@ test "a pace is gone by only if I unraveled no more than the new stitches" with 
 
 test "a pace that isn't learned from gives no estimate by itself" with scenarios {
   with_server(() => {
-    aino = first_knitter(labeled_usva)
+    aino = alone()
     aino.add(900)
     aino.knit_to("body", 40)
     aino.redo("body", 5, 40)
@@ -97,7 +91,7 @@ test "a pace that isn't learned from gives no estimate by itself" with scenarios
 
 test "a gram that the scale added to the first row isn't held against the rest" with scenarios {
   with_server(() => {
-    aino = behind_three_finishers()
+    aino = in_a_pool(three_finishers)
     aino.add(400)
     aino.knit_to("sleeve", 1)
     aino.weigh_ball(398)
@@ -109,7 +103,7 @@ test "a gram that the scale added to the first row isn't held against the rest" 
 
 test "a weighing one row into the sleeve doesn't hold the high estimate down there" with scenarios {
   with_server(() => {
-    aino = behind_three_finishers()
+    aino = in_a_pool(three_finishers)
     aino.add(370)
     aino.knit_to("body", 100)
     for (row, grams) in [(1, Grams(168)), (11, 148), (21, 128), (31, 108)] {
@@ -124,7 +118,7 @@ test "a weighing one row into the sleeve doesn't hold the high estimate down the
 
 test "nor does it after just one weighing of a sleeve that's a little heavy" with scenarios {
   with_server(() => {
-    aino = behind_three_finishers()
+    aino = in_a_pool(three_finishers)
     aino.add(340)
     aino.knit_to("body", 100)
     for (row, grams) in [(1, Grams(138.5)), (31, 93.5)] {

@@ -1,11 +1,11 @@
 // Unraveled yarn that's added as a new ball. The pattern has a body of 100 rows of 200 stitches and
 // a sleeve of 100 rows of 100, and everyone takes 0.01 g a stitch.
 import server/scenarios { power_loss, start }
-import ./scenes { Knitter, behind_three_finishers, with_server }
+import ./scenes { Knitter, in_a_pool, is_within_a_gram, three_finishers, with_server }
 import ./stash { Grams }
 
 fn joined_at_row_60(grams: Grams) -> Knitter {
-  aino = behind_three_finishers()
+  aino = in_a_pool(three_finishers)
   _ = aino.reach("body", 60)
   _ = aino.add_ball("grey", "a", grams)
   expect aino.weigh("grey", [("a", grams)]).status() == 200
@@ -13,7 +13,7 @@ fn joined_at_row_60(grams: Grams) -> Knitter {
 }
 
 fn Knitter.is_told(self, verdict: Str, high: F64) -> Bool {
-  @verdict() == verdict and (@need("high") - high).abs() < 1.0
+  @verdict() == verdict and is_within_a_gram(@need("high"), high)
 }
 
 test "a late joiner's unraveled yarn isn't counted twice" with scenarios {

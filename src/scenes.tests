@@ -21,6 +21,8 @@ pub fn number_at(reply: Reply, path: Str) -> F64 {
   reply.json_at(path).to_float() else panic("it's a number")
 }
 
+pub fn is_within_a_gram(grams: F64, due: F64) -> Bool { (grams - due).abs() < 1.0 }
+
 // Returns the pattern's id.
 pub fn publish_sweater(designer: TestClient) -> Text {
   designer.post("/patterns", sweater_json).text_at("id")
@@ -47,23 +49,48 @@ pub fn new_knitter(name: Str) -> Knitter {
   start_project(client, publish_sweater(client))
 }
 
-// Someone who has just cast on this pattern, which is JSON.
-pub fn first_knitter(pattern: Str) -> Knitter {
+// Aino, who has just cast on a pattern that nobody else is knitting. It's JSON.
+pub fn alone(pattern: Str = labeled_usva) -> Knitter {
   aino = sign_up("aino")
   start_project(aino, aino.post("/patterns", pattern).text_at("id"))
 }
 
-// Someone who has just cast on the plain pattern. Three others have finished it, with 2 g for a row
-// of the body and 1 g for one of the sleeve.
-pub fn behind_three_finishers() -> Knitter {
-  aino = first_knitter(labeled_usva)
-  for name in ["eero", "liisa", "matti"] {
-    other = start_project(sign_up(name), aino.pattern_id())
-    _ = other.add_ball("grey", "a", 400)
-    _ = other.reach("body", 100)
-    _ = other.weigh("grey", [("a", 200)])
-    _ = other.reach("sleeve", 100)
-    _ = other.weigh("grey", [("a", 100)])
+// Finished projects of the plain pattern, one for each name. They were weighed every so many rows
+// of the body, and at the end of the sleeve.
+pub data Pool { knitters: List<Text>, rows_per_weighing: Int, grams_per_100_stitches: Grams }
+
+pub const three_finishers = Pool {
+  knitters: ["eero", "liisa", "matti"],
+  rows_per_weighing: 100,
+  grams_per_100_stitches: 1,
+}
+
+pub const four_loose_finishers = Pool {
+  knitters: ["eero", "liisa", "matti", "saara"],
+  rows_per_weighing: 25,
+  grams_per_100_stitches: 1.1,
+}
+
+pub const four_by_eero = Pool {
+  knitters: List.filled(4, "eero"),
+  rows_per_weighing: 20,
+  grams_per_100_stitches: 1,
+}
+
+// Aino, who has just cast on the plain pattern, with or without its label.
+pub fn in_a_pool(pool: Pool, pattern: Str = labeled_usva) -> Knitter {
+  aino = alone(pattern)
+  clients = Map.of(Set.of(pool.knitters).keys(), name => (name, sign_up(name)))
+  for name in pool.knitters {
+    other = start_project(clients[name], aino.pattern_id())
+    other.add(400)
+    for i in 1..=100 / pool.rows_per_weighing {
+      row = i * pool.rows_per_weighing
+      other.weigh_at(row, 400 - pool.grams_per_100_stitches * (2 * row))
+    }
+
+    other.knit_to("sleeve", 100)
+    other.weigh_ball(400 - pool.grams_per_100_stitches * 300)
   }
 
   aino
@@ -75,6 +102,11 @@ pub fn Knitter.pattern_id(self) -> Text { @project().text_at("pattern_id") }
 pub fn Knitter.amounts(self) -> Reply { @client.get("/patterns/{@pattern_id()}/amounts") }
 pub fn Knitter.verdict(self) -> Text { @forecast().text_at("verdict") }
 
+// The expected grams for the first size.
+pub fn Knitter.designers_amount(self, color: Str = "grey") -> F64 {
+  number_at(@amounts(), "sizes.0.grams.{color}.expected")
+}
+
 // These five are about the first color.
 pub fn Knitter.used(self) -> Text { @project().json_at("yarn.0.used_grams") }
 
@@ -83,7 +115,7 @@ pub fn Knitter.need(self, figure: Str) -> F64 {
   number_at(@forecast(), "colors.0.needed_grams.{figure}")
 }
 
-pub fn Knitter.needs_about(self, grams: F64) -> Bool { (@need("expected") - grams).abs() < 1.0 }
+pub fn Knitter.needs_about(self, grams: F64) -> Bool { is_within_a_gram(@need("expected"), grams) }
 
 pub fn Knitter.to_buy(self) -> Text { @forecast().json_at("colors.0.balls_to_buy") }
 
@@ -92,6 +124,7 @@ pub fn yarn_in(project: Reply) -> Text {
   "{project.int_at("yarn.0.unopened")} unopened, {left} left, {used} used"
 }
 
+// These send one report each, and return the reply.
 pub fn Knitter.reach(self, section: Str, row: Int) -> Reply {
   @client.post("{@path}/reached", json.object().put("section", section).put("row", row).finish())
 }
@@ -133,4 +166,26 @@ pub fn Knitter.weigh(self, color: Str, balls: [(Text, Grams)]) -> Reply {
 
 pub fn Knitter.undo_weighing(self) -> Reply {
   @client.delete("{@path}/weighings/latest?color=grey")
+}
+
+// The rest expect their reports to be accepted. The yarn is grey, and in ball "a" unless the balls
+// are named.
+pub fn Knitter.add(self, grams: Grams) { expect @add_ball("grey", "a", grams).status() == 200 }
+
+pub fn Knitter.knit_to(self, section: Str, row: Int) { expect @reach(section, row).status() == 200 }
+
+pub fn Knitter.take_back(self, section: Str, rows: Int) {
+  expect @unravel(section, rows).status() == 200
+}
+
+pub fn Knitter.weigh_balls(self, balls: [(Text, Grams)]) {
+  expect @weigh("grey", balls).status() == 200
+}
+
+pub fn Knitter.weigh_ball(self, grams: Grams) { @weigh_balls([("a", grams)]) }
+
+// Weighs at a row of the body.
+pub fn Knitter.weigh_at(self, row: Int, grams: Grams) {
+  @knit_to("body", row)
+  @weigh_ball(grams)
 }

@@ -1,47 +1,18 @@
 // What unraveling does to a forecast, to the pool and to the next weighing. The knitter has one
 // ball, for a body of 100 rows of 200 stitches and a sleeve of 100 rows of 100.
-import server/scenarios { TestClient, power_loss, start }
+import server/scenarios { power_loss, start }
 import ./samples { usva_json }
-import ./scenes { Knitter, refusal, sign_up, start_project, with_server }
+import ./scenes {
+  Knitter, alone, four_by_eero, in_a_pool, refusal, sign_up, start_project, with_server,
+}
 import ./stash { Grams }
-
-fn publish(designer: TestClient) -> Text { designer.post("/patterns", usva_json).text_at("id") }
-
-fn alone() -> Knitter {
-  aino = sign_up("aino")
-  start_project(aino, publish(aino))
-}
-
-// Four other projects have been finished, at 0.01 g a stitch.
-fn in_a_pool() -> Knitter {
-  (aino, eero) = (alone(), sign_up("eero"))
-  for _ in 0..4 {
-    other = start_project(eero, aino.pattern_id())
-    other.add(400)
-    for row in 20..=100 by 20 { other.weigh_at(row, Grams(400 - 2 * row)) }
-    _ = other.reach("sleeve", 100)
-    other.weigh_ball(100)
-  }
-
-  aino
-}
-
-fn Knitter.add(self, grams: Grams) { expect @add_ball("grey", "a", grams).status() == 200 }
-fn Knitter.weigh_ball(self, grams: Grams) { expect @weigh("grey", [("a", grams)]).status() == 200 }
-fn Knitter.knit_to(self, row: Int) { expect @reach("body", row).status() == 200 }
-fn Knitter.take_back(self, rows: Int) { expect @unravel("body", rows).status() == 200 }
-
-fn Knitter.weigh_at(self, row: Int, grams: Grams) {
-  @knit_to(row)
-  @weigh_ball(grams)
-}
 
 test "a weighing at a mistyped row stops counting once the row is put right" with scenarios {
   with_server(() => {
-    aino = alone()
+    aino = alone(usva_json)
     aino.add(290)
     aino.weigh_at(80, 230)
-    aino.take_back(50)
+    aino.take_back("body", 50)
     expect aino.verdict() == "unknown"
     aino.weigh_ball(230)
     expect aino.verdict() == "unknown"
@@ -54,10 +25,10 @@ test "a weighing at a mistyped row stops counting once the row is put right" wit
 test "someone who starts over looser is forecast at their new gauge" with scenarios {
   has_pool = each(false, true)
   with_server(() => {
-    aino = if has_pool { in_a_pool() } else { alone() }
+    aino = if has_pool { in_a_pool(four_by_eero, usva_json) } else { alone(usva_json) }
     aino.add(375)
     for row in 20..=60 by 20 { aino.weigh_at(row, Grams(375 - 2 * row)) }
-    aino.take_back(60)
+    aino.take_back("body", 60)
     aino.weigh_ball(375)
     aino.weigh_at(20, 323)
     expect aino.need("high") >= 338.0
@@ -68,15 +39,15 @@ test "someone who starts over looser is forecast at their new gauge" with scenar
 test "past a fifth, a stretch leaves the forecast at once, and the pool at the next weighing"
     with scenarios {
   with_server(() => {
-    aino = alone()
+    aino = alone(usva_json)
     aino.add(330)
     aino.weigh_at(50, 230)
-    aino.take_back(10)
+    aino.take_back("body", 10)
     aino.weigh_ball(250)
     expect aino.needs_about(220.0)
 
     before = aino.amounts()
-    aino.take_back(1)
+    aino.take_back("body", 1)
     expect aino.verdict() == "unknown"
     expect aino.amounts().body == before.body and before.int_at("rates.0.measurements") == 1
 
@@ -87,11 +58,11 @@ test "past a fifth, a stretch leaves the forecast at once, and the pool at the n
 
 test "knitting the rows again doesn't bring a stretch back" with scenarios {
   with_server(() => {
-    aino = alone()
+    aino = alone(usva_json)
     aino.add(330)
     aino.weigh_at(50, 230)
-    aino.take_back(11)
-    aino.knit_to(50)
+    aino.take_back("body", 11)
+    aino.knit_to("body", 50)
     power_loss()
     start([])
     expect aino.verdict() == "unknown"
@@ -99,19 +70,19 @@ test "knitting the rows again doesn't bring a stretch back" with scenarios {
     expect aino.verdict() == "unknown" and aino.amounts().int_at("projects") == 0
 
     // Undoing the weighing takes the pool back to what it knew, but not the knitter's forecast.
-    _ = aino.client.delete("{aino.path}/weighings/latest?color=grey")
+    _ = aino.undo_weighing()
     expect aino.verdict() == "unknown" and aino.amounts().int_at("projects") == 1
   })
 }
 
 test "a row that's unraveled again and again is only one of a stretch's rows" with scenarios {
   with_server(() => {
-    aino = alone()
+    aino = alone(usva_json)
     aino.add(330)
     aino.weigh_at(50, 230)
     for _ in 0..3 {
-      aino.take_back(10)
-      aino.knit_to(50)
+      aino.take_back("body", 10)
+      aino.knit_to("body", 50)
     }
 
     expect aino.needs_about(200.0)
@@ -121,7 +92,7 @@ test "a row that's unraveled again and again is only one of a stretch's rows" wi
 test "an unraveled stretch leaves its knitter's other forecasts at once, and nobody else's"
     with scenarios {
   with_server(() => {
-    aino = alone()
+    aino = alone(usva_json)
     aino.add(290)
     aino.weigh_at(80, 230)
     second = start_project(aino.client, aino.pattern_id())
@@ -129,7 +100,7 @@ test "an unraveled stretch leaves its knitter's other forecasts at once, and nob
     eero = start_project(sign_up("eero"), aino.pattern_id())
     before = eero.forecast()
 
-    aino.take_back(50)
+    aino.take_back("body", 50)
     expect second.verdict() == "unknown"
     expect eero.forecast().body == before.body
     aino.weigh_ball(230)
@@ -139,10 +110,10 @@ test "an unraveled stretch leaves its knitter's other forecasts at once, and nob
 
 test "the high estimate keeps up with a heavy stretch that no longer counts" with scenarios {
   with_server(() => {
-    aino = in_a_pool()
+    aino = in_a_pool(four_by_eero, usva_json)
     aino.add(440)
     aino.weigh_at(20, 380)
-    aino.take_back(5)
+    aino.take_back("body", 5)
     aino.weigh_ball(395)
     expect aino.need("high") >= 405.0 and aino.verdict() == "uncertain"
   })
@@ -150,10 +121,10 @@ test "the high estimate keeps up with a heavy stretch that no longer counts" wit
 
 test "rows that were unraveled before a stretch began aren't held against it" with scenarios {
   with_server(() => {
-    aino = alone()
+    aino = alone(usva_json)
     aino.add(330)
-    aino.knit_to(30)
-    aino.take_back(30)
+    aino.knit_to("body", 30)
+    aino.take_back("body", 30)
     aino.weigh_ball(330)
     aino.weigh_at(10, 310)
     aino.weigh_at(20, 290)
@@ -163,10 +134,10 @@ test "rows that were unraveled before a stretch began aren't held against it" wi
 
 test "after one row is unraveled, a new ball doesn't pass for its yarn" with scenarios {
   with_server(() => {
-    aino = alone()
+    aino = alone(usva_json)
     aino.add(50)
     aino.weigh_at(24, 2)
-    aino.take_back(1)
+    aino.take_back("body", 1)
     for grams in [Grams(50), 9.01] {
       expect refusal(aino.weigh("grey", [("a", grams)])) == "409 heavier_than_before"
       expect aino.used() == "48.00"
@@ -179,12 +150,12 @@ test "after one row is unraveled, a new ball doesn't pass for its yarn" with sce
 
 test "a late joiner's unraveled yarn can come back, at the pace since they joined" with scenarios {
   with_server(() => {
-    aino = alone()
-    aino.knit_to(50)
+    aino = alone(usva_json)
+    aino.knit_to("body", 50)
     aino.add(200)
     aino.weigh_ball(200)
     aino.weigh_at(60, 180)
-    aino.take_back(5)
+    aino.take_back("body", 5)
     aino.weigh_ball(190)
     expect aino.used() == "10.00"
   })
@@ -192,11 +163,11 @@ test "a late joiner's unraveled yarn can come back, at the pace since they joine
 
 test "without a pace, 3 g can come back, and the rest can be added as a new ball" with scenarios {
   with_server(() => {
-    aino = alone()
+    aino = alone(usva_json)
     aino.add(100)
     aino.weigh_ball(80)
     aino.weigh_at(10, 80)
-    aino.take_back(5)
+    aino.take_back("body", 5)
     expect refusal(aino.weigh("grey", [("a", 83.01)])) == "409 heavier_than_before"
     aino.weigh_ball(83)
     expect aino.add_ball("grey", "b", 7).json_at("yarn.0.left_grams") == "90.00"
@@ -226,7 +197,7 @@ test "a false start leaves the expected need as it would have been, and never lo
   has_pool: Bool,
 ) with scenarios {
   with_server(() => {
-    steady = if has_pool { in_a_pool() } else { alone() }
+    steady = if has_pool { in_a_pool(four_by_eero, usva_json) } else { alone(usva_json) }
     aino = start_project(steady.client, steady.pattern_id())
     steady.add(900)
     steady.knit_evenly(steps, grams_after)
@@ -235,7 +206,7 @@ test "a false start leaves the expected need as it would have been, and never lo
 
     aino.add(900)
     aino.knit_evenly(false_start, grams_before)
-    aino.take_back(false_start.sum())
+    aino.take_back("body", false_start.sum())
     aino.weigh_ball(900)
     aino.knit_evenly(steps, grams_after)
     expect aino.need("expected") == expected and aino.need("high") >= high
