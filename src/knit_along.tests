@@ -1,12 +1,12 @@
 // Tries the forecasts on simulated groups, whose true use of yarn is known.
 import random { Rng }
 import ./forecast { Forecast }
-import ./knitters { Fabric, Habits, Knitter, Lot, Rates, vary }
 import ./label { Label }
 import ./model { learn }
 import ./pattern { Runs }
 import ./requirements { Requirements }
 import ./samples { run, sweater }
+import ./simulated_knitter { Fabric, Habits, Lot, Rates, SimulatedKnitter, vary }
 import ./stash { Grams }
 import ./work { Measurement, Parts }
 
@@ -71,7 +71,7 @@ fn Group.draw_fabric(self, edit rng: Rng) -> Fabric {
 
 fn Group.measure(self, edit rng: Rng, fabric: Fabric, parts: Parts) -> List<List<Measurement>> {
   @others_rows.map(rows => {
-    var other = Knitter(edit rng, fabric, @habits)
+    var other = SimulatedKnitter(edit rng, fabric, @habits)
     other.knit(edit rng, rows)
     parts.measure(other.project, other.garment)
   })
@@ -87,7 +87,7 @@ fn Group.forecast(self, edit rng: Rng, color: Str, rows: Int) -> Outcome? {
   fabric = @draw_fabric(edit rng)
   parts = Parts(fabric.pattern)
   others = @measure(edit rng, fabric, parts)
-  var knitter = Knitter(edit rng, fabric, @habits)
+  var knitter = SimulatedKnitter(edit rng, fabric, @habits)
   knitter.knit(edit rng, rows)
   model = learn(parts, others, parts.measure_own(knitter.project, knitter.garment))
   colors = Forecast(knitter.project, knitter.garment, parts, model).colors
@@ -104,7 +104,7 @@ fn Group.amount(self, edit rng: Rng, color: Str, habits: Habits) -> Outcome? {
   fabric = @draw_fabric(edit rng)
   parts = Parts(fabric.pattern)
   sizes = Requirements(fabric.pattern, parts, @measure(edit rng, fabric, parts)).sizes
-  knitter = Knitter(edit rng, fabric, habits)
+  knitter = SimulatedKnitter(edit rng, fabric, habits)
   size = sizes.first_where(it => it.size == knitter.garment.name) else panic("every size is there")
   (grams, need) = (try size.grams[color], knitter.true_grams_left_to_knit(color))
   Outcome { expected: to_float(grams.expected) / need, high: to_float(grams.high) / need }

@@ -57,7 +57,7 @@ data Row { section: Int, number: Int, grams: List<F64> }
 // A color's balls, which are used up in order, each joined to the one before.
 data Yarn { balls: List<F64> = [], used: F64 = 0.0 }
 
-pub type Knitter {
+pub type SimulatedKnitter {
   pub readonly project: Project,
   pub readonly garment: Garment,
   colors: List<Text>,
@@ -68,7 +68,7 @@ pub type Knitter {
   standing: List<List<F64>> = [],
 }
 
-pub fn Knitter.new(edit rng: Rng, fabric: Fabric, habits: Habits) -> Knitter {
+pub fn SimulatedKnitter.new(edit rng: Rng, fabric: Fabric, habits: Habits) -> SimulatedKnitter {
   pattern = fabric.pattern
   garment = pattern.sizes[rng.below(pattern.sizes.size)]
   tightness = habits.yarn_factor else vary(edit rng, 0.12)
@@ -105,7 +105,7 @@ pub fn Knitter.new(edit rng: Rng, fabric: Fabric, habits: Habits) -> Knitter {
     }
   }
 
-  Knitter {
+  SimulatedKnitter {
     project,
     garment,
     colors: pattern.colors.map(color => Text(color)),
@@ -116,7 +116,7 @@ pub fn Knitter.new(edit rng: Rng, fabric: Fabric, habits: Habits) -> Knitter {
 }
 
 // Knits the garment's first rows, and reports them.
-pub fn Knitter.knit(edit self, edit rng: Rng, rows: Int) {
+pub fn SimulatedKnitter.knit(edit self, edit rng: Rng, rows: Int) {
   joining_row = if @habits.joins_late { rng.below(rows / 2 + 1) } else { 0 }
   while @standing.size < joining_row { @knit_row(1.0) }
 
@@ -140,7 +140,7 @@ pub fn Knitter.knit(edit self, edit rng: Rng, rows: Int) {
 }
 
 // Opens a color's next ball whenever the others have run out.
-fn Knitter.open_balls(edit self) {
+fn SimulatedKnitter.open_balls(edit self) {
   for i, color in copy @colors {
     (yarn, opened) = (@yarns[i], @project.stashes[color].balls.size)
     if yarn.balls[..opened].sum() > yarn.used { continue }
@@ -151,7 +151,7 @@ fn Knitter.open_balls(edit self) {
 }
 
 // Someone who has just enough has no unopened ball that they'll never knit from.
-fn Knitter.return_spare_balls(edit self) {
+fn SimulatedKnitter.return_spare_balls(edit self) {
   for i, color in copy @colors {
     (need, opened) = (@true_grams_left_to_knit(color), @project.stashes[color].balls.size)
     edit yarn = @yarns[i]
@@ -163,7 +163,7 @@ fn Knitter.return_spare_balls(edit self) {
   }
 }
 
-fn Knitter.knit_row(edit self, evenness: F64) {
+fn SimulatedKnitter.knit_row(edit self, evenness: F64) {
   grams = @rows[@standing.size].grams.map(it => it * evenness)
   for i, edit yarn in @yarns { yarn.used += grams[i] }
 
@@ -171,7 +171,7 @@ fn Knitter.knit_row(edit self, evenness: F64) {
 }
 
 // Balls are added as they are, so what was knitted before doesn't come from them.
-fn Knitter.join(edit self, edit rng: Rng) {
+fn SimulatedKnitter.join(edit self, edit rng: Rng) {
   @report_rows()
   for i, color in copy @colors {
     count = @rows.sum(row => row.grams[i] / 40.0).to_int_clamped(0, 1_000) + 1
@@ -196,7 +196,7 @@ fn Knitter.join(edit self, edit rng: Rng) {
   if not @standing.is_empty() { @weigh(edit rng) }
 }
 
-fn Knitter.unravel(edit self, count: Int, joining_row: Int, keeps_yarn: Bool) {
+fn SimulatedKnitter.unravel(edit self, count: Int, joining_row: Int, keeps_yarn: Bool) {
   @report_rows()
   for _ in 0..min(count, @standing.size - joining_row) {
     grams = @standing.pop() else panic("there's a row")
@@ -205,7 +205,7 @@ fn Knitter.unravel(edit self, count: Int, joining_row: Int, keeps_yarn: Bool) {
   }
 }
 
-fn Knitter.report_rows(edit self) {
+fn SimulatedKnitter.report_rows(edit self) {
   var rows_left = @standing.size
   for section in @garment.sections {
     (rows, reported) = (min(rows_left, section.row_count()), @project.progress.rows_in(section))
@@ -218,7 +218,7 @@ fn Knitter.report_rows(edit self) {
 fn on_scale(grams: F64) -> Grams { Grams.units(grams.round().to_int_clamped(0, 10_000) * 100) }
 
 // Weighs each color that has been knitted with. One weighing in fifty is off by about 10 g.
-fn Knitter.weigh(edit self, edit rng: Rng) {
+fn SimulatedKnitter.weigh(edit self, edit rng: Rng) {
   @report_rows()
   for i, color in copy @colors {
     stitches = @project.progress.stitches_by_section(@garment, color)
@@ -235,16 +235,16 @@ fn Knitter.weigh(edit self, edit rng: Rng) {
   }
 }
 
-fn Knitter.color_at(self, color: Str) -> Int {
+fn SimulatedKnitter.color_at(self, color: Str) -> Int {
   @colors.find_where(it => it == color) else panic("that's one of its colors")
 }
 
-pub fn Knitter.true_grams_in_hand(self, color: Str) -> F64 {
+pub fn SimulatedKnitter.true_grams_in_hand(self, color: Str) -> F64 {
   yarn = @yarns[@color_at(color)]
   yarn.balls.sum() - yarn.used
 }
 
-pub fn Knitter.true_grams_left_to_knit(self, color: Str) -> F64 {
+pub fn SimulatedKnitter.true_grams_left_to_knit(self, color: Str) -> F64 {
   at = @color_at(color)
   @habits.later_factor * @rows[@standing.size..].sum(row => row.grams[at])
 }
