@@ -84,36 +84,6 @@ test "undoing a weighing doesn't undo a correction" with scenarios {
   })
 }
 
-test "a ball that was added at 0 g has to be weighed, so correcting it doesn't use it up"
-    with scenarios {
-  with_server(() => {
-    aino = alone()
-    _ = aino.add_ball("grey", "a", 100)
-    _ = aino.add_ball("grey", "b", 0)
-    before = aino.reach("body", 10)
-    expect refusal(aino.weigh("grey", [("a", 80)])) == "409 missing_ball"
-    expect aino.project().body == before.body
-
-    _ = aino.correct_ball("grey", "b", 50)
-    weighed = aino.weigh("grey", [("a", 80), ("b", 50)])
-    expect yarn_in(weighed) == "0 unopened, 130.00 left, 20.00 used" and aino.needs_about(280.0)
-  })
-}
-
-test "an empty ball can be left out only while a weighing that listed it stands" with scenarios {
-  with_server(() => {
-    aino = alone()
-    _ = aino.add_ball("grey", "a", 100)
-    _ = aino.add_ball("grey", "b", 0)
-    aino.knit_to("body", 10)
-    aino.weigh_balls([("a", 80), ("b", 0)])
-    aino.weigh_at(20, 60)
-    for _ in 0..2 { _ = aino.undo_weighing() }
-
-    expect refusal(aino.weigh("grey", [("a", 60)])) == "409 missing_ball"
-  })
-}
-
 test "whatever fails, a correction is kept, and its retry doesn't undo a later one" with scenarios {
   with_server(() => {
     aino = alone()

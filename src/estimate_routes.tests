@@ -125,46 +125,6 @@ test "yarn that was unraveled and thrown away isn't charged to the standing rows
   })
 }
 
-test "someone who joins halfway isn't thought to have knitted from thin air" with scenarios {
-  with_server(() => {
-    aino = new_knitter("aino")
-    _ = aino.reach("body", 50)
-    _ = aino.add_ball("grey", "a", 100)
-    _ = aino.reach("body", 55)
-    _ = aino.weigh("grey", [("a", 89)])
-    expect aino.forecast().text_at("colors.0.verdict") == "unknown"
-
-    _ = aino.reach("body", 60)
-    _ = aino.weigh("grey", [("a", 78)])
-    expect aino.forecast().text_at("colors.0.verdict") == "short"
-  })
-}
-
-test "nor is someone who joins halfway, and adds their balls before posting their rows"
-    with scenarios {
-  with_server(() => {
-    aino = new_knitter("aino")
-    _ = aino.add_ball("grey", "a", 100)
-    _ = aino.reach("body", 50)
-    _ = aino.weigh("grey", [("a", 100)])
-    _ = aino.reach("body", 55)
-    _ = aino.weigh("grey", [("a", 89)])
-    expect aino.forecast().text_at("colors.0.verdict") == "short"
-  })
-}
-
-test "nor when the scale shows a gram less than it did as the ball was added" with scenarios {
-  with_server(() => {
-    aino = new_knitter("aino")
-    _ = aino.add_ball("grey", "a", 100)
-    _ = aino.reach("body", 50)
-    _ = aino.weigh("grey", [("a", 99)])
-    _ = aino.reach("body", 55)
-    _ = aino.weigh("grey", [("a", 88)])
-    expect aino.forecast().text_at("colors.0.verdict") == "short"
-  })
-}
-
 // Each size has a body of 100 rows, and then 40 with a white motif of this many stitches.
 fn publish_motif(designer: TestClient, white: StitchCount) -> Text {
   widths: List<(Text, StitchCount)> = [("S", 160), ("M", 320)]

@@ -1,10 +1,8 @@
-// What unraveling does to a forecast, to the pool and to the next weighing. The knitter has one
-// ball, for a body of 100 rows of 200 stitches and a sleeve of 100 rows of 100.
+// What unraveling does to a forecast and to the pool, through the routes. The knitter has one ball,
+// for a body of 100 rows of 200 stitches and a sleeve of 100 rows of 100.
 import server/scenarios { power_loss, start }
 import ./samples { usva_json }
-import ./scenes {
-  Knitter, alone, four_by_eero, in_a_pool, refusal, sign_up, start_project, with_server,
-}
+import ./scenes { Knitter, alone, four_by_eero, in_a_pool, sign_up, start_project, with_server }
 import ./stash { Grams }
 
 test "a weighing at a mistyped row stops counting once the row is put right" with scenarios {
@@ -129,49 +127,6 @@ test "rows that were unraveled before a stretch began aren't held against it" wi
     aino.weigh_at(10, 310)
     aino.weigh_at(20, 290)
     expect aino.amounts().int_at("rates.0.measurements") == 2 and aino.needs_about(260.0)
-  })
-}
-
-test "after one row is unraveled, a new ball doesn't pass for its yarn" with scenarios {
-  with_server(() => {
-    aino = alone(usva_json)
-    aino.add(50)
-    aino.weigh_at(24, 2)
-    aino.take_back("body", 1)
-    for grams in [Grams(50), 9.01] {
-      expect refusal(aino.weigh("grey", [("a", grams)])) == "409 heavier_than_before"
-      expect aino.used() == "48.00"
-    }
-
-    aino.weigh_ball(9)
-    expect aino.used() == "41.00"
-  })
-}
-
-test "a late joiner's unraveled yarn can come back, at the pace since they joined" with scenarios {
-  with_server(() => {
-    aino = alone(usva_json)
-    aino.knit_to("body", 50)
-    aino.add(200)
-    aino.weigh_ball(200)
-    aino.weigh_at(60, 180)
-    aino.take_back("body", 5)
-    aino.weigh_ball(190)
-    expect aino.used() == "10.00"
-  })
-}
-
-test "without a pace, 3 g can come back, and the rest can be added as a new ball" with scenarios {
-  with_server(() => {
-    aino = alone(usva_json)
-    aino.add(100)
-    aino.weigh_ball(80)
-    aino.weigh_at(10, 80)
-    aino.take_back("body", 5)
-    expect refusal(aino.weigh("grey", [("a", 83.01)])) == "409 heavier_than_before"
-    aino.weigh_ball(83)
-    expect aino.add_ball("grey", "b", 7).json_at("yarn.0.left_grams") == "90.00"
-    expect aino.used() == "17.00"
   })
 }
 

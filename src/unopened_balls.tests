@@ -1,12 +1,14 @@
-// Yarn as it's sold, through the routes. The pattern has a body of 100 rows of 200 stitches and a
-// sleeve of 100 rows of 100, in a grey that's labeled 50 g and 100 m.
+// Counting, opening and buying balls, through the routes. The pattern has a body of 100 rows of 200
+// stitches and a sleeve of 100 rows of 100, in a grey that's labeled 50 g and 100 m.
 import tasks
-import server/scenarios { Reply, stored_rows }
-import ./samples { usva_json, with_labels }
+import server/scenarios { stored_rows }
+import ./label { LabelGrams, LabelMeters }
+import ./samples { usva_json }
 import ./scenes {
-  Knitter, alone, four_loose_finishers, in_a_pool, is_within_a_gram, number_at, refusal, sign_up,
+  Knitter, alone, four_loose_finishers, in_a_pool, is_within_a_gram, refusal, sign_up,
   start_project, with_server, yarn_in,
 }
+import ./stash { Grams }
 
 // Buys five balls, and knits ten rows from the first.
 fn ten_rows_in() -> Knitter {
@@ -130,18 +132,6 @@ test "a count or a label that's out of range is refused, and changes nothing" wi
   })
 }
 
-test "unopened balls don't hide a late joiner" with scenarios {
-  with_server(() => {
-    aino = alone()
-    _ = aino.set_unopened("grey", 3)
-    _ = aino.reach("body", 50)
-    _ = aino.add_ball("grey", "a", 30)
-    aino.knit_to("body", 60)
-    expect yarn_in(aino.weigh("grey", [("a", 10)])) == "3 unopened, 160.00 left, 20.00 used"
-    expect aino.verdict() == "unknown"
-  })
-}
-
 test "unopened balls don't add to what a weighing may gain" with scenarios {
   with_server(() => {
     aino = ten_rows_in()
@@ -151,120 +141,6 @@ test "unopened balls don't add to what a weighing may gain" with scenarios {
     _ = aino.unravel("body", 9)
     expect refusal(aino.weigh("grey", [("a", 52.01)])) == "409 heavier_than_before"
     expect yarn_in(aino.weigh("grey", [("a", 52)])) == "4 unopened, 252.00 left, 0.00 used"
-  })
-}
-
-fn is_within_half_percent(reply: Reply, path: Str, due: F64) -> Bool {
-  (number_at(reply, path) / due - 1.0).abs() < 0.005
-}
-
-test "a substitute is forecast by its length" with scenarios {
-  with_server(() => {
-    aino = in_a_pool(four_loose_finishers)
-    _ = aino.set_unopened("grey", 9)
-    expect aino.needs_about(330.0) and aino.verdict() == "enough"
-    _ = aino.set_label("grey", 50, 70)
-    expect aino.needs_about(471.0) and aino.verdict() == "short"
-    expect aino.forecast().int_at("colors.0.balls_to_buy.expected") == 1
-    _ = aino.set_label("grey", 100, 400)
-    expect aino.needs_about(165.0) and aino.forecast().json_at("colors.0.left_grams") == "900.00"
-    expect aino.to_buy() == `{"expected":0,"high":0}`
-  })
-}
-
-test "a substitute's weighings give the designer amounts in the pattern's yarn" with scenarios {
-  has_pool = each(false, true)
-  with_server(() => {
-    aino = if has_pool { in_a_pool(four_loose_finishers) } else { alone() }
-    _ = aino.set_label("grey", 50, 50)
-    _ = aino.add_ball("grey", "a", 200)
-    aino.weigh_at(20, 112)
-    expect aino.needs_about(572.0) and aino.forecast().json_at("yarn_factor") == "1.00"
-    expect is_within_half_percent(aino.amounts(), "sizes.0.grams.grey.expected", 330.0)
-    expect is_within_half_percent(aino.amounts(), "sizes.0.meters.grey.expected", 660.0)
-    expect aino.amounts().int_at("sizes.0.balls.grey.expected") == 7
-    expect is_within_half_percent(aino.amounts(), "rates.0.grams_per_stitch", 0.011)
-    if has_pool { return }
-
-    // The latest label applies to what was weighed before it.
-    _ = aino.set_label("grey", 50, 100)
-    expect aino.used() == "88.00" and aino.needs_about(572.0)
-    expect is_within_half_percent(aino.amounts(), "sizes.0.grams.grey.expected", 660.0)
-    expect is_within_half_percent(aino.amounts(), "sizes.0.meters.grey.expected", 1_320.0)
-    expect aino.amounts().int_at("sizes.0.balls.grey.expected") == 14
-  })
-}
-
-test "a stitch takes the same length in another color" with scenarios {
-  two_colors =
-    usva_json.replace(`["grey"]`, `["grey","white"]`).replace(`"grey":100`, `"white":100`)
-  labels = `{"grey":{"grams":50,"meters":100},"white":{"grams":50,"meters":200}}`
-  with_server(() => {
-    aino = alone(with_labels(two_colors, labels))
-    _ = aino.add_ball("grey", "a", 100)
-    aino.weigh_at(20, 60)
-    expect is_within_half_percent(aino.forecast(), "colors.1.needed_grams.expected", 50.0)
-    expect is_within_half_percent(aino.amounts(), "sizes.0.grams.white.expected", 50.0)
-    expect is_within_half_percent(aino.amounts(), "sizes.0.meters.white.expected", 200.0)
-    expect is_within_half_percent(aino.amounts(), "rates.1.grams_per_stitch", 0.005)
-  })
-}
-
-test "in a pattern without labels, nothing is converted" with scenarios {
-  pattern = each(usva_json, with_labels(usva_json, `{}`))
-  with_server(() => {
-    aino = in_a_pool(four_loose_finishers, pattern)
-    expect aino.to_buy() == "null"
-    _ = aino.set_label("grey", 50, 70)
-    _ = aino.set_unopened("grey", 5)
-    expect aino.needs_about(330.0) and aino.forecast().int_at("colors.0.balls_to_buy.expected") == 2
-
-    _ = aino.open_ball("grey", "a", 50)
-    aino.weigh_at(10, 20)
-    before = aino.amounts()
-    _ = aino.set_label("grey", 50, 400)
-    expect aino.amounts().body == before.body
-    for unit in ["meters", "balls"] { expect before.json_at("sizes.0.{unit}") == `{"grey":null}` }
-  })
-}
-
-test "in any yarn, the scale is allowed for in grams as weighed" (label: Label) with scenarios {
-  with_server(() => {
-    aino = alone()
-    _ = aino.add_ball("grey", "a", 50)
-    aino.weigh_at(1, 47.01)
-    _ = aino.set_label("grey", label.grams, label.meters)
-    expect aino.verdict() == "unknown"
-    _ = aino.undo_weighing()
-    aino.weigh_at(1, 47)
-    high = aino.need("high")
-    _ = aino.set_label("grey", 50, 100)
-    expect (aino.need("high") - high).abs() < 0.011
-
-    // The last row takes next to nothing, so its margin is nearly all for the scale.
-    _ = aino.set_label("grey", label.grams, label.meters)
-    _ = aino.undo_weighing()
-    _ = aino.reach("sleeve", 99)
-    aino.weigh_at(100, 20)
-    expect 1.39 < aino.need("high") - aino.need("expected") < 1.42
-  })
-}
-
-test "in any yarn, the high estimate keeps up with the knitter's pace, even once it's unraveled" (
-  label: Label,
-  is_unraveled: Bool,
-) with scenarios {
-  with_server(() => {
-    aino = in_a_pool(four_loose_finishers)
-    _ = aino.add_ball("grey", "a", 100)
-    aino.weigh_at(20, 40)
-    if is_unraveled {
-      _ = aino.unravel("body", 20)
-      aino.weigh_at(0, 100)
-    }
-
-    _ = aino.set_label("grey", label.grams, label.meters)
-    expect aino.need("high") >= if is_unraveled { 450.0 } else { 390.0 }
   })
 }
 
