@@ -1,6 +1,6 @@
 import tasks
 import server/scenarios { Reply, wait }
-import ./scenes { Knitter, new_knitter, refusal, with_server }
+import ./scenes { Knitter, alone, new_knitter, post_project, refusal, with_server }
 import ./stash { Grams }
 
 test "progress follows the rows reached and unraveled" with scenarios {
@@ -137,6 +137,20 @@ test "mistakes about yarn are refused, or can be undone" with scenarios {
     expect refusal(aino.client.delete(ball_path)) == "409 ball_in_use"
     expect aino.undo_weighing().status() == 200
     expect aino.client.delete(ball_path).json_at("yarn.0.left_grams") == "0.00"
+  })
+}
+
+test "names have to match in case" with scenarios {
+  with_server(() => {
+    aino = alone()
+    expect refusal(post_project(aino.client, aino.pattern_id(), "m")) == "400 unknown_size"
+    expect refusal(aino.reach("Body", 1)) == "400 unknown_section"
+    expect refusal(aino.add_ball("Grey", "a", 50)) == "400 unknown_color"
+
+    aino.add(50)
+    added = aino.add_ball("grey", "A", 30)
+    expect added.json_at("yarn.0.balls") == `{"a":50.00,"A":30.00}`
+    expect added.json_at("yarn.0.left_grams") == "80.00"
   })
 }
 

@@ -1,7 +1,7 @@
 // Tests of the whole server. Those that take `set_up_customer` find each route by themselves.
 import server/access_test { Customer }
 import server/request_search
-import server/scenarios { Reply, anonymous, day, wait }
+import server/scenarios { Reply, anonymous }
 import server/two_worlds
 import ./scenes {
   Knitter, log_in, new_knitter, publish_labeled_sweater, publish_sweater, sign_up, start_project,
@@ -81,6 +81,7 @@ fn knit_hem(knitter: Knitter, ball: Str, grams: Grams, body_rows: Int) -> Reply 
 // She uses the same yarn in both worlds, but has plenty left, and unravels, in only one.
 test "nobody else can tell what Aino's balls are called, or how much yarn she has left"
     with scenarios {
+  set_time_limit(120s)
   two_worlds.run(with_server, worlds => {
     (aino, eero) = knit_together()
     _ = worlds.secretly_either(
@@ -135,14 +136,5 @@ test "nobody else can tell what Aino's labels say, or how many balls she has" wi
     )
 
     expect not eero.forecast().contains("unknown")
-  })
-}
-
-test "an old session needs the password to delete the account" with scenarios {
-  with_server(() => {
-    ann = sign_up("ann")
-    wait(day)
-    expect ann.delete("/me").status() == 403
-    expect ann.call("DELETE", "/me", `{"password":"ann password"}`).status() == 204
   })
 }

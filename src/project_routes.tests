@@ -1,6 +1,8 @@
 import tasks
 import server/scenarios { wait }
-import ./scenes { post_project, publish_sweater, refusal, sign_up, start_project, with_server }
+import ./scenes {
+  alone, post_project, publish_sweater, refusal, sign_up, start_project, with_server,
+}
 
 test "a knitter starts, lists and deletes a project" with scenarios {
   with_server(() => {
@@ -15,6 +17,16 @@ test "a knitter starts, lists and deletes a project" with scenarios {
     expect path.ends_with(aino.get("/projects").text_at("projects.0.id"))
     expect aino.delete(path).status() == 204
     expect aino.get("/projects").int_at("projects.size") == 0
+  })
+}
+
+test "a project shows each section's rows and stitches, beside their totals" with scenarios {
+  with_server(() => {
+    aino = alone()
+    aino.knit_to("body", 30)
+    expect aino.project().json_at("sections")
+      == `[{"name":"body","rows":30,"total_rows":100,"stitches":6000,"total_stitches":20000},`
+        + `{"name":"sleeve","rows":0,"total_rows":100,"stitches":0,"total_stitches":10000}]`
   })
 }
 

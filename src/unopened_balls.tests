@@ -83,6 +83,14 @@ test "a ball is opened once, and a refusal opens none" with scenarios {
   })
 }
 
+test "with none unopened, that's the refusal even if the name is taken" with scenarios {
+  with_server(() => {
+    aino = alone()
+    aino.add(50)
+    expect refusal(aino.open_ball("grey", "a", 50)) == "409 none_unopened"
+  })
+}
+
 test "a ball that's one too many stays unopened" with scenarios {
   with_server(() => {
     aino = alone()
@@ -173,5 +181,17 @@ test "buying the high number makes it enough, fewer doesn't, and nobody's need c
     }
 
     expect other.forecast().body == others.body and aino.amounts().body == amounts.body
+  })
+}
+
+test "the balls to buy are the true number, even if no count can be that high" with scenarios {
+  with_server(() => {
+    aino = alone()
+    _ = aino.set_label("grey", 1, 2)
+    aino.add(100)
+    aino.weigh_at(10, 0)
+    expect aino.verdict() == "short" and aino.needs_about(1_400.0)
+    expect 1_399 <= aino.forecast().int_at("colors.0.balls_to_buy.expected") <= 1_401
+    expect aino.set_unopened("grey", 1_400).status() == 400
   })
 }

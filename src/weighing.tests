@@ -64,3 +64,18 @@ test "without a pace, 3 g can come back, and the rest can be added as a new ball
     expect aino.used() == "17.00"
   })
 }
+
+test "only the color's total counts, so yarn may move between balls" with scenarios {
+  with_server(() => {
+    aino = alone()
+    for ball in ["a", "b"] { _ = aino.add_ball("grey", ball, 50) }
+
+    aino.knit_to("body", 10)
+    aino.weigh_balls([("a", 30), ("b", 50)])
+    aino.knit_to("body", 20)
+    expect yarn_in(aino.weigh("grey", [("a", 55), ("b", 5)]))
+      == "0 unopened, 60.00 left, 40.00 used"
+    expect aino.needs_about(260.0)
+    expect refusal(aino.weigh("grey", [("a", 0), ("b", 60.01)])) == "409 heavier_than_before"
+  })
+}
