@@ -2,11 +2,11 @@
 import json
 import random
 import server/scenarios
+import ./grams { Grams }
 import ./label { Label }
 import ./model { Model, learn }
 import ./pattern { Garment, Name, Pattern, RowCount, Run, Section, StitchCount }
 import ./scenes { Knitter, alone, number_at, sign_up, start_project, with_server }
-import ./stash { Grams }
 import ./work { Measurement, OwnMeasurements, Parts, Share, Work }
 
 const contrasts: List<Name> = ["red", "green", "white"]

@@ -3,12 +3,12 @@
 import random { Rng }
 import tasks
 import server/scenarios { Reply, power_loss, start }
+import ./grams { Grams }
 import ./samples { labeled_usva }
 import ./scenes {
   Knitter, alone, is_within_a_gram, number_at, refusal, sign_up, start_project, with_server,
   yarn_in,
 }
-import ./stash { Grams }
 
 fn opening(unopened: Int, grams: Grams) -> Knitter {
   aino = alone()

@@ -1,11 +1,11 @@
 import json
 import server/scenarios { TestClient, power_loss, start }
+import ./grams { Grams }
 import ./pattern { Garment, Pattern, Section, StitchCount }
 import ./samples { run }
 import ./scenes {
   Knitter, new_knitter, number_at, publish_sweater, sign_up, start_project, with_server,
 }
-import ./stash { Grams }
 
 fn Knitter.verdicts(self) -> Text {
   reply = @forecast()

@@ -1,13 +1,14 @@
 // Whether a project's yarn will last. The model only proposes estimates. They're rounded to exact
 // grams here, and the verdict is decided on the same numbers that the knitter is shown.
 import json { Json }
+import ./grams { Grams }
+import ./label { Label }
 import ./model { Model, Range }
 import ./pattern { Garment, Part }
 import ./progress { Progress }
 import ./project { Project }
-import ./stash { Grams, Stash }
+import ./stash { Stash }
 import ./work { Parts, Share, Work }
-import ./label { Label }
 
 pub data Amounts { low: Grams, expected: Grams, high: Grams }
 

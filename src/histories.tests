@@ -2,10 +2,10 @@
 // notebook. The notebook follows README.md and NOTES.md, and uses none of the server's code.
 import random { Rng }
 import server/scenarios { Reply, power_loss, start }
+import ./grams { Grams }
 import ./scenes {
   Knitter, new_knitter, number_at, publish_labeled_sweater, sign_up, start_project, with_server,
 }
-import ./stash { Grams }
 
 const colors: List<Text> = ["grey", "white"]
 const sections: List<Text> = ["hem", "body", "yoke"]

@@ -1,13 +1,13 @@
 // Tries the forecasts on simulated groups, whose true use of yarn is known.
 import random { Rng }
 import ./forecast { Forecast }
+import ./grams { Grams }
 import ./label { Label }
 import ./model { learn }
 import ./pattern { Runs }
 import ./requirements { Requirements }
 import ./samples { run, sweater }
 import ./simulated_knitter { Fabric, Habits, Lot, Rates, SimulatedKnitter, vary }
-import ./stash { Grams }
 import ./work { Measurement, Parts }
 
 // Every row of a section takes the same yarn for each stitch.

@@ -1,7 +1,7 @@
 import tasks
 import server/scenarios { Reply, wait }
+import ./grams { Grams }
 import ./scenes { Knitter, alone, new_knitter, post_project, refusal, with_server }
-import ./stash { Grams }
 
 test "progress follows the rows reached and unraveled" with scenarios {
   with_server(() => {

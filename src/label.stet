@@ -1,5 +1,5 @@
 // Yarn as it's sold: by the ball, with a label that gives its weight and length.
-import ./stash { Grams }
+import ./grams { Grams }
 
 pub type LabelGrams = Grams where 1 <= it <= 10_000
 pub type LabelMeters = Int where 1 <= it <= 100_000

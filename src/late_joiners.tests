@@ -1,10 +1,10 @@
 // Knitters who begin to report partway through their garment, through the routes.
 import server/scenarios { power_loss, start }
+import ./grams { Grams }
 import ./samples { usva_json }
 import ./scenes {
   Knitter, alone, in_a_pool, is_within_a_gram, new_knitter, three_finishers, with_server, yarn_in,
 }
-import ./stash { Grams }
 
 test "someone who joins halfway isn't thought to have knitted from thin air" with scenarios {
   with_server(() => {

@@ -3,11 +3,11 @@ import server/access_test { Customer }
 import server/request_search
 import server/scenarios { Reply, anonymous }
 import server/two_worlds
+import ./grams { Grams }
 import ./scenes {
   Knitter, log_in, new_knitter, publish_labeled_sweater, publish_sweater, sign_up, start_project,
   with_server,
 }
-import ./stash { Grams }
 
 fn set_up_customer(name: Str) -> Customer {
   (owner, spare) = (sign_up(name), log_in(name))

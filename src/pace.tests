@@ -1,8 +1,8 @@
 // The high estimate keeps up with a knitter's own weighings. The pattern has a body of 100 rows of
 // 200 stitches and a sleeve of 100 rows of 100, and the knitter has one ball.
 import server/scenarios
+import ./grams { Grams }
 import ./scenes { Knitter, alone, in_a_pool, is_within_a_gram, three_finishers, with_server }
-import ./stash { Grams }
 
 // Unravels the last rows up to `row`, and knits them again.
 fn Knitter.redo(self, section: Str, rows: Int, row: Int) {

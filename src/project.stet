@@ -1,8 +1,9 @@
 // One knitter's garment: a size of a pattern, the rows knitted so far, and the yarn for it.
 import server/store
+import ./by_section { covers }
 import ./pattern { Garment, Pattern, Section }
 import ./progress { Progress }
-import ./stash { Stash, StashError, covers }
+import ./stash { Stash, StashError }
 
 // There's a stash for each of the pattern's colors.
 pub type Project {

@@ -1,9 +1,10 @@
 // A project as its knitter is shown it.
 import json { Json }
+import ./grams { Grams }
 import ./label { Label }
 import ./pattern { Garment, Section }
 import ./project { Project }
-import ./stash { Grams, Stash }
+import ./stash { Stash }
 
 pub data ProjectView is Json {
   id: Text,

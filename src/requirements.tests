@@ -1,4 +1,4 @@
-import ./stash { Grams }
+import ./grams { Grams }
 
 test "meters and balls are rounded up, even the low ones" {
   (grams, label) =

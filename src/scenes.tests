@@ -1,9 +1,9 @@
 // Helpers for the tests that run the real server on a simulated network, disk and clock.
 import json
 import server/scenarios { Reply, TestClient, anonymous, as_user }
+import ./grams { Grams }
 import ./main
 import ./samples { labeled_usva, sweater_json, sweater_labels, with_labels }
-import ./stash { Grams }
 
 pub fn with_server(scenario: fn()) { scenarios.run(main.main, scenario) }
 

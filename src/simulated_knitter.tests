@@ -1,10 +1,11 @@
 // Simulated knitters, whose true use of yarn is known. They differ in tightness, knit unevenly, use
 // scales that show whole grams, and sometimes misread them.
 import random { Rng }
+import ./grams { Grams }
 import ./label { Label, LabelMeters }
 import ./pattern { Garment, Pattern }
 import ./project { Project, cast_on }
-import ./stash { BallGrams, Grams }
+import ./stash { BallGrams }
 
 // Grams per stitch, by section and color. If there are labels, they're for a yarn of 100 m in 50 g.
 pub type Rates = Map<(Text, Text), F64>

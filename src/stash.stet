@@ -4,9 +4,10 @@
 // same to both, so it can't look like negative use. Unopened balls are only counted, and have no
 // part in use or in weighings.
 import server/store
+import ./by_section { count_beyond, covers, fewer_of, further_of, stays_within, stitches_beyond }
+import ./grams { Grams }
 import ./label { Label }
 
-pub type Grams = Decimal(2)
 pub type BallGrams = Grams where 0 <= it <= 10_000
 pub type UsedGrams = Grams where it >= 0
 pub type BallCount = Int where 0 <= it <= 1_000
@@ -398,22 +399,6 @@ pub spec fn Stash.remembers(self, standing: [Int]) -> Bool {
     or every weighing in @weighings { covers(standing, weighing.stitches) }
 }
 
-spec fn stays_within(fewest: [Int], stitches: [Int]) -> Bool {
-  stitches.size <= fewest.size and every i, count in stitches { fewest[i] <= count }
-}
-
-pub fn fewer_of(a: [Int], b: [Int]) -> List<Int> {
-  List.filled_by(max(a.size, b.size), i => min(a.get(i) else b[i], b.get(i) else a[i]))
-}
-
-pub spec fn covers(furthest: [Int], stitches: [Int]) -> Bool {
-  stitches.size <= furthest.size and every i, count in stitches { count <= furthest[i] }
-}
-
-fn further_of(a: [Int], b: [Int]) -> List<Int> {
-  List.filled_by(max(a.size, b.size), i => max(a.get(i) else b[i], b.get(i) else a[i]))
-}
-
 // Records what each ball weighs while `stitches` are standing. Only balls that are known to be
 // empty may be left out, or one that was finished and forgotten would still count as yarn in hand.
 pub fn Stash.weigh(edit self, readings: Map<Text, BallGrams>, stitches: [Int]) {
@@ -509,12 +494,6 @@ fn may_gain(weighings: [Weighing], gain: Grams, stitches: [Int]) -> Bool {
   false
 }
 
-fn count_beyond(a: [Int], b: [Int]) -> Int {
-  claim result == stitches_beyond(a, b)
-
-  List.filled_by(a.size, i => max(a[i] - (b.get(i) else 0), 0)).sum()
-}
-
 // Whether some stitches have gone since the latest weighing, and `gain` is at most 3 g plus twice
 // what they'd weigh at the pace that led up to one of the weighings.
 spec fn is_returnable(weighings: [Weighing], gain: Grams, stitches: [Int]) -> Bool {
@@ -529,11 +508,6 @@ spec fn is_returnable(weighings: [Weighing], gain: Grams, stitches: [Int]) -> Bo
       )
       knitted > 0 and (gain.units - 300) * knitted <= 2 * gone * grams
     })
-}
-
-// The stitches that `a` has and `b` lacks, section by section.
-spec fn stitches_beyond(a: [Int], b: [Int]) -> Int {
-  range_list(0, a.size).sum(i => max(a[i] - (b.get(i) else 0), 0))
 }
 
 fn record_readings(edit balls: Map<Text, Ball>, readings: Map<Text, BallGrams>) {

@@ -1,5 +1,7 @@
 // Turns weighings into what can be learned from: so many stitches took so many grams.
-import ./stash { Grams, Stash, Weighing, fewer_of }
+import ./by_section { fewer_of }
+import ./grams { Grams }
+import ./stash { Stash, Weighing }
 
 // Less than this is lost in a kitchen scale's rounding.
 const least_grams: Grams = 3

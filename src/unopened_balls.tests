@@ -2,13 +2,13 @@
 // stitches and a sleeve of 100 rows of 100, in a grey that's labeled 50 g and 100 m.
 import tasks
 import server/scenarios { stored_rows }
+import ./grams { Grams }
 import ./label { LabelGrams, LabelMeters }
 import ./samples { usva_json }
 import ./scenes {
   Knitter, alone, four_loose_finishers, in_a_pool, is_within_a_gram, refusal, sign_up,
   start_project, with_server, yarn_in,
 }
-import ./stash { Grams }
 
 // Buys five balls, and knits ten rows from the first.
 fn ten_rows_in() -> Knitter {

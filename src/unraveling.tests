@@ -1,9 +1,9 @@
 // What unraveling does to a forecast and to the pool, through the routes. The knitter has one ball,
 // for a body of 100 rows of 200 stitches and a sleeve of 100 rows of 100.
 import server/scenarios { power_loss, start }
+import ./grams { Grams }
 import ./samples { usva_json }
 import ./scenes { Knitter, alone, four_by_eero, in_a_pool, sign_up, start_project, with_server }
-import ./stash { Grams }
 
 test "a weighing at a mistyped row stops counting once the row is put right" with scenarios {
   with_server(() => {

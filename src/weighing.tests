@@ -1,9 +1,9 @@
 // Which balls a weighing has to list, and how much it may gain, through the routes. The pattern has
 // a body of 100 rows of 200 stitches and a sleeve of 100 rows of 100.
 import server/scenarios
+import ./grams { Grams }
 import ./samples { usva_json }
 import ./scenes { alone, refusal, with_server, yarn_in }
-import ./stash { Grams }
 
 test "a ball that was added at 0 g has to be weighed, so correcting it doesn't use it up"
     with scenarios {

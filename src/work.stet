@@ -1,8 +1,9 @@
 // Puts knitting in terms that are the same for every size and yarn, so that it can be pooled.
+import ./by_section { fewer_of }
 import ./label { Label }
 import ./pattern { Garment, Part, Pattern }
 import ./project { Project }
-import ./stash { Stash, fewer_of }
+import ./stash { Stash }
 import ./strands { Strands, average_extra }
 import ./stretch { Stretch, find_unlearned, sort_stretches }
 

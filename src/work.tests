@@ -1,6 +1,6 @@
+import ./grams { Grams }
 import ./project { cast_on }
 import ./samples { sweater }
-import ./stash { Grams }
 
 test "colorwork is where colors share a row" {
   parts = Parts(sweater())
