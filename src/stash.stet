@@ -3,19 +3,16 @@
 // Use is what the balls weighed when they were added, less what they weigh now. A new ball adds the
 // same to both, so it can't look like negative use. Unopened balls are only counted, and have no
 // part in use or in weighings.
+part stash/corrections, stash/proofs
+
 import server/store
-import ./by_section { count_beyond, covers, fewer_of, further_of, stays_within, stitches_beyond }
+import ./by_section { covers, fewer_of, further_of, stays_within }
 import ./grams { Grams }
 import ./label { Label }
+import ./weighing { Weighing, is_returnable, may_gain }
 
 pub type BallGrams = Grams where 0 <= it <= 10_000
-pub type UsedGrams = Grams where it >= 0
 pub type BallCount = Int where 0 <= it <= 1_000
-
-// A weighing after unraveling may gain this much for the scale, and this many times what the
-// unraveled stitches would weigh. Any more is likelier to be a new ball.
-const scale_allowance: Grams = 3
-const pace_allowance = 2
 
 // A ball has one reading for each weighing since it was added. `was_opened` is whether it came from
 // the unopened ones.
@@ -41,29 +38,6 @@ spec fn used_before(balls: Map<Text, Ball>, skipped: Int) -> Grams {
 
 spec fn supplied_by(balls: Map<Text, Ball>) -> Grams {
   balls.values().sum(ball => ball.starting_grams)
-}
-
-// The yarn used since casting on, and the stitches of this color then standing in each section.
-// The other fields are as the stash had them.
-pub data Weighing {
-  used: UsedGrams,
-  stitches: List<Int>,
-  unraveled: Int = 0,
-  furthest: List<Int> = [],
-  fewest: List<Int> = [],
-  unraveled_by_section: List<Int> = [],
-}
-
-// Whether some section now has fewer stitches than it had at this weighing.
-pub fn Weighing.is_unraveled_in(self, stitches_now: [Int]) -> Bool {
-  require stitches_now.size == @stitches.size
-  claim result == any i in 0..@stitches.size { stitches_now[i] < @stitches[i] }
-
-  for i, stitches in @stitches {
-    if stitches_now[i] < stitches { return true }
-  }
-
-  false
 }
 
 pub type Stash {
@@ -219,124 +193,6 @@ pub fn Stash.remove_ball(edit self, name: Str) {
   @balls.retain((other, _) => other != name)
 }
 
-// Puts right what a ball weighed when it was added. Its readings stay, so the difference goes into
-// the use at each weighing since. It's refused if one of those would have been.
-pub fn Stash.correct_ball(edit self, name: Str, grams: BallGrams) {
-  claim succeeds
-    == ((old @balls).get(name) is some(ball)
-      and recalculated(old @weighings, ball, grams) is some(weighings)
-      and is_as_sound(weighings, old @weighings))
-  claim if succeeds { @balls.get(name)?.starting_grams == grams } else { identical(self, old self) }
-
-  // Nothing else changes but the use at each weighing, which has to agree with the balls.
-  claim identical(self, Stash { ..old self, balls: @balls, weighings: @weighings })
-  claim @balls.keys() == (old @balls).keys()
-  claim every other, ball in @balls {
-    was = (old @balls)[other]
-    ball == Ball { ..was, starting_grams: ball.starting_grams }
-      and (other == name or ball.starting_grams == was.starting_grams)
-  }
-
-  claim @weighings.size == (old @weighings).size
-  claim every at, weighing in @weighings {
-    weighing == Weighing { ..(old @weighings)[at], used: weighing.used }
-  }
-
-  // No ball comes to look like negative use.
-  claim is_as_sound(@weighings, old @weighings)
-
-  // Only lowering a ball that has been weighed can be refused.
-  claim if (old @balls).get(name) is some(ball) {
-    succeeds or (grams < ball.starting_grams and not ball.readings.is_empty())
-  }
-
-  ball = @balls.get(name) else fail StashError.unknown_ball
-  corrected = recalculated(@weighings, ball, grams) else fail StashError.lighter_than_weighed
-
-  // A later weighing gains what it did, but a lighter pace allows it less.
-  for at in 0..corrected.size {
-    if not gains_too_much(corrected, at) { continue }
-    proof heavier_explains_more(@weighings, corrected, at)
-
-    // Earlier builds allowed any gain after unraveling. Such a one stands, unless it would grow.
-    if not gains_too_much(@weighings, at) or gain_at(corrected, at) > gain_at(@weighings, at) {
-      fail StashError.lighter_than_weighed
-    }
-  }
-
-  @weighings = corrected
-  @balls[name].starting_grams = grams
-}
-
-// The weighings with the use that they'd have if the ball had started at `grams`, or none if some
-// would be negative.
-fn recalculated(weighings: [Weighing], ball: Ball, grams: BallGrams) -> List<Weighing>? {
-  require ball.readings.size <= weighings.size
-  claim (result is none) == any at in 0..weighings.size { used_if(weighings, at, ball, grams) < 0 }
-  claim if result is some(changed) {
-    changed.size == weighings.size and every at, weighing in changed {
-      weighing.used == used_if(weighings, at, ball, grams)
-        and weighing == Weighing { ..weighings[at], used: weighing.used }
-    }
-  }
-
-  var changed = copy weighings
-  for edit weighing in changed[weighings.size - ball.readings.size..] {
-    used = weighing.used + grams - ball.starting_grams
-    if used < 0 { return none }
-    weighing.used = used
-  }
-
-  changed
-}
-
-spec fn used_if(weighings: [Weighing], at: Int, ball: Ball, grams: Grams) -> Grams {
-  was_added = at + ball.readings.size >= weighings.size
-  if was_added { weighings[at].used + grams - ball.starting_grams } else { weighings[at].used }
-}
-
-// How much more yarn a weighing showed than there was before it.
-fn gain_at(weighings: [Weighing], at: Int) -> Grams {
-  claim result == gained(weighings, at)
-
-  (weighings.get(at - 1)?.used else 0) - weighings[at].used
-}
-
-fn gains_too_much(weighings: [Weighing], at: Int) -> Bool {
-  claim result == not is_explained(weighings, at)
-
-  gain = gain_at(weighings, at)
-  gain > 0 and not may_gain(weighings[..at], gain, weighings[at].stitches)
-}
-
-spec fn gained(weighings: [Weighing], at: Int) -> Grams {
-  if at == 0 { -weighings[0].used } else { weighings[at - 1].used - weighings[at].used }
-}
-
-// Whether a weighing shows no more yarn than before, or only what may have come back.
-spec fn is_explained(weighings: [Weighing], at: Int) -> Bool {
-  gained(weighings, at) <= 0
-    or is_returnable(weighings[..at], gained(weighings, at), weighings[at].stitches)
-}
-
-// Whether no weighing has come to show yarn from nowhere, or more of it than before.
-spec fn is_as_sound(now: [Weighing], before: [Weighing]) -> Bool {
-  now.size == before.size and every at in 0..now.size {
-    is_explained(now, at)
-      or (not is_explained(before, at) and gained(now, at) <= gained(before, at))
-  }
-}
-
-// With the same stitches, more use between weighings leaves less to explain, and allows more.
-proof fn heavier_explains_more(light: [Weighing], heavy: [Weighing], at: Int) {
-  require 0 <= at < light.size, heavy.size == light.size
-  claim if is_explained(light, at) and every i in 0..=at {
-    heavy[i].stitches == light[i].stitches and gained(heavy, i) <= gained(light, i)
-  } {
-    is_explained(heavy, at)
-  }
-}
-
 // Notes that rows have been unraveled, given each section's standing stitches before and after.
 pub fn Stash.note_unraveling(edit self, before: [Int], after: [Int]) {
   claim identical(self, Stash {
@@ -471,45 +327,6 @@ pub fn Stash.weigh(edit self, readings: Map<Text, BallGrams>, stitches: [Int]) {
   record_readings(edit @balls, readings)
 }
 
-fn may_gain(weighings: [Weighing], gain: Grams, stitches: [Int]) -> Bool {
-  claim result == is_returnable(weighings, gain, stitches)
-
-  latest = weighings.last() else return false
-  gone = count_beyond(latest.stitches, stitches)
-  if gone == 0 { return false }
-  excess = gain - scale_allowance
-  if excess <= 0 { return true }
-
-  // The heaviest pace is enough if any is. It's multiplied out, so that nothing is rounded.
-  cast_on = Weighing { used: 0, stitches: [] }
-  for at, weighing in weighings {
-    previous = weighings.get(at - 1) else cast_on
-    grams = weighing.used - previous.used
-    knitted = count_beyond(weighing.stitches, previous.stitches)
-    if knitted > 0 and i128(excess.units) * knitted <= pace_allowance * i128(gone) * grams.units {
-      return true
-    }
-  }
-
-  false
-}
-
-// Whether some stitches have gone since the latest weighing, and `gain` is at most 3 g plus twice
-// what they'd weigh at the pace that led up to one of the weighings.
-spec fn is_returnable(weighings: [Weighing], gain: Grams, stitches: [Int]) -> Bool {
-  latest = weighings.last() else return false
-  gone = stitches_beyond(latest.stitches, stitches)
-  gone > 0
-    and (gain <= 3 or any at in 0..weighings.size {
-      grams = weighings[at].used.units - if at == 0 { 0 } else { weighings[at - 1].used.units }
-      knitted = stitches_beyond(
-        weighings[at].stitches,
-        if at == 0 { [] } else { weighings[at - 1].stitches },
-      )
-      knitted > 0 and (gain.units - 300) * knitted <= 2 * gone * grams
-    })
-}
-
 fn record_readings(edit balls: Map<Text, Ball>, readings: Map<Text, BallGrams>) {
   proved require every name, _ in readings { balls.has(name) }
   claim balls.size == (old balls).size
@@ -529,21 +346,6 @@ fn record_readings(edit balls: Map<Text, Ball>, readings: Map<Text, BallGrams>) 
 
   proof sum_ball_by_ball(balls, readings)
   for name, edit ball in balls { ball.readings.push(readings.get(name) else 0) }
-}
-
-// Readings that all name balls have the same total when they're looked up ball by ball.
-proof fn sum_ball_by_ball(balls: Map<Text, Ball>, readings: Map<Text, BallGrams>) {
-  require every name, _ in readings { balls.has(name) }
-  claim balls.entry_list().sum(ball => (readings.get(ball.key) else 0).units)
-    == readings.entry_list().sum(reading => reading.value.units)
-
-  sum_by_rows_or_columns(
-    balls.entry_list(),
-    readings.entry_list(),
-    (ball, reading) => if ball.key == reading.key { reading.value.units } else { 0 },
-    ball => (readings.get(ball.key) else 0).units,
-    reading => reading.value.units,
-  )
 }
 
 // Forgets the latest weighing, so that a mistyped one can be put right.
@@ -569,77 +371,4 @@ pub fn Stash.undo_weighing(edit self) {
   @fewest = fewer_of(@fewest, undone.fewest)
   @early_weighings = min(@early_weighings, @weighings.size)
   for _, edit ball in @balls { _ = ball.readings.pop() }
-}
-
-// Nothing calls this. It proves that undoing a weighing puts everything back as it was.
-pub fn undo_restores(stash: Stash, readings: Map<Text, BallGrams>, stitches: [Int]) -> Bool {
-  claim succeeds and result
-
-  var changed = copy stash
-  changed.weigh(readings, stitches) catch _ { return true }
-  changed.undo_weighing()
-  changed == stash
-}
-
-// Nothing calls this either. It proves that a ball that's added and then corrected is just like one
-// that was typed right.
-pub fn correcting_at_once_leaves_no_trace(
-  stash: Stash,
-  name: Str,
-  typed: BallGrams,
-  grams: BallGrams,
-  has_begun: Bool,
-) -> Bool {
-  claim succeeds and result
-
-  var right = copy stash, corrected = copy stash
-  right.add_ball(name, grams, has_begun) catch _ { return true }
-  corrected.add_ball(name, typed, has_begun)
-  corrected.correct_ball(name, grams)
-  corrected == right
-}
-
-// Nor this. It proves that a correction can be put off past a weighing that's accepted either way.
-pub fn correcting_later_is_the_same(
-  stash: Stash,
-  name: Str,
-  grams: BallGrams,
-  readings: Map<Text, BallGrams>,
-  stitches: [Int],
-) -> Bool {
-  claim succeeds and result
-
-  var sooner = copy stash, later = copy stash
-  sooner.correct_ball(name, grams) catch _ { return true }
-  spec corrected = sooner.weighings
-  sooner.weigh(readings, stitches) catch _ { return true }
-  later.weigh(readings, stitches) catch _ { return true }
-  prove later.balls.has(name)
-  spec ball = later.balls[name]
-  prove ball.starting_grams == stash.balls[name].starting_grams
-  prove ball.readings.size == stash.balls[name].readings.size + 1
-  prove sooner.used() == later.used() + grams - ball.starting_grams
-  prove every at, weighing in sooner.weighings {
-    weighing.used == used_if(later.weighings, at, ball, grams)
-      and weighing == Weighing { ..later.weighings[at], used: weighing.used }
-  }
-
-  prove sooner.weighings[..corrected.size] == corrected
-  prove is_explained(sooner.weighings, corrected.size)
-  proof one_more_is_as_sound(corrected, stash.weighings, sooner.weighings, later.weighings)
-  prove if recalculated(later.weighings, ball, grams) returns value { value == sooner.weighings }
-  later.correct_ball(name, grams)
-  later == sooner
-}
-
-proof fn one_more_is_as_sound(
-  now: [Weighing],
-  before: [Weighing],
-  more: [Weighing],
-  more_before: [Weighing],
-) {
-  require is_as_sound(now, before), more.size == now.size + 1, more_before.size == more.size
-  require more[..now.size] == now, more_before[..now.size] == before
-  require is_explained(more, now.size)
-  claim is_as_sound(more, more_before)
 }

@@ -1,7 +1,8 @@
 // Turns weighings into what can be learned from: so many stitches took so many grams.
 import ./by_section { fewer_of }
 import ./grams { Grams }
-import ./stash { Stash, Weighing }
+import ./stash { Stash }
+import ./weighing { Weighing }
 
 // Less than this is lost in a kitchen scale's rounding.
 const least_grams: Grams = 3

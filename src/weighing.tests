@@ -1,7 +1,6 @@
 // Which balls a weighing has to list, and how much it may gain, through the routes. The pattern has
 // a body of 100 rows of 200 stitches and a sleeve of 100 rows of 100.
 import server/scenarios
-import ./grams { Grams }
 import ./samples { usva_json }
 import ./scenes { alone, refusal, with_server, yarn_in }
 
