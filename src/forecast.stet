@@ -228,7 +228,7 @@ fn find_remaining(
   // Together they cover all that's left, and all that has been knitted from the weighed yarn.
   claim every i, left in result {
     weighed = stash.weighings.last()?.stitches.get(i) else 0
-    knitted = max((stash.furthest.get(i) else 0) - weighed, 0)
+    knitted = max((stash.unraveling.furthest.get(i) else 0) - weighed, 0)
     left.loose >= 0 and left.when_weighed + left.loose >= left.now + knitted
   }
 
@@ -244,7 +244,7 @@ fn find_remaining(
     section = garment.sections[i]
     (total, now) = (section.stitches_of(color), progress.stitches_left_in(section, color))
     weighed = if stash.weighings.last() is some(latest) { latest.stitches[i] } else { 0 }
-    furthest = max(weighed, stash.furthest.get(i) else 0)
+    furthest = max(weighed, stash.unraveling.furthest.get(i) else 0)
     loose = max(max(furthest - (total - now), 0), doubtful.get(i) else 0)
     Remaining { now, when_weighed: total - weighed, loose, furthest }
   })

@@ -70,7 +70,7 @@ pub fn Project.unravel(edit self, garment: Garment, section: Section, count: Siz
 
   claim agree_apart_from(section, @progress, old @progress)
   claim every color, stash in @stashes {
-    fails or covers(stash.furthest, (old @progress).stitches_by_section(garment, color))
+    fails or covers(stash.unraveling.furthest, (old @progress).stitches_by_section(garment, color))
   }
 
   before = copy @progress

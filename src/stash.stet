@@ -3,13 +3,14 @@
 // Use is what the balls weighed when they were added, less what they weigh now. A new ball adds the
 // same to both, so it can't look like negative use. Unopened balls are only counted, and have no
 // part in use or in weighings.
-part stash/corrections, stash/proofs
+part stash/corrections, stash/old_layout, stash/proofs
 
 import server/store
-import ./by_section { covers, fewer_of, further_of, stays_within }
+import ./by_section { covers, stays_within }
 import ./grams { Grams }
 import ./label { Label }
-import ./weighing { Weighing, is_returnable, may_gain }
+import ./unraveling { Unraveling }
+import ./weighing { UsedGrams, Weighing, is_returnable, may_gain }
 
 pub type BallGrams = Grams where 0 <= it <= 10_000
 pub type BallCount = Int where 0 <= it <= 1_000
@@ -48,20 +49,11 @@ pub type Stash {
   pub readonly began_late: Bool,
   // How many of the weighings were made before that ball was added.
   pub readonly early_weighings: Size = 0,
-  // The stitches that have been unraveled since casting on, even if they've been knitted again.
-  pub readonly unraveled: Int = 0,
-  // The most stitches that stood in each section as rows were unraveled, since the latest weighing.
-  // It's empty if none were.
-  pub readonly furthest: List<Int> = [],
-  // The fewest that stood in each section as weighed rows were knitted again, since the latest
-  // weighing. It's empty if none were.
-  pub readonly fewest: List<Int> = [],
+  pub readonly unraveling: Unraveling = Unraveling {},
   // The pattern's, until the knitter gives their own.
   pub readonly label: Label? = none,
   // These aren't among `balls`.
   pub readonly unopened: BallCount = 0,
-  // Where the `unraveled` stitches were. It leaves out those that an earlier build was told of.
-  pub readonly unraveled_by_section: List<Int> = [],
 }
   claim @unopened == 0 or @label is not none
   claim @early_weighings <= @weighings.size
@@ -71,7 +63,10 @@ pub type Stash {
     @weighings[@weighings.size - 1 - skipped].used == used_before(@balls, skipped)
   }
 
-pub Stash is store.Row
+pub Stash is store.Row {
+  version = 2
+  fn upgrade(take old: StashV1) -> Stash { old.upgraded() }
+}
 
 pub type StashError =
   | ball_exists
@@ -195,24 +190,17 @@ pub fn Stash.remove_ball(edit self, name: Str) {
 
 // Notes that rows have been unraveled, given each section's standing stitches before and after.
 pub fn Stash.note_unraveling(edit self, before: [Int], after: [Int]) {
-  claim identical(self, Stash {
-    ..old self,
-    unraveled: @unraveled,
-    unraveled_by_section: @unraveled_by_section,
-    furthest: @furthest,
-  })
-
-  claim @unraveled_by_section.size == before.size
-  claim every i, count in @unraveled_by_section {
-    count == ((old @unraveled_by_section).get(i) else 0) + before[i] - after[i]
+  claim identical(self, Stash { ..old self, unraveling: @unraveling })
+  claim @unraveling.fewest == old @unraveling.fewest
+  claim @unraveling.by_section.size == before.size
+  claim every i, count in @unraveling.by_section {
+    count == ((old @unraveling.by_section).get(i) else 0) + before[i] - after[i]
   }
 
-  claim covers(@furthest, old @furthest) and covers(@furthest, before)
+  claim covers(@unraveling.furthest, old @unraveling.furthest)
+  claim covers(@unraveling.furthest, before)
 
-  @unraveled += before.sum() - after.sum()
-  @unraveled_by_section =
-    List.filled_by(before.size, i => (@unraveled_by_section.get(i) else 0) + before[i] - after[i])
-  @furthest = further_of(@furthest, before)
+  @unraveling.note(before, after)
 }
 
 // Whether a ball that has come since the latest weighing could be unraveled yarn, which would then
@@ -225,33 +213,25 @@ pub fn Stash.may_count_yarn_twice(self) -> Bool {
 // The stitches that have been unraveled in each section since the latest weighing.
 pub fn Stash.unraveled_since_weighing(self) -> List<Int> {
   latest = @weighings.last() else return []
-  var counts = List.filled_by(latest.stitches.size, i => {
-    (@unraveled_by_section.get(i) else 0) - (latest.unraveled_by_section.get(i) else 0)
-  })
-
-  // Earlier builds kept only the total, so that goes to the section that's known to have lost most.
-  unplaced = @unraveled - latest.unraveled - counts.sum()
-  losses = List.filled_by(@furthest.size, i => {
-    (max(@furthest[i] - (@fewest.get(i) else 0), 0), @furthest[i])
-  })
-
-  if losses.find_max_by(it => it) is some(section) { counts[section] += unplaced }
-  counts
+  @unraveling.since(latest.unraveling, latest.stitches.size)
 }
 
 // Notes the stitches that stand before more rows are knitted, since those could hide that weighed
 // rows have been unraveled.
 pub fn Stash.note_knitting(edit self, standing: [Int]) {
   require @weighings.all(it => it.stitches.size == standing.size)
-  claim identical(self, Stash { ..old self, fewest: @fewest })
-  claim stays_within(@fewest, old @fewest) and @remembers(standing)
+  claim identical(self, Stash { ..old self, unraveling: @unraveling })
+  claim @unraveling == Unraveling { ..old @unraveling, fewest: @unraveling.fewest }
+  claim stays_within(@unraveling.fewest, old @unraveling.fewest) and @remembers(standing)
 
-  if @weighings.any(it => it.is_unraveled_in(standing)) { @fewest = fewer_of(@fewest, standing) }
+  if @weighings.any(it => it.is_unraveled_in(standing)) {
+    @unraveling.note_knitting_again(standing)
+  }
 }
 
 // Whether `fewest` shows that no more than these stitches stood, if any weighing had more.
 pub spec fn Stash.remembers(self, standing: [Int]) -> Bool {
-  stays_within(@fewest, standing)
+  stays_within(@unraveling.fewest, standing)
     or every weighing in @weighings { covers(standing, weighing.stitches) }
 }
 
@@ -261,20 +241,13 @@ pub fn Stash.weigh(edit self, readings: Map<Text, BallGrams>, stitches: [Int]) {
   claim if succeeds { @left() == readings.values().sum() } else { identical(self, old self) }
   claim if succeeds {
     @weighings
-      == old @weighings + [
-        Weighing {
-          used: @used(),
-          stitches,
-          unraveled: @unraveled,
-          furthest: old @furthest,
-          fewest: old @fewest,
-          unraveled_by_section: @unraveled_by_section,
-        },
-      ]
+      == old @weighings + [Weighing { used: @used(), stitches, unraveling: old @unraveling }]
   }
 
   claim every name, ball in @balls { fails or ball.grams() == (readings.get(name) else 0) }
   claim @unopened == old @unopened and @label == old @label
+  claim @unraveling.total == old @unraveling.total
+  claim @unraveling.by_section == old @unraveling.by_section
 
   // No ball gets a reading that nobody gave it, unless that repeats its last one.
   claim every name, ball in old @balls {
@@ -313,17 +286,8 @@ pub fn Stash.weigh(edit self, readings: Map<Text, BallGrams>, stitches: [Int]) {
   }
 
   used = @supplied() - left
-  @weighings.push(Weighing {
-    used,
-    stitches,
-    unraveled: @unraveled,
-    furthest: @furthest,
-    fewest: @fewest,
-    unraveled_by_section: @unraveled_by_section,
-  })
-
-  @furthest = []
-  @fewest = []
+  @weighings.push(Weighing { used, stitches, unraveling: @unraveling })
+  @unraveling.start_afresh()
   record_readings(edit @balls, readings)
 }
 
@@ -361,14 +325,15 @@ pub fn Stash.undo_weighing(edit self) {
   claim @unopened == old @unopened and @label == old @label
 
   // No unraveling is forgotten, whether it came before the weighing or after.
-  claim covers(@furthest, old @furthest) and stays_within(@fewest, old @fewest)
+  claim covers(@unraveling.furthest, old @unraveling.furthest)
+    and stays_within(@unraveling.fewest, old @unraveling.fewest)
   claim if (old @weighings).last() is some(latest) {
-    covers(@furthest, latest.furthest) and stays_within(@fewest, latest.fewest)
+    covers(@unraveling.furthest, latest.unraveling.furthest)
+      and stays_within(@unraveling.fewest, latest.unraveling.fewest)
   }
 
   undone = @weighings.pop() else fail StashError.no_weighing
-  @furthest = further_of(@furthest, undone.furthest)
-  @fewest = fewer_of(@fewest, undone.fewest)
+  @unraveling.merge(undone.unraveling)
   @early_weighings = min(@early_weighings, @weighings.size)
   for _, edit ball in @balls { _ = ball.readings.pop() }
 }

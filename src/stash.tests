@@ -137,15 +137,52 @@ test "a ball that was added at 0 g and listed as 0 was weighed as empty" {
   expect stash.used() == 45 and stash.left() == 55
 }
 
+test "a stash that an earlier build saved keeps every field" {
+  balls: Map<Text, Ball> = Map.of_pairs([("a", Ball { starting_grams: 50, readings: [40] })])
+  label = Label { grams: 50, meters: 100 }
+  saved = StashV1 {
+    balls,
+    weighings: [
+      WeighingV1 {
+        used: 10,
+        stitches: [900],
+        unraveled: 30,
+        furthest: [920],
+        fewest: [890],
+        unraveled_by_section: [20],
+      },
+    ],
+    began_late: true,
+    early_weighings: 1,
+    unraveled: 130,
+    furthest: [950],
+    fewest: [850],
+    label,
+    unopened: 3,
+    unraveled_by_section: [120],
+  }
+
+  then = Unraveling { total: 30, by_section: [20], furthest: [920], fewest: [890] }
+  expect saved.upgraded() == Stash {
+    balls,
+    weighings: [Weighing { used: 10, stitches: [900], unraveling: then }],
+    began_late: true,
+    early_weighings: 1,
+    unraveling: Unraveling { total: 130, by_section: [120], furthest: [950], fewest: [850] },
+    label,
+    unopened: 3,
+  }
+}
+
 test "unraveling that only an earlier build was told of goes to the section that lost most" {
-  var stash = Stash {
+  var stash = StashV1 {
     balls: Map.of_pairs([("a", Ball { starting_grams: 50, readings: [50] })]),
-    weighings: [Weighing { used: 0, stitches: [0, 9_000, 3_000], unraveled: 100 }],
+    weighings: [WeighingV1 { used: 0, stitches: [0, 9_000, 3_000], unraveled: 100 }],
     began_late: true,
     unraveled: 2_100,
     furthest: [0, 9_000, 3_000],
     fewest: [0, 9_000, 1_000],
-  }
+  }.upgraded()
 
   expect stash.unraveled_since_weighing() == [0, 0, 2_000]
   stash.note_unraveling([0, 9_000, 3_000], [0, 8_500, 3_000])

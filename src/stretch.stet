@@ -28,7 +28,7 @@ spec fn stitches_at(stash: Stash, number: Int, section: Int) -> Int {
 }
 
 spec fn unraveled_at(stash: Stash, number: Int) -> Int {
-  if stash.weighings.get(number - 1) is some(weighing) { weighing.unraveled } else { 0 }
+  if stash.weighings.get(number - 1) is some(weighing) { weighing.unraveling.total } else { 0 }
 }
 
 spec fn section_count(stash: Stash) -> Int {
@@ -166,7 +166,7 @@ fn find_stretches(stash: Stash) -> List<Stretch> {
     start = stash.weighings.get(from - 1) else cast_on
     grams = weighing.used - start.used
     stitches = List.filled_by(start.stitches.size, i => weighing.stitches[i] - start.stitches[i])
-    unraveled = weighing.unraveled - start.unraveled
+    unraveled = weighing.unraveling.total - start.unraveling.total
     if previous.is_unraveled_in(weighing.stitches)
         or unraveled * stitches_per_unraveled > stitches.sum() {
       from = to
@@ -209,7 +209,8 @@ pub fn find_unlearned(stash: Stash) -> List<Stretch> {
   for from in 0..stash.weighings.size {
     to = from + 1
     latest = knitting_between(stash, from, to)
-    unraveled = stash.weighings[from].unraveled - (stash.weighings.get(from - 1)?.unraveled else 0)
+    unraveled = stash.weighings[from].unraveling.total
+      - (stash.weighings.get(from - 1)?.unraveling.total else 0)
     if latest.stitches.any(count => count < 0) or unraveled > latest.stitches.sum() {
       start = to
     } else if not learned.any(stretch => stretch.from < to <= stretch.to) {
@@ -247,7 +248,7 @@ spec fn fewest_from(stash: Stash, since: [Int], number: Int, section: Int) -> In
 
   weighed = stitches_at(stash, number, section)
   next = stash.weighings.get(number) else return min(weighed, since.get(section) else weighed)
-  between = next.fewest.get(section) else weighed
+  between = next.unraveling.fewest.get(section) else weighed
   min(weighed, min(between, fewest_from(stash, since, number + 1, section)))
 }
 
@@ -312,7 +313,7 @@ fn find_fewest(stash: Stash, since: [Int]) -> List<List<Int>> {
     }
 
     fewest[at] = fewer_of(weighing.stitches, later)
-    later = fewer_of(fewest[at], weighing.fewest)
+    later = fewer_of(fewest[at], weighing.unraveling.fewest)
   }
 
   fewest

@@ -1,6 +1,7 @@
 // What a weighing of one color records, and how much more yarn it may show than the one before.
 import ./by_section { count_beyond, stitches_beyond }
 import ./grams { Grams }
+import ./unraveling { Unraveling }
 
 pub type UsedGrams = Grams where it >= 0
 
@@ -10,15 +11,7 @@ const scale_allowance: Grams = 3
 const pace_allowance = 2
 
 // The yarn used since casting on, and the stitches of this color then standing in each section.
-// The other fields are as the stash had them.
-pub data Weighing {
-  used: UsedGrams,
-  stitches: List<Int>,
-  unraveled: Int = 0,
-  furthest: List<Int> = [],
-  fewest: List<Int> = [],
-  unraveled_by_section: List<Int> = [],
-}
+pub data Weighing { used: UsedGrams, stitches: List<Int>, unraveling: Unraveling = Unraveling {} }
 
 // Whether some section now has fewer stitches than it had at this weighing.
 pub fn Weighing.is_unraveled_in(self, stitches_now: [Int]) -> Bool {

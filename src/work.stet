@@ -157,7 +157,7 @@ pub fn Parts.measure_own(self, project: Project, garment: Garment) -> OwnMeasure
   var own = OwnMeasurements {}
   for color, stash in project.stashes {
     standing = project.progress.stitches_by_section(garment, color)
-    stretches = sort_stretches(stash, since: fewer_of(stash.fewest, standing))
+    stretches = sort_stretches(stash, since: fewer_of(stash.unraveling.fewest, standing))
     own.counting.append(@measure_stretches(garment, color, stash, stretches.counting))
     uncounted = stretches.retired + find_unlearned(stash)
     own.uncounted.append(@measure_stretches(garment, color, stash, uncounted))
