@@ -22,7 +22,7 @@ fn learned(others: List<List<Measurement>>, own: [Measurement]) -> Model {
 
 fn Model.for_10_000(self, part: Int) -> Range { @estimate([Share { part, stitches: 10_000 }]) }
 
-test "nothing is learned from no measurements, or from retired ones" {
+test "nothing is learned from no measurements, or from uncounted ones" {
   expect learn(Parts(sweater()), [[], []], OwnMeasurements {
     uncounted: weighed(body, List.filled(each(0, 1), 10.0)),
   }) is none
@@ -120,14 +120,14 @@ type Pace = Int where 5 <= it <= 30
 type Count = Int where 0 <= it <= 20
 
 // With a white hem, the parts are white, grey, grey and white. The group has weighed them all.
-fn learned_with_white_hem(own: [Measurement], retired: [Measurement] = []) -> Model {
+fn learned_with_white_hem(own: [Measurement], uncounted: [Measurement] = []) -> Model {
   var pattern = sweater()
   for edit garment in pattern.sizes { garment.sections[0].rows = [run(20, 0, 200)] }
   others = [0.9, 1.0, 1.0, 1.1].map(factor => {
     [0, 1, 2, 3].flat_map(part => weighed(part, List.filled(4, 10.0 * factor)))
   })
 
-  learn(Parts(pattern), others, OwnMeasurements { counting: own, uncounted: retired })
+  learn(Parts(pattern), others, OwnMeasurements { counting: own, uncounted })
     else panic("there are measurements")
 }
 
@@ -187,15 +187,15 @@ fn weighed_each(weighings: [(SamplePart, Pace)]) -> List<Measurement> {
   weighings.flat_map(((part, pace)) => weighed(part, [F64(pace)]))
 }
 
-test "a retired measurement only ever raises the high estimate, to its own pace in its color" (
+test "an uncounted measurement only ever raises the high estimate, to its own pace in its color" (
   counting: List<(SamplePart, Pace)>,
-  retired: List<(SamplePart, Pace)>,
+  uncounted: List<(SamplePart, Pace)>,
   last: (SamplePart, Pace),
   part: SamplePart,
 ) {
   own = weighed_each(counting)
-  before = learned_with_white_hem(own, weighed_each(retired)).for_10_000(part)
-  model = learned_with_white_hem(own, weighed_each(retired) + weighed_each([last]))
+  before = learned_with_white_hem(own, weighed_each(uncounted)).for_10_000(part)
+  model = learned_with_white_hem(own, weighed_each(uncounted) + weighed_each([last]))
   after = model.for_10_000(part)
   expect after.low == before.low and after.expected == before.expected
   expect after.high >= before.high - 1e-9
@@ -206,7 +206,7 @@ test "a retired measurement only ever raises the high estimate, to its own pace 
   }
 }
 
-test "a heavy retired measurement bears on other colors as it did while it counted" {
+test "a heavy uncounted measurement bears on other colors as it would if it counted" {
   heavy = weighed(body, [15.0])
   expect learned_with_white_hem([], heavy + weighed(body, [5.0])).for_10_000(hem).high >= 150.0
   expect learned_with_white_hem(weighed(body, List.filled(20, 10.0)), heavy).for_10_000(hem).high

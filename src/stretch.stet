@@ -1,8 +1,13 @@
 // Turns weighings into what can be learned from: so many stitches took so many grams.
+//
+// A span is the knitting of one color between two weighings. A stretch is a span that's fit to
+// learn from. It's counting until over a fifth of it has been unraveled, and then it's retired. An
+// unlearned span never was a stretch, but still shows its knitter's pace. Retired stretches and
+// unlearned spans together are uncounted. Outside this module they're treated alike: they teach
+// nothing, and can only raise their own knitter's high estimate.
 import ./by_section { fewer_of }
 import ./grams { Grams }
 import ./stash { Stash }
-import ./weighing { Weighing }
 
 // Less than this is lost in a kitchen scale's rounding.
 const least_grams: Grams = 3
@@ -14,9 +19,54 @@ const stitches_per_unraveled = 10
 // A stretch counts for as long as it has this many stitches for each one that has gone from it.
 const stitches_per_gone = 5
 
-// The knitting of one color between two weighings, which are numbered from 1, with 0 for casting
-// on. `stitches` is for each section.
-pub data Stretch { from: Size, to: Size, grams: Grams, stitches: List<Int> }
+// Weighings are numbered from 1, with 0 for casting on. `stitches` has each section's new ones, and
+// `unraveled` is how many were taken back along the way.
+pub data Span { from: Size, to: Size, grams: Grams, stitches: List<Int>, unraveled: Int }
+
+fn span_between(stash: Stash, from: Size, to: Size) -> Span {
+  end = stash.weighings[to - 1]
+  start = stash.weighings.get(from - 1) else return Span {
+    from,
+    to,
+    grams: end.used,
+    stitches: end.stitches,
+    unraveled: end.unraveling.total,
+  }
+
+  Span {
+    from,
+    to,
+    grams: end.used - start.used,
+    stitches: List.filled_by(end.stitches.size, i => end.stitches[i] - start.stitches[i]),
+    unraveled: end.unraveling.total - start.unraveling.total,
+  }
+}
+
+fn Span.has_shrunk(self) -> Bool { @stitches.any(count => count < 0) }
+
+// The stretches that count for the pool, which knows of unraveling only as far as the latest
+// weighing.
+pub fn find_pooled_stretches(stash: Stash) -> List<Span> {
+  claim result == find_stretches(stash).filter(it => not is_retired(it, stash, []))
+
+  divide_stretches(stash, find_stretches(stash), since: []).counting
+}
+
+pub data OwnSpans { counting: List<Span>, uncounted: List<Span> }
+
+// The spans as their own knitter has them. `since` has the fewest stitches that have stood in each
+// section since the latest weighing.
+pub fn find_own_spans(stash: Stash, since: [Int]) -> OwnSpans {
+  claim result.counting == find_stretches(stash).filter(it => not is_retired(it, stash, since))
+  claim result.uncounted
+    == find_stretches(stash).filter(it => is_retired(it, stash, since))
+      + find_unlearned(stash, find_stretches(stash))
+
+  stretches = find_stretches(stash)
+  unlearned = find_unlearned(stash, stretches)
+  divided = divide_stretches(stash, stretches, since)
+  OwnSpans { counting: divided.counting, uncounted: divided.retired + unlearned }
+}
 
 spec fn used_at(stash: Stash, number: Int) -> Grams {
   if stash.weighings.get(number - 1) is some(weighing) { weighing.used } else { 0 }
@@ -49,15 +99,15 @@ spec fn first_number(stash: Stash) -> Int {
   max(first_use, min(stash.early_weighings + 1, stash.weighings.size))
 }
 
-spec fn is_between_weighings(stretch: Stretch, stash: Stash) -> Bool {
-  stretch.grams == used_at(stash, stretch.to) - used_at(stash, stretch.from)
-    and stretch.stitches.size == section_count(stash)
-    and every i, count in stretch.stitches {
-      count == stitches_at(stash, stretch.to, i) - stitches_at(stash, stretch.from, i)
+spec fn is_between_weighings(span: Span, stash: Stash) -> Bool {
+  span.grams == used_at(stash, span.to) - used_at(stash, span.from)
+    and span.stitches.size == section_count(stash)
+    and every i, count in span.stitches {
+      count == stitches_at(stash, span.to, i) - stitches_at(stash, span.from, i)
     }
 }
 
-spec fn is_true_of(stretch: Stretch, stash: Stash) -> Bool {
+spec fn is_true_of(stretch: Span, stash: Stash) -> Bool {
   first_number(stash) <= stretch.from < stretch.to <= stash.weighings.size
     and is_between_weighings(stretch, stash)
     and 10 * (unraveled_at(stash, stretch.to) - unraveled_at(stash, stretch.from))
@@ -66,7 +116,7 @@ spec fn is_true_of(stretch: Stretch, stash: Stash) -> Bool {
 }
 
 // Where the first `count` stretches end.
-spec fn end_of(stretches: [Stretch], count: Int, stash: Stash) -> Int {
+spec fn end_of(stretches: [Span], count: Int, stash: Stash) -> Int {
   if stretches.get(count - 1) is some(last) { last.to } else { first_number(stash) }
 }
 
@@ -108,7 +158,7 @@ spec fn is_all_spoiled(stash: Stash, from: Int, to: Int) -> Bool {
 // A weighing that shows too little yarn or no new stitches is passed over, and its grams go into
 // the next stretch. One that follows more than a little unraveling starts afresh, since there's no
 // telling how much of that yarn came back.
-fn find_stretches(stash: Stash) -> List<Stretch> {
+fn find_stretches(stash: Stash) -> List<Span> {
   require stash.weighings.all(it => it.stitches.size == stash.weighings[0].stitches.size)
 
   // Nothing is ever learned from negative use.
@@ -136,16 +186,13 @@ fn find_stretches(stash: Stash) -> List<Stretch> {
       and is_waiting(stash, start, stash.weighings.size)
   }
 
-  first = stash.weighings.first() else return []
-  cast_on = Weighing { used: 0, stitches: List.filled(first.stitches.size, 0) }
-
   // Stitches that seem to have taken next to no yarn were knitted before their balls were added.
   var from: Size = stash.weighings.find_where(it => it.used >= least_grams) else return []
   if stash.began_late {
     from = max(from, min(stash.early_weighings + 1, stash.weighings.size))
   }
 
-  var stretches = List<Stretch>()
+  var stretches = List<Span>()
   for at in from..stash.weighings.size {
     invariant first_number(stash) <= from <= at
     invariant every stretch in stretches { is_true_of(stretch, stash) and stretch.to <= from }
@@ -161,17 +208,14 @@ fn find_stretches(stash: Stash) -> List<Stretch> {
     invariant is_all_spoiled(stash, end_of(stretches, stretches.size, stash), from)
     invariant is_waiting(stash, from, at)
 
-    (weighing, to) = (stash.weighings[at], at + 1)
-    previous = stash.weighings.get(at - 1) else cast_on
-    start = stash.weighings.get(from - 1) else cast_on
-    grams = weighing.used - start.used
-    stitches = List.filled_by(start.stitches.size, i => weighing.stitches[i] - start.stitches[i])
-    unraveled = weighing.unraveling.total - start.unraveling.total
-    if previous.is_unraveled_in(weighing.stitches)
-        or unraveled * stitches_per_unraveled > stitches.sum() {
+    to = at + 1
+    latest = span_between(stash, at, to)
+    has_shrunk = latest.has_shrunk()
+    span = if from == at { latest } else { span_between(stash, from, to) }
+    if has_shrunk or span.unraveled * stitches_per_unraveled > span.stitches.sum() {
       from = to
-    } else if grams >= least_grams and stitches.any(count => count > 0) {
-      stretches.push(Stretch { from, to, grams, stitches })
+    } else if span.grams >= least_grams and span.stitches.any(count => count > 0) {
+      stretches.push(span)
       from = to
     }
   }
@@ -189,57 +233,35 @@ spec fn has_fair_pace(stash: Stash, number: Int) -> Bool {
     and unraveled_at(stash, number) - unraveled_at(stash, number - 1) <= knitted
 }
 
-// The knitting that isn't learned from, but still shows its knitter's pace. Too little yarn has no
-// pace of its own, so it's taken with the knitting before it. If that's too little too, it's gone
-// by only until there's more. So these may overlap.
-pub fn find_unlearned(stash: Stash) -> List<Stretch> {
+// The knitting that's in none of `stretches`, but still shows its knitter's pace. Too little yarn
+// has no pace of its own, so it's taken with the knitting before it. If that's too little too, it's
+// gone by only until there's more. So these may overlap.
+fn find_unlearned(stash: Stash, stretches: [Span]) -> List<Span> {
   require stash.weighings.all(it => it.stitches.size == stash.weighings[0].stitches.size)
-  claim every stretch in result { is_between_weighings(stretch, stash) }
+  claim every span in result { is_between_weighings(span, stash) }
 
   // No weighing that shows 3 g at a fair pace goes unheeded.
   claim every number in 1..=stash.weighings.size {
     if has_fair_pace(stash, number) and used_at(stash, number) - used_at(stash, number - 1) >= 3 {
-      (any stretch in find_stretches(stash) { stretch.from < number <= stretch.to })
-        or any stretch in result { stretch.from == number - 1 and stretch.to == number }
+      (any stretch in stretches { stretch.from < number <= stretch.to })
+        or any span in result { span.from == number - 1 and span.to == number }
     }
   }
 
-  learned = find_stretches(stash)
-  var unlearned = List<Stretch>(), start: Size = 0
-  for from in 0..stash.weighings.size {
-    to = from + 1
-    latest = knitting_between(stash, from, to)
-    unraveled = stash.weighings[from].unraveling.total
-      - (stash.weighings.get(from - 1)?.unraveling.total else 0)
-    if latest.stitches.any(count => count < 0) or unraveled > latest.stitches.sum() {
-      start = to
-    } else if not learned.any(stretch => stretch.from < to <= stretch.to) {
-      stretch = if latest.grams >= least_grams {
-        latest
-      } else {
-        knitting_between(stash, start, to)
-      }
-
-      is_enough = stretch.grams >= least_grams or (stretch.grams > 0 and to == stash.weighings.size)
-      if is_enough and stretch.stitches.sum() > 0 { unlearned.push(stretch) }
+  var unlearned = List<Span>(), from: Size = 0
+  for at in 0..stash.weighings.size {
+    to = at + 1
+    latest = span_between(stash, at, to)
+    if latest.has_shrunk() or latest.unraveled > latest.stitches.sum() {
+      from = to
+    } else if not stretches.any(stretch => stretch.from < to <= stretch.to) {
+      span = if latest.grams >= least_grams { latest } else { span_between(stash, from, to) }
+      is_enough = span.grams >= least_grams or (span.grams > 0 and to == stash.weighings.size)
+      if is_enough and span.stitches.sum() > 0 { unlearned.push(span) }
     }
   }
 
   unlearned
-}
-
-fn knitting_between(stash: Stash, from: Size, to: Size) -> Stretch {
-  end = stash.weighings[to - 1]
-  start = stash.weighings.get(from - 1)
-  Stretch {
-    from,
-    to,
-    grams: end.used - (start?.used else 0),
-    stitches: List.filled_by(
-      end.stitches.size,
-      i => end.stitches[i] - (start?.stitches.get(i) else 0),
-    ),
-  }
 }
 
 // The fewest stitches that have stood in a section from a weighing on.
@@ -258,45 +280,42 @@ spec fn are_fewest(fewest: [Int], stash: Stash, since: [Int], number: Int) -> Bo
 }
 
 // How many of a stretch's stitches have been unraveled since it was measured.
-spec fn stitches_gone(stretch: Stretch, stash: Stash, since: [Int]) -> Int {
+spec fn stitches_gone(stretch: Span, stash: Stash, since: [Int]) -> Int {
   range_list(0, stretch.stitches.size).sum(i => {
     kept = max(fewest_from(stash, since, stretch.to, i), stitches_at(stash, stretch.from, i))
     stitches_at(stash, stretch.to, i) - kept
   })
 }
 
-spec fn is_retired(stretch: Stretch, stash: Stash, since: [Int]) -> Bool {
+spec fn is_retired(stretch: Span, stash: Stash, since: [Int]) -> Bool {
   5 * stitches_gone(stretch, stash, since) > stretch.stitches.sum()
 }
 
-// `retired` are those that no longer count, because too much of them has been unraveled.
-pub data Stretches { counting: List<Stretch>, retired: List<Stretch> }
+data Stretches { counting: List<Span>, retired: List<Span> }
 
-// `since` has the fewest stitches that have stood in each section since the latest weighing. If
-// it's empty, unraveling is only known as far as that weighing.
-pub fn sort_stretches(stash: Stash, since: [Int]) -> Stretches {
-  claim result.retired == find_stretches(stash).filter(it => is_retired(it, stash, since))
-  claim result.counting == find_stretches(stash).filter(it => not is_retired(it, stash, since))
+fn divide_stretches(stash: Stash, stretches: [Span], since: [Int]) -> Stretches {
+  proved require stretches == find_stretches(stash)
+  claim result.retired == stretches.filter(it => is_retired(it, stash, since))
+  claim result.counting == stretches.filter(it => not is_retired(it, stash, since))
 
   fewest = find_fewest(stash, since)
-  stretches = find_stretches(stash)
-  var sorted = Stretches { counting: [], retired: [] }
+  var divided = Stretches { counting: [], retired: [] }
   for at, stretch in stretches {
-    invariant sorted.retired == stretches[..at].filter(it => is_retired(it, stash, since))
-    invariant sorted.counting == stretches[..at].filter(it => not is_retired(it, stash, since))
+    invariant divided.retired == stretches[..at].filter(it => is_retired(it, stash, since))
+    invariant divided.counting == stretches[..at].filter(it => not is_retired(it, stash, since))
 
     (weighed, kept) = (stash.weighings[stretch.to - 1].stitches, fewest[stretch.to - 1])
     gone =
       List.filled_by(stretch.stitches.size, i => min(stretch.stitches[i], weighed[i] - kept[i]))
     prove gone.sum() == stitches_gone(stretch, stash, since)
     if gone.sum() * stitches_per_gone > stretch.stitches.sum() {
-      sorted.retired.push(stretch)
+      divided.retired.push(stretch)
     } else {
-      sorted.counting.push(stretch)
+      divided.counting.push(stretch)
     }
   }
 
-  sorted
+  divided
 }
 
 // For each weighing, the fewest stitches that have stood in each section from then on.

@@ -5,7 +5,7 @@ import ./pattern { Garment, Part, Pattern }
 import ./project { Project }
 import ./stash { Stash }
 import ./strands { Strands, average_extra }
-import ./stretch { Stretch, find_unlearned, sort_stretches }
+import ./stretch { Span, find_own_spans, find_pooled_stretches }
 
 // Some knitting of one color, as stitches in each part. `part` is a position in `Parts.list`.
 // `strand_extra` is 0 for stitches that are like the part's average over all sizes.
@@ -26,7 +26,7 @@ pub data Measurement { work: Work, grams: F64 }
 pub type ByColor = Map<Text, List<Measurement>>
 
 // A project's measurements as its own knitter has them. The `uncounted` ones no longer count, or
-// never did.
+// never did, as stretch.stet explains.
 pub data OwnMeasurements { counting: List<Measurement> = [], uncounted: List<Measurement> = [] }
 
 // A part's strands, by the size's name. All sizes share one rate, so they're set against one
@@ -149,7 +149,7 @@ pub fn Parts.measure(self, project: Project, garment: Garment) -> List<Measureme
 }
 
 fn Parts.measure_color(self, garment: Garment, color: Str, stash: Stash) -> List<Measurement> {
-  @measure_stretches(garment, color, stash, sort_stretches(stash, since: []).counting)
+  @measure_spans(garment, color, stash, find_pooled_stretches(stash))
 }
 
 // The same for the project's own knitter, whose unraveling tells at once.
@@ -157,31 +157,30 @@ pub fn Parts.measure_own(self, project: Project, garment: Garment) -> OwnMeasure
   var own = OwnMeasurements {}
   for color, stash in project.stashes {
     standing = project.progress.stitches_by_section(garment, color)
-    stretches = sort_stretches(stash, since: fewer_of(stash.unraveling.fewest, standing))
-    own.counting.append(@measure_stretches(garment, color, stash, stretches.counting))
-    uncounted = stretches.retired + find_unlearned(stash)
-    own.uncounted.append(@measure_stretches(garment, color, stash, uncounted))
+    spans = find_own_spans(stash, since: fewer_of(stash.unraveling.fewest, standing))
+    own.counting.append(@measure_spans(garment, color, stash, spans.counting))
+    own.uncounted.append(@measure_spans(garment, color, stash, spans.uncounted))
   }
 
   own
 }
 
-fn Parts.measure_stretches(
+fn Parts.measure_spans(
   self,
   garment: Garment,
   color: Str,
   stash: Stash,
-  stretches: [Stretch],
+  spans: [Span],
 ) -> List<Measurement> {
-  stretches.map(stretch => Measurement {
+  spans.map(span => Measurement {
     work: @work(
       garment,
       color,
       stash.label,
-      stretch.stitches,
-      ends: stash.weighings[stretch.to - 1].stitches,
+      span.stitches,
+      ends: stash.weighings[span.to - 1].stitches,
     ),
-    grams: F64(stretch.grams.units) / 100.0,
+    grams: F64(span.grams.units) / 100.0,
   })
 }
 
