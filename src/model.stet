@@ -1,7 +1,8 @@
 // Learns each part's meters per stitch from all projects together, and one knitter's tightness.
 // Measurements and estimates are in grams of their own yarn, since that's what a scale is off by.
-// prior.stet describes the unknowns.
+// prior.stet describes the unknowns, and pace.stet holds the high estimate up.
 import ./belief { Belief, Term }
+import ./pace { Paces, no_paces }
 import ./pattern { Part }
 import ./prior { FirstGuess, Unknowns, median, usual_color_gap }
 import ./work { ByColor, Measurement, OwnMeasurements, Parts, Share, count_stitches }
@@ -16,13 +17,9 @@ const least_spread = 0.025
 // The low and high estimates are the 1st and 99th percentiles.
 const deviations_to_high = 2.33
 
-// A pace in a part is taken over the measurements that have any of their stitches there, then over
-// those with a quarter, and so on. So one that only just runs into the part can't hold it down.
-const least_shares_in_part = [0.0, 0.25, 0.5, 0.75, 1.0]
-
 pub data Range { low: F64, expected: F64, high: F64 }
 
-// What's known about a pattern, and about the one knitter who measured `own`.
+// What's known about a pattern, and about one of its knitters.
 pub type Model {
   parts: List<Part>,
   guess: FirstGuess,
@@ -30,36 +27,42 @@ pub type Model {
   belief: Belief,
   // For each color that's unlike this knitter's others, what's believed without those.
   apart: Map<Text, Belief> = Map(),
-  own: List<Measurement>,
-  // Their measurements that don't count, from the heaviest pace down. Nothing is learned from
-  // these, and they can only raise the high estimate.
-  uncounted: List<Measurement> = [],
+  // The longest of their measurements that count.
+  longest: Measurement? = none,
+  paces: Paces = no_paces,
 }
 
 // Each item of `others` is one project's measurements. If none of `own` counts, the model is for a
 // knitter of unknown tightness. Returns none if there's no measurement at all that counts.
 pub fn learn(parts: Parts, take others: List<List<Measurement>>, own: OwnMeasurements) -> Model? {
+  // The first guess goes by every project, so that someone who knits alone has one.
   var projects = List<ByColor>()
   for project in take others { projects.push(parts.by_color(project)) }
 
+  own_at = projects.size
   projects.push(parts.by_color(own.counting))
   guess = try FirstGuess.of(parts, projects)
-  own_colors = projects.pop() else panic("it was just added")
   prior = guess.belief(parts)
   unknowns = Unknowns { part_count: parts.list.size }
-  var model = Model { parts: parts.list, guess, unknowns, belief: prior, own: own.counting }
+  var model = Model { parts: parts.list, guess, unknowns, belief: prior }
 
-  // The most ordinary evidence goes first, so that a mistake meets a belief that can discount it.
+  // The belief has room for one knitter's tightness at a time, so this one's is studied last.
+  model.study_others(projects[..own_at], prior)
+  model.study_own(projects[own_at])
+
+  model.longest = own.counting.max_by(it => count_stitches(it.work))
+  model.paces = Paces(parts, own, work => model.typical_grams(work))
+  model
+}
+
+// The most ordinary evidence goes first, so that a mistake meets a belief that can discount it.
+fn Model.study_others(edit self, projects: [ByColor], prior: Belief) {
   var order = List<(F64, Int)>()
   for at, project in projects {
-    if guess.rank_colors(project).last() is some((error, _)) { order.push((error, at)) }
+    if @guess.rank_colors(project).last() is some((error, _)) { order.push((error, at)) }
   }
 
-  for (_, at) in order.sorted_by(it => it.0) { model.study_other(projects[at], prior) }
-
-  model.study_own(own_colors)
-  model.uncounted = own.uncounted.sorted_by(it => -model.pace_of(it))
-  model
+  for (_, at) in order.sorted_by(it => it.0) { @study_other(projects[at], prior) }
 }
 
 // A color that's unlike the rest counts as another knitter's, and teaches nothing about the others.
@@ -84,12 +87,14 @@ fn Model.shared_with_other_colors(self, color: Str) -> List<Int> {
   indexes
 }
 
+// A color that's unlike the rest gets a tightness of its own. So it's studied from what the pool
+// alone shows, as if the knitter had weighed nothing else.
 fn Model.study_own(edit self, project: ByColor) {
-  pooled = copy @belief
+  pooled = copy self
   for color in @study_alike(project) {
-    alike = replace(edit @belief, pooled)
-    @study(project[color])
-    @apart[color] = replace(edit @belief, alike)
+    var alone = copy pooled
+    alone.study(project[color])
+    @apart[color] = alone.belief
   }
 }
 
@@ -171,7 +176,7 @@ fn Model.sensitivity(self, work: [Share]) -> List<Term> {
 // How much yarn this knitter uses beside a typical one, once they've measured something. A tight
 // knitter's is below 1. If their colors disagree, it goes by their longest measurement.
 pub fn Model.yarn_factor(self) -> F64? {
-  longest = try @own.max_by(it => count_stitches(it.work))
+  longest = try @longest
   @belief_about(longest.work[0]).means[@unknowns.tightness()].exp()
 }
 
@@ -188,61 +193,12 @@ pub fn Model.estimate(self, work: [Share]) -> Range {
   Range { low: expected / margin, expected, high: expected + for_knitting.hypot(for_scale) }
 }
 
-// A heavy weighing of the knitter's own may have been discounted, and yet be true. So each share
-// is taken at the heaviest pace of any group of their weighings that bears on it.
+// What the work takes if no share is lighter than expected, or than the knitter's own pace.
 fn Model.grams_at_own_pace(self, work: [Share]) -> F64 {
-  overall = max(@pace_in(_ => true), @pace_in(part => work.any(it => it.part == part)))
-  work.sum(share => {
-    color = @parts[share.part].color
-    in_color = max(@pace_in(part => @parts[part].color == color), @heaviest_uncounted_pace(color))
-    in_part = @pace_in_part(share.part)
-    max(@grams_of(share), @typical_grams_of(share) * max(overall, max(in_color, in_part)))
-  })
-}
-
-fn Model.pace_in(self, includes: fn(Int) -> Bool) -> F64 {
-  @pace_over(work => work.any(share => includes(share.part)))
-}
-
-fn Model.pace_in_part(self, part: Int) -> F64 {
-  var heaviest = 0.0
-  for least in least_shares_in_part {
-    pace = @pace_over(work => {
-      share = work.first_where(it => it.part == part) else return false
-      F64(share.stitches) >= least * count_stitches(work)
-    })
-
-    heaviest = max(heaviest, pace)
+  var grams = 0.0
+  for i, pace in @paces.to_allow_for(work) {
+    grams += max(@grams_of(work[i]), @typical_grams_of(work[i]) * pace)
   }
 
-  heaviest
-}
-
-// How many times a typical knitter's yarn this one has taken in some of their measurements, or 0 if
-// there are none. An uncounted one is taken in only if it raises that.
-fn Model.pace_over(self, includes: fn([Share]) -> Bool) -> F64 {
-  var grams = 0.0, typical = 0.0
-  for measurement in @own {
-    if not includes(measurement.work) { continue }
-    grams += measurement.grams
-    typical += @typical_grams(measurement.work)
-  }
-
-  for measurement in @uncounted {
-    if not includes(measurement.work) { continue }
-    if @pace_of(measurement) * typical < grams { break }
-    grams += measurement.grams
-    typical += @typical_grams(measurement.work)
-  }
-
-  if typical == 0.0 { 0.0 } else { grams / typical }
-}
-
-fn Model.heaviest_uncounted_pace(self, color: Str) -> F64 {
-  heaviest = @uncounted.first_where(it => it.work.any(share => @parts[share.part].color == color))
-  @pace_of(heaviest else return 0.0)
-}
-
-fn Model.pace_of(self, measurement: Measurement) -> F64 {
-  measurement.grams / @typical_grams(measurement.work)
+  grams
 }
