@@ -189,27 +189,35 @@ pub fn Unknowns.strands(self) -> Int { @part_count }
 pub fn Unknowns.quirk(self, part: Int) -> Int { @part_count + 1 + part }
 pub fn Unknowns.tightness(self) -> Int { 2 * @part_count + 1 }
 
+type Unknown = rate(Int) | strands | quirk(Int) | tightness
+
+// They're in the order of their indexes above.
+fn Unknowns.list(self) -> List<Unknown> {
+  rates = List.filled_by(@part_count, part => Unknown.rate(part))
+  quirks = List.filled_by(@part_count, part => Unknown.quirk(part))
+  rates + [Unknown.strands] + quirks + [Unknown.tightness]
+}
+
+// Unknowns of different kinds say nothing about each other, until weighings link them.
 pub fn FirstGuess.belief(self, parts: Parts) -> Belief {
-  unknowns = Unknowns { part_count: parts.list.size }
-  first_quirk = unknowns.quirk(0)
-  Belief(unknowns.tightness() + 1, (i, j) => {
-    if max(i, j) == unknowns.tightness() {
-      if i == j { @tightness_spread.powi(2) } else { 0.0 }
-    } else if i == unknowns.strands() or j == unknowns.strands() {
-      if i == j { strand_spread.powi(2) } else { 0.0 }
-    } else if max(i, j) < first_quirk {
-      extra = if i == j { parts.average_extra(parts.list[i]) else 0.0 } else { 0.0 }
-      color = parts.list[i].color
-      yarn_gap = if color == parts.list[j].color { @yarn_gaps.get(color) else 0.0 } else { 0.0 }
-      pattern_spreads.covariance(parts, parts.list[i], parts.list[j])
-        + max(yarn_gap.powi(2) - pattern_spreads.color.powi(2), 0.0)
-        + (average_strand_spread * extra).powi(2)
-    } else if min(i, j) >= first_quirk {
-      quirk_spreads.covariance(parts, parts.list[i - first_quirk], parts.list[j - first_quirk])
-    } else {
-      0.0
-    }
+  unknowns = Unknowns { part_count: parts.list.size }.list()
+  Belief(unknowns.size, (i, j) => match (unknowns[i], unknowns[j]) {
+    (:rate(a), :rate(b)) => @rate_covariance(parts, parts.list[a], parts.list[b])
+    (:strands, :strands) => strand_spread.powi(2)
+    (:quirk(a), :quirk(b)) => quirk_spreads.covariance(parts, parts.list[a], parts.list[b])
+    (:tightness, :tightness) => @tightness_spread.powi(2)
+    else => 0.0
   })
+}
+
+// The usual spreads are widened for a color whose yarn is far from the main one, and for a part
+// whose guess rests on its strands.
+fn FirstGuess.rate_covariance(self, parts: Parts, a: Part, b: Part) -> F64 {
+  yarn_gap = if a.color == b.color { @yarn_gaps.get(a.color) else 0.0 } else { 0.0 }
+  extra = if a == b { parts.average_extra(a) else 0.0 } else { 0.0 }
+  pattern_spreads.covariance(parts, a, b)
+    + max(yarn_gap.powi(2) - pattern_spreads.color.powi(2), 0.0)
+    + (average_strand_spread * extra).powi(2)
 }
 
 fn Spreads.covariance(self, parts: Parts, a: Part, b: Part) -> F64 {

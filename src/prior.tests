@@ -21,3 +21,13 @@ test "a group of unlike knitters has a wider spread of tightness" {
   expect guess_from([9.9, 10.0, 10.0, 10.0, 10.1]).tightness_spread < 0.1
   expect guess_from([6.0, 8.0, 10.0, 13.0, 16.0]).tightness_spread > 0.25
 }
+
+test "each unknown is listed at its index" {
+  unknowns = Unknowns { part_count: each(0, 1, 4) }
+  list = unknowns.list()
+  expect list[unknowns.strands()] == :strands and list[unknowns.tightness()] == :tightness
+  expect list.size == unknowns.tightness() + 1
+  for part in 0..unknowns.part_count {
+    expect list[unknowns.rate(part)] == :rate(part) and list[unknowns.quirk(part)] == :quirk(part)
+  }
+}
