@@ -1,7 +1,7 @@
 // What a designer learns: the yarn for every size, and the grams per stitch that it comes from.
 // It's all in the pattern's own yarn.
 import json { Json }
-import ./forecast { Amounts, round_outward }
+import ./amounts { Amounts, round_outward }
 import ./label { Label }
 import ./model { Model, learn }
 import ./pattern { Garment, Pattern }
