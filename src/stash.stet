@@ -219,7 +219,6 @@ pub fn Stash.unraveled_since_weighing(self) -> List<Int> {
 // Notes the stitches that stand before more rows are knitted, since those could hide that weighed
 // rows have been unraveled.
 pub fn Stash.note_knitting(edit self, standing: [Int]) {
-  require @weighings.all(it => it.stitches.size == standing.size)
   claim identical(self, Stash { ..old self, unraveling: @unraveling })
   claim @unraveling == Unraveling { ..old @unraveling, fewest: @unraveling.fewest }
   claim stays_within(@unraveling.fewest, old @unraveling.fewest) and @remembers(standing)
