@@ -95,6 +95,21 @@ test "so does weighing lighter contrast yarns, in a pattern without labels" with
   })
 }
 
+// README.md gives this limit, so change it along with this test. The grey takes 314 g.
+test "a main color that nobody has weighed can be called enough by a small motif" with scenarios {
+  with_server(() => {
+    var section = motif(["red"])
+    section.rows[0].stitches["grey"] = 190
+    aino = alone(labeled(pattern_of(["red"], [body(), section])))
+    _ = aino.set_unopened("grey", 5)
+    eero = start_project(sign_up("eero"), aino.pattern_id())
+    _ = eero.add_ball("red", "a", 50)
+    eero.knit_to("motif", 60)
+    _ = eero.weigh("red", [("a", 44)])
+    expect aino.forecast().text_at("colors.0.verdict") == "enough"
+  })
+}
+
 // Where the other colors are: in an intarsia motif, in a collar, or in stripes within the body.
 type Layout = motif | collar | stripes
 
